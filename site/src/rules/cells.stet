@@ -1,0 +1,74 @@
+// A file lists entries, and several of them may share a position. A matrix has one cell there.
+import ./value { Value }
+
+// Rows and columns count from 0 in all of the rules, whatever the file counts from.
+pub data Entry { row: Size, column: Size, value: Value, line: Size }
+
+pub data Cell {
+  row: Size,
+  column: Size,
+  value: Value,
+  line: Size,  // The first line of the file that gave this cell a value.
+  copies: Size = 1,
+  is_mirrored: Bool = false,
+}
+
+pub fn Cell.is_nonzero(self) -> Bool { not @value.is_zero() }
+
+pub fn Cell.is_diagonal(self) -> Bool { @row == @column }
+
+pub fn Cell.is_at(self, row: Int, column: Int) -> Bool { @row == row and @column == column }
+
+pub fn Cell.is_before(self, row: Int, column: Int) -> Bool {
+  @row < row or (@row == row and @column < column)
+}
+
+// The cells go row by row, and no two share a position.
+pub spec fn is_in_order(cells: [Cell]) -> Bool {
+  every later in 0..cells.size {
+    every earlier in 0..later {
+      cells[earlier].is_before(cells[later].row, cells[later].column)
+    }
+  }
+}
+
+// Adds up the entries at each position, in the file's order, as most sparse libraries do.
+pub fn merge(entries: [Entry]) -> List<Cell> {
+  claim is_in_order(result)
+  claim result.sum(cell => cell.copies) == entries.size
+  claim every entry in entries {
+    any cell in result { cell.is_at(entry.row, entry.column) }
+  }
+
+  claim every cell in result {
+    any entry in entries { cell.is_at(entry.row, entry.column) }
+  }
+
+  var cells = List<Cell>()
+  for entry in entries.sorted_by(entry => (entry.row, entry.column)) {
+    if edit cells.last() is some(cell) and cell.is_at(entry.row, entry.column) {
+      cell.value = cell.value.plus(entry.value)
+      cell.copies += 1
+    } else {
+      cells.push(Cell {
+        row: entry.row,
+        column: entry.column,
+        value: entry.value,
+        line: entry.line,
+      })
+    }
+  }
+
+  cells
+}
+
+pub fn find(cells: [Cell], row: Int, column: Int) -> Size? {
+  proved require is_in_order(cells)
+  claim if result is some(index) { index < cells.size and cells[index].is_at(row, column) }
+  claim if result is none {
+    every cell in cells { not cell.is_at(row, column) }
+  }
+
+  index = cells.partition_point(cell => cell.is_before(row, column))
+  if index < cells.size and cells[index].is_at(row, column) { index } else { none }
+}
