@@ -1,0 +1,187 @@
+// Reads a Matrix Market file, or a bare list with a row, a column and a value on each line.
+import ./cells { Entry }
+import ./header { Field, Header, ReadError, is_header, quoted, read_header }
+import ./symmetry { Symmetry }
+import ./value { Value, read_number }
+
+// Every row and column takes memory even if it's empty, so one line mustn't ask for billions.
+pub const max_side = 1_000_000
+
+// What the reader had to assume, or noticed about the file as a whole.
+pub type Note =
+  | wrong_count(declared: Int)
+  | header_counts_from_zero
+  | size_from_entries
+  | size_from_line(line: Size)
+
+pub data Listing {
+  row_count: Size,
+  column_count: Size,
+  entries: List<Entry>,
+  field: Field = :real,
+  symmetry: Symmetry = :general,
+  first_index: Size = 1,  // What the file calls its first row and column.
+  notes: List<Note> = [],
+}
+
+type Line { number: Size, text: Str }
+type SizeLine { row_count: Int, column_count: Int, entry_count: Int }
+
+pub fn read_listing(text: Str) -> Listing fails ReadError {
+  var header: Header? = none, lines = List<Line>()
+  for index, whole in text.lines() {
+    line = whole.trim()
+    if lines.is_empty() and header is none and is_header(line) {
+      header = read_header(line, index + 1)
+    } else if not (line.is_empty() or line.starts_with("%") or line.starts_with("#")) {
+      lines.push(Line { number: index + 1, text: line })
+    }
+  }
+
+  if header is some(found) { read_market(found, lines) } else { read_bare(lines) }
+}
+
+fn read_market(header: Header, lines: [Line]) -> Listing {
+  first = lines.first() else fail ReadError { line: none, message: "The file ends at its header." }
+  size = read_size(first) else fail error_at(
+    first.number,
+    "Expected the size here: the number of rows, columns and entries.",
+  )
+
+  entries = lines[1..].map(line => read_entry(line, header.field))
+  var listing = with_size(entries, size, first.number)
+  listing.field = header.field
+  listing.symmetry = header.symmetry
+  if listing.first_index == 0 { listing.notes.push(:header_counts_from_zero) }
+  if listing.entries.size != size.entry_count { listing.notes.push(:wrong_count(size.entry_count)) }
+  listing
+}
+
+fn read_bare(all_lines: [Line]) -> Listing {
+  has_titles = all_lines.first() is some(top) and not top.text.bytes.any(byte => byte.is_digit())
+  lines = all_lines[Int(has_titles)..]
+  last = lines.last() else fail ReadError { line: none, message: "There are no entries in it." }
+
+  // The first line may be a size, so the second is the first that's sure to be an entry.
+  field = if words_of(lines.get(1) else last).size == 2 { Field.pattern } else { Field.real }
+  var entries = lines[1..].map(line => read_entry(line, field))
+  first = lines[0]
+  if read_size(first) is some(size) and describes(size, entries) {
+    sized = with_size(entries, size, first.number)
+    return Listing { ..sized, field, notes: [:size_from_line(first.number)] }
+  }
+
+  entries.insert(0, read_entry(first, field))
+  side =
+    (entries.map(entry => max(entry.row, entry.column)).max() else 0) + 1 - first_index_of(entries)
+  square = SizeLine { row_count: side, column_count: side, entry_count: entries.size }
+  Listing { ..with_size(entries, square, none), field, notes: [:size_from_entries] }
+}
+
+// Whether a bare list's first line gives the size of the rest, and so isn't an entry itself.
+fn describes(size: SizeLine, entries: [Entry]) -> Bool {
+  first_index = first_index_of(entries)
+  size.entry_count == entries.size
+    and not entries.is_empty()
+    and entries.all(entry => size.holds(entry, first_index))
+}
+
+fn SizeLine.holds(self, entry: Entry, first_index: Size) -> Bool {
+  entry.row - first_index < @row_count and entry.column - first_index < @column_count
+}
+
+fn first_index_of(entries: [Entry]) -> Size {
+  if entries.any(entry => entry.row == 0 or entry.column == 0) { 0 } else { 1 }
+}
+
+// Checks that the entries fit, and renumbers them from 0.
+fn with_size(take entries: List<Entry>, size: SizeLine, size_line: Size?) -> Listing {
+  SizeLine { row_count, column_count, .. } = size
+  if not (1 <= row_count <= max_side and 1 <= column_count <= max_side) {
+    message = "A matrix here can have from 1 to {max_side.with_commas()} rows and columns."
+    fail ReadError { line: size_line, message }
+  }
+
+  first_index = first_index_of(entries)
+  if entries.first_where(entry => not size.holds(entry, first_index)) is some(outside) {
+    fail outside_error(outside, size, entries)
+  }
+
+  for edit entry in entries {
+    entry.row -= first_index
+    entry.column -= first_index
+  }
+
+  Listing { row_count, column_count, entries, first_index }
+}
+
+fn outside_error(entry: Entry, size: SizeLine, entries: [Entry]) -> ReadError {
+  matrix = "the {size.row_count} × {size.column_count} matrix"
+  counting = match entries.first_where(other => other.row == 0 or other.column == 0) {
+    some(zero) => ", which counts from 0 since line {zero.line} has an index of 0"
+    none => ""
+  }
+
+  error_at(entry.line, "({entry.row}, {entry.column}) is outside {matrix}{counting}.")
+}
+
+fn read_size(line: Line) -> SizeLine? {
+  [rows, columns, count] = words_of(line) else return none
+  SizeLine {
+    row_count: try rows.to_int(),
+    column_count: try columns.to_int(),
+    entry_count: try count.to_int(),
+  }
+}
+
+fn read_entry(line: Line, field: Field) -> Entry {
+  words = words_of(line)
+  if words.size != 2 + field.value_count {
+    fail error_at(
+      line.number,
+      "Expected {field.shape}, but found {words.size.with_noun("item", "items")}.",
+    )
+  }
+
+  row = read_index(words[0], line.number)
+  column = read_index(words[1], line.number)
+  value: Value = match field {
+    :pattern => :present
+    :real | :integer => Value.of(read_part(words[2], line.number))
+    :complex => :number(read_part(words[2], line.number), read_part(words[3], line.number))
+  }
+
+  Entry { row, column, value, line: line.number }
+}
+
+// MATLAB and NumPy write whole numbers as "3.0000e+00" unless they're told otherwise.
+fn read_index(word: Str, line: Size) -> Size {
+  if word.to_float() is some(number) and number == number.floor() {
+    if number.to_int(0, max_side) is some(index) { return index }
+  }
+
+  fail error_at(
+    line,
+    "{quoted(word)} isn't a row or column number from 0 to {max_side.with_commas()}.",
+  )
+}
+
+fn read_part(word: Str, line: Size) -> F64 {
+  read_number(word) else fail error_at(line, "{quoted(word)} isn't a number that fits in a double.")
+}
+
+// With the brackets, this reads what MATLAB and SciPy print: "(2, 3)  0.5".
+const separators = ascii_set(" \t,;()")
+
+fn words_of(line: Line) -> List<Str> {
+  var words = List<Str>(), start = line.text.bytes.skip(0, separators)
+  while start < line.text.size {
+    end = start + line.text.bytes[start..].find_in_or_end(separators)
+    words.push(line.text[start..end])
+    start = line.text.bytes.skip(end, separators)
+  }
+
+  words
+}
+
+fn error_at(line: Size, message: Str) -> ReadError { ReadError { line, message } }

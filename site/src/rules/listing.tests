@@ -1,0 +1,85 @@
+const general = "%%MatrixMarket matrix coordinate real general\n"
+
+fn summary(text: Str) -> Text {
+  listing = read_listing(text) catch e { return "{e.line else 0}: {e.message}" }
+  entries = listing.entries.map(entry => "{entry.row},{entry.column}={entry.value.written()}")
+  "{listing.row_count}x{listing.column_count} from {listing.first_index}: {entries.join(" ")}"
+}
+
+test "a Matrix Market file keeps its size, its symmetry and each entry's line" {
+  text = "%%MatrixMarket MATRIX coordinate Complex Hermitian\r\n% note\r\n\r\n3 4 1\r\n 2\t1 5 -6"
+  expect summary(text) == "3x4 from 1: 1,0=5-6i"
+  listing = read_listing(text)
+  expect listing.symmetry == :hermitian and listing.entries[0].line == 5
+  expect listing.notes.is_empty()
+}
+
+expect summary("%MatrixMarket matrix coordinate pattern general\n2 2 1\n2 1")
+  == "2x2 from 1: 1,0=nonzero"
+
+expect summary("{general}2 3 0") == "2x3 from 1: "
+
+test "a count that's wrong, or an index of 0, is noted" {
+  expect read_listing("{general}2 2 3\n1 1 1").notes == [:wrong_count(3)]
+  expect read_listing("{general}2 2 1\n1 0 1").notes == [:header_counts_from_zero]
+}
+
+test "a bare list is square, in whichever way it's punctuated" {
+  expect summary("1 1 2\n3 2 4") == "3x3 from 1: 0,0=2 2,1=4"
+  expect summary("row,col,value\n1,1,2\n2,3,4") == "3x3 from 1: 0,0=2 1,2=4"
+  expect summary("  (0, 1)\t2.0\n  (2, 2)\t4.0") == "3x3 from 0: 0,1=2 2,2=4"
+  expect summary("# saved by NumPy\n1.0e+00 2.0e+00 5.0e-01") == "2x2 from 1: 0,1=0.5"
+  expect summary("1 2\n2 1") == "2x2 from 1: 0,1=nonzero 1,0=nonzero"
+}
+
+test "a bare list's first line is its size only if it fits the rest" {
+  expect summary("2 5 2\n1 1 7\n2 4 8") == "2x5 from 1: 0,0=7 1,3=8"
+  expect read_listing("2 5 2\n1 1 7\n2 4 8").notes == [:size_from_line(1)]
+  expect summary("2 5 3\n1 1 7\n2 4 8") == "5x5 from 1: 1,4=3 0,0=7 1,3=8"
+  expect summary("2 5 2.0\n1 1 7\n2 4 8") == "5x5 from 1: 1,4=2 0,0=7 1,3=8"
+  expect summary("1 1 1\n2 2 1") == "2x2 from 1: 0,0=1 1,1=1"
+  expect summary("1 1 0") == "1x1 from 1: 0,0=0"
+}
+
+test "a mistake is reported with its line" {
+  expect summary("") == "0: There are no entries in it."
+  expect summary(general) == "0: The file ends at its header."
+  expect summary("{general}2 2").starts_with("2: Expected the size here")
+  expect summary("{general}2 2 1\n1 1")
+    == "3: Expected a row, a column and a value, but found 2 items."
+  expect summary("{general}2 2 1\n1 1 é") == "3: “é” isn't a number that fits in a double."
+  expect summary("{general}2 2 1\n1 3 1") == "3: (1, 3) is outside the 2 × 2 matrix."
+  expect summary("{general}2 2 2\n2 2 1\n0 1 1").ends_with("since line 4 has an index of 0.")
+  expect summary("1 1 1\n-1 2 1").starts_with("2: “-1” isn't a row or column number")
+  expect summary("1.5 1 1").starts_with("1: “1.5” isn't a row or column number")
+  expect summary("1;2;3,5").starts_with("1: Expected a row, a column and a value")
+}
+
+test "a header that can't be used is refused" {
+  expect summary("%%MatrixMarket matrix array real general").contains("this is “array”")
+  expect summary("%%MatrixMarket matrix coordinate bool general").contains("“bool” should be")
+  expect summary("%%MatrixMarket matrix coordinate real upper").contains("“upper” should be")
+  expect summary("%%MatrixMarket matrix").starts_with("1: A header should look like")
+}
+
+test "a size is limited before anything is made that large" {
+  limit = "2: A matrix here can have from 1 to 1,000,000 rows and columns."
+  expect summary("{general}1000000 1000000 0") == "1000000x1000000 from 1: "
+  expect summary("{general}{each("1000001 1", "1 9000000000000", "0 0", "-2 2")} 0") == limit
+}
+
+type Word = Int where -1 <= it <= 4
+
+test "whatever is read lies inside its matrix" (has_header: Bool, lines: List<(Word, Word, Word)>) {
+  body = lines.map(((a, b, c)) => "{a} {b} {c}").join("\n")
+  listing = read_listing(if has_header { general + body } else { body }) catch _ { return }
+  expect listing.entries.size >= lines.size - 1
+  for entry in listing.entries {
+    expect entry.row < listing.row_count and entry.column < listing.column_count
+  }
+}
+
+test "no text makes the reader panic" (text: Text) {
+  _ = summary(text)
+  _ = summary(general + text)
+}
