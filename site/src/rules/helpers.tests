@@ -1,0 +1,53 @@
+import random
+import ./cells { Cell }
+import ./matrix { Matrix }
+import ./value { Value }
+
+// Reads a picture such as "x0/.x", where x is a nonzero, 0 is a stored zero and / ends a row.
+pub fn drawn(picture: Str) -> Matrix {
+  rows = picture.split('/').list()
+  var cells = List<Cell>()
+  for row, marks in rows {
+    for column, mark in marks.bytes {
+      value = Value.of(if mark == 'x' { 1.0 } else { 0.0 })
+      if mark != '.' { cells.push(Cell { row, column, value, line: 1 }) }
+    }
+  }
+
+  Matrix { row_count: rows.size, column_count: rows[0].size, cells }
+}
+
+pub type Side = Int where 1 <= it <= 7
+
+// What a test generates to get a small matrix.
+pub data Sketch { height: Side, width: Side, is_square: Bool, seed: u32 }
+
+pub fn Sketch.matrix(self) -> Matrix {
+  var dice = random.new(@seed)
+  marks = "0xxx" + ".".repeat(2 + dice.below(9))
+  width = if @is_square { @height } else { @width }
+  rows = List.filled_by(@height, _ => {
+    List.filled_by(width, _ => marks[dice.below(marks.size)]).into_text_lossy()
+  })
+
+  drawn(rows.join("/"))
+}
+
+pub fn has_nonzero(matrix: Matrix, row: Int, column: Int) -> Bool {
+  matrix.cells.any(
+    cell => cell.row == row and cell.column == column and cell.value != Value.of(0.0)
+  )
+}
+
+// The most rows that can each be given a different column, found by trying every way.
+pub fn slow_rank(matrix: Matrix, row: Int = 0, taken: [Int] = []) -> Int {
+  if row == matrix.row_count { return 0 }
+  var best = slow_rank(matrix, row + 1, taken)
+  for column in 0..matrix.column_count {
+    if has_nonzero(matrix, row, column) and not taken.has(column) {
+      best = max(best, 1 + slow_rank(matrix, row + 1, taken + [column]))
+    }
+  }
+
+  best
+}
