@@ -8,6 +8,8 @@ pub fn Matrix.is_square(self) -> Bool { @row_count == @column_count }
 
 pub fn Matrix.full_rank(self) -> Size { min(@row_count, @column_count) }
 
+pub fn Matrix.spare_rows(self) -> Size { @row_count - @full_rank() }
+
 // Which rows and columns touch. A stored zero touches nothing.
 pub data Pattern { columns_of: Graph, rows_of: Graph }
 
