@@ -6,7 +6,7 @@ pub type Permutation { pub readonly original_at: List<Size>, pub readonly place_
   claim every index, place in @place_of { @original_at.get(place) == index }
 
 // Puts the indexes of `keys` in order of their keys. Those that tie stay in their old order.
-pub fn Permutation.sorting(keys: [Int]) -> Permutation {
+pub fn Permutation.sorting<K: Ordered + Copy>(keys: [K]) -> Permutation {
   claim result.place_of.size == keys.size
 
   indexes = List.filled_by(keys.size, index => Size(index))
@@ -19,4 +19,4 @@ pub fn Permutation.sorting(keys: [Int]) -> Permutation {
 
 expect Permutation.sorting([30, 10, 30, 20]).original_at == [1, 3, 0, 2]
 expect Permutation.sorting([30, 10, 30, 20]).place_of == [2, 0, 3, 1]
-expect Permutation.sorting([]).place_of.is_empty()
+expect Permutation.sorting<Int>([]).place_of.is_empty()

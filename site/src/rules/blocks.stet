@@ -1,0 +1,117 @@
+// The Dulmage–Mendelsohn decomposition: the smallest blocks that can be solved in turn.
+import ./components { strong_components }
+import ./graph { Edges, Graph }
+import ./matching { Matching }
+import ./matrix { Pattern }
+import ./permutation { Permutation }
+
+// A run of places in the new order.
+pub data Span { start: Size, size: Size }
+
+pub fn Span.end(self) -> Int { @start + @size }
+
+pub fn Span.has(self, place: Int) -> Bool { @start <= place < @end() }
+
+// No nonzero links the blocks of one `group` to those of another.
+pub data Block { rows: Span, columns: Span, group: Size }
+
+pub table Shape   | label: Str {
+  square          | "Square"
+  overdetermined  | "Too many rows"
+  underdetermined | "Too few rows"
+}
+
+pub fn Block.shape(self) -> Shape {
+  if @rows.size == @columns.size { return :square }
+  if @rows.size > @columns.size { :overdetermined } else { :underdetermined }
+}
+
+// A block's rows touch only its own columns and those of earlier blocks in its group.
+pub data Ordering {
+  rows: Permutation,
+  columns: Permutation,
+  blocks: List<Block>,
+  group_count: Size,
+}
+
+pub fn Ordering.new(pattern: Pattern, matching: Matching) -> Ordering {
+  row_count = pattern.columns_of.size
+  groups = strong_components(link(pattern, (_, _) => true))
+  pieces = strong_components(dependencies(pattern, matching))
+
+  // The pieces are already in an order that can be solved, and the sort keeps that in each group.
+  var group_of = List.filled(pieces.count, 0)
+  for node, piece in pieces.of_node { group_of[piece] = groups.of_node[node] }
+  turns = Permutation.sorting(group_of)
+  block_of = pieces.of_node.map(piece => Int(turns.place_of[piece]))
+
+  (row_blocks, column_blocks) = (block_of[..row_count], block_of[row_count..])
+  rows = order_side(row_blocks, row => matching.column_of[row])
+  columns = order_side(column_blocks, column => matching.row_of[column].map(_ => Size(column)))
+  blocks = measure(row_blocks, column_blocks, group_of.sorted())
+  Ordering { rows, columns, blocks, group_count: groups.count }
+}
+
+// A graph of the rows and then the columns, in which each row leads to the columns it touches.
+fn link(pattern: Pattern, leads_back: fn(Size, Size) -> Bool) -> Graph {
+  row_count = pattern.columns_of.size
+  var edges = Edges()
+  for row in 0..row_count {
+    for column in pattern.columns_of.neighbors(row) {
+      edges.add(row, row_count + column)
+      if leads_back(row, column) { edges.add(row_count + column, row) }
+    }
+  }
+
+  Graph(row_count + pattern.rows_of.size, edges)
+}
+
+// A row needs the columns that it touches, and a column needs the row that solves for it. In a
+// part that isn't square, no one row has that job, so a column needs all of its rows there.
+fn dependencies(pattern: Pattern, matching: Matching) -> Graph {
+  over = Set.of(matching.overdetermined(pattern).rows)
+  under = Set.of(matching.underdetermined(pattern).columns)
+  link(
+    pattern,
+    (row, column) => matching.row_of[column] == row or over.has(row) or under.has(column),
+  )
+}
+
+// In each block, both sides go by their pivot's column, which puts the pivots on its diagonal.
+// What has no pivot goes last.
+fn order_side(blocks: [Int], pivot_column: fn(Int) -> Size?) -> Permutation {
+  keys = List.filled_by(blocks.size, i => {
+    column = pivot_column(i)
+    (blocks[i], column is none, column else 0)
+  })
+
+  Permutation.sorting(keys)
+}
+
+fn measure(row_blocks: [Int], column_blocks: [Int], groups: [Int]) -> List<Block> {
+  (rows, columns) = (spans(row_blocks, groups.size), spans(column_blocks, groups.size))
+  List.filled_by(groups.size, i => Block { rows: rows[i], columns: columns[i], group: groups[i] })
+}
+
+fn spans(blocks: [Int], block_count: Size) -> List<Span> {
+  var found = List.filled(block_count, Span { start: 0, size: 0 })
+  for block in blocks { found[block].size += 1 }
+  for block in 1..block_count { found[block].start = found[block - 1].end() }
+  found
+}
+
+pub fn Ordering.block_of_row(self, row: Int) -> Size {
+  @blocks.partition_point(block => block.rows.end() <= @rows.place_of[row])
+}
+
+pub fn Ordering.block_of_column(self, column: Int) -> Size {
+  @blocks.partition_point(block => block.columns.end() <= @columns.place_of[column])
+}
+
+pub fn Ordering.rows_in(self, block: Block) -> List<Size> {
+  @rows.original_at[block.rows.start..block.rows.end()].sorted()
+}
+
+pub fn Ordering.columns_in(self, block: Block) -> List<Size> {
+  @columns.original_at[block.columns.start..block.columns.end()].sorted()
+}
