@@ -1,0 +1,84 @@
+// Everything that the page shows about a file, worked out in one go.
+import ./blocks { Ordering }
+import ./cells { Cell, merge }
+import ./dots { Dot, reorder }
+import ./evidence { Verdict, is_justified }
+import ./findings { Finding, Kind, check_entries, check_symmetry }
+import ./header { Field, ReadError }
+import ./listing { Note, read_listing }
+import ./matching { Matching }
+import ./matrix { Matrix }
+import ./symmetry { Symmetry, expand }
+import ./verdict { decide }
+
+pub type Analysis {
+  pub readonly field: Field,
+  pub readonly claimed: Symmetry,
+  pub readonly first_index: Size,
+  pub readonly entry_count: Size,
+  pub readonly notes: List<Note>,
+  pub readonly matrix: Matrix,
+  pub readonly findings: List<Finding>,
+  pub readonly flags: List<Kind?>,  // The most serious finding about each cell.
+  pub readonly matching: Matching,
+  pub readonly verdict: Verdict,
+  pub readonly ordering: Ordering,
+  pub readonly dots: List<Dot>,
+}
+  claim is_justified(@matrix, @verdict)
+  claim @dots.size == @matrix.cells.size
+  claim every i, dot in @dots { identical(dot.cell, @matrix.cells[i]) }
+
+// `read_as` takes the place of the symmetry that the file claims.
+pub fn analyze(text: Str, read_as: Symmetry? = none) -> Analysis fails ReadError {
+  listing = read_listing(text)
+  (row_count, column_count) = (listing.row_count, listing.column_count)
+  claimed = read_as else listing.symmetry
+
+  // Only a square can be symmetric. Mirroring any other shape would put cells outside it.
+  symmetry = if row_count == column_count { claimed } else { :general }
+  stored = merge(listing.entries)
+  var findings = check_entries(listing.entries, stored) + check_symmetry(stored, symmetry)
+  findings.sort_by(finding => (Int(finding.kind), finding.cell))
+
+  matrix = Matrix { row_count, column_count, cells: expand(stored, symmetry) }
+  pattern = matrix.pattern()
+  matching = Matching(pattern)
+  ordering = Ordering(pattern, matching)
+  Analysis {
+    field: listing.field,
+    claimed,
+    first_index: listing.first_index,
+    entry_count: listing.entries.size,
+    notes: listing.notes,
+    flags: flag_cells(findings, matrix.cells.size),
+    verdict: decide(matrix, pattern, matching),
+    dots: reorder(matrix.cells, ordering.rows, ordering.columns),
+    matrix,
+    findings,
+    matching,
+    ordering,
+  }
+}
+
+// The most serious findings come first, so going backward leaves those on top.
+fn flag_cells(findings: [Finding], cell_count: Size) -> List<Kind?> {
+  var flags: List<Kind?> = List.filled(cell_count, none)
+  for finding in reverse findings {
+    flags[finding.cell] = finding.kind
+    if finding.partner is some(partner) { flags[partner] = finding.kind }
+  }
+
+  flags
+}
+
+pub fn Analysis.is_pivot(self, cell: Cell) -> Bool { @matching.column_of[cell.row] == cell.column }
+
+pub fn Analysis.count_of(self, kind: Kind) -> Int {
+  @findings.count(finding => finding.kind == kind)
+}
+
+pub fn Analysis.nonzero_count(self) -> Int { @matrix.cells.count(cell => cell.is_nonzero()) }
+
+// What the file calls this row or column.
+pub fn Analysis.name(self, index: Int) -> Int { index + @first_index }
