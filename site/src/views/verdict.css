@@ -1,0 +1,29 @@
+.verdict {
+  --tone: var(--bad);
+
+  display: grid;
+  gap: 0.75rem;
+  border-color: color-mix(in srgb, var(--tone) 35%, var(--paper));
+  background: color-mix(in srgb, var(--tone) 5%, var(--paper));
+}
+
+.verdict.solvable { --tone: var(--good) }
+
+.verdict h2 {
+  display: flex;
+  gap: 0.5rem;
+  align-items: center;
+  margin-bottom: 0.2rem;
+  color: var(--tone);
+  font-size: 1.25rem;
+}
+
+.evidence { display: flex; flex-wrap: wrap; gap: 0.75rem 1.5rem; align-items: center }
+.evidence dl { display: grid; flex: 1 1 13rem; grid-template-columns: auto 1fr; gap: 0.4rem 1rem }
+.evidence dt { color: var(--muted-foreground); white-space: nowrap }
+.evidence dd { max-height: 6.2em; overflow-y: auto; font-family: var(--mono); font-weight: 600 }
+
+.figures { display: flex; flex-wrap: wrap; gap: 0.5rem 1.5rem; justify-content: space-between }
+.figures dt { color: var(--muted-foreground); font-size: 0.8rem }
+.figures dd { font-size: 1.4rem; font-weight: 600; font-variant-numeric: tabular-nums }
+.figures small { color: var(--muted-foreground); font-size: 0.85rem; font-weight: 400 }

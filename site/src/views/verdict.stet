@@ -1,0 +1,47 @@
+import icons { Icon }
+
+import ../rules/analysis { Analysis }
+import ../rules/evidence { Witness }
+import ../words
+
+pub view Verdict(found: Analysis) {
+  live is_solvable = found.matching.rank() == found.matrix.column_count
+
+  <section class="panel verdict" class.solvable={@is_solvable}>
+    <div role="status">
+      <h2>
+        <Icon name={if @is_solvable { icons.circle_check } else { icons.octagon_alert }}/>
+        {words.headline(found)}
+      </h2>
+      <p>{words.explanation(found)}</p>
+    </div>
+    if found.verdict is :singular(witness) { <Evidence found={found} witness={witness}/> }
+  </section>
+}
+
+// The sets are always given in full, since they're the reason for the verdict.
+view Evidence(found: Analysis, witness: Witness) {
+  <div class="evidence">
+    <dl>
+      <dt>{witness.rows.size.with_noun("row")}</dt>
+      <dd>{words.ranges(witness.rows, found.first_index)}</dd>
+      <dt>{witness.columns.size.with_noun("column")}</dt>
+      <dd>{words.ranges(witness.columns, found.first_index)}</dd>
+    </dl>
+  </div>
+}
+
+pub view Figures(found: Analysis) {
+  <dl class="figures">
+    <div>
+      <dt>"Structural rank"</dt>
+      <dd>
+        {found.matching.rank().with_commas()}
+        <small>" of {found.matrix.full_rank().with_commas()}"</small>
+      </dd>
+    </div>
+    <div><dt>"Nonzeros"</dt><dd>{found.nonzero_count().with_commas()}</dd></div>
+    <div><dt>"Blocks"</dt><dd>{found.ordering.blocks.size.with_commas()}</dd></div>
+    <div><dt>"Independent groups"</dt><dd>{found.ordering.group_count.with_commas()}</dd></div>
+  </dl>
+}

@@ -1,0 +1,67 @@
+// How an analysis is put into English.
+import ./rules/analysis { Analysis }
+import ./rules/evidence { Witness }
+
+pub fn headline(found: Analysis) -> Str {
+  if found.verdict is :singular(_) { return "Structurally singular" }
+  if found.matrix.is_square() { return "Structurally nonsingular" }
+  if found.matrix.spare_rows() > 0 {
+    "More equations than unknowns"
+  } else {
+    "More unknowns than equations"
+  }
+}
+
+pub fn explanation(found: Analysis) -> Text {
+  matrix = found.matrix
+  if found.verdict is :singular(witness) { return shortage(witness, matrix.spare_rows()) }
+  if matrix.is_square() {
+    "Every row can be matched to a column of its own, so the zeros alone don't rule out a unique "
+      + "solution. The values still might."
+  } else if matrix.spare_rows() > 0 {
+    "Every column can be matched to a row of its own, so the zeros alone don't rule out a unique "
+      + "least-squares solution. The values still might."
+  } else {
+    spare = (matrix.column_count - matrix.row_count).with_noun("column")
+    "Every row can be matched to a column of its own, but that leaves {spare} over, so no "
+      + "solution is unique."
+  }
+}
+
+fn shortage(witness: Witness, spare_rows: Int) -> Text {
+  rows = witness.rows.size.with_noun("row touches", "rows touch")
+  count = witness.columns.size
+  columns = if count == 0 { "no columns" } else { "only {count.with_noun("column")}" }
+  shape = if spare_rows == 0 {
+    ""
+  } else {
+    ", and the matrix has just {spare_rows.with_noun("row")} to spare"
+  }
+
+  "{rows} {columns}{shape}. Whatever the nonzero values are, there's no unique solution."
+}
+
+// Sorted rows or columns, as the file numbers them: "1–4, 7, 8".
+pub fn ranges(indexes: [Size], first_index: Int) -> Text {
+  if indexes.is_empty() { return "none" }
+  var parts = List<Text>(), start = 0
+  for i, index in indexes {
+    if indexes.get(i + 1) == index + 1 { continue }
+    (from, to) = (indexes[start] + first_index, index + first_index)
+    parts.push(match to - from {
+      0 => "{from}"
+      1 => "{from}, {to}"
+      else => "{from}–{to}"
+    })
+
+    start = i + 1
+  }
+
+  parts.join(", ")
+}
+
+// The line under the file's name.
+pub fn summary(found: Analysis) -> Text {
+  size = "{found.matrix.row_count.with_commas()} × {found.matrix.column_count.with_commas()}"
+  "{size} · {found.field.name} · {found.entry_count.with_noun("entry", "entries")} listed"
+}
