@@ -1,0 +1,102 @@
+// Where things go in the plot's square frame, in CSS pixels.
+import extra/zoomable/zoom { Extent, Zoom, drawn_at }
+
+import ../rules/dots { Dot }
+import ../rules/matrix { Matrix }
+import ../rules/permutation { Permutation }
+
+// `progress` runs from 0 in the file's order to 1 in block order.
+pub data Scene { side: F64, left: F64, top: F64, cell_size: F64, progress: F64 }
+
+pub fn Scene.new(matrix: Matrix, side: F64, zoom: Zoom, progress: F64) -> Scene {
+  (across, down) = extents(matrix, side)
+  cell_size = whole_cell_size(matrix, side) * zoom.scale
+  Scene {
+    side,
+    left: drawn_at(0.5, zoom.x, zoom.scale, across) - F64(matrix.column_count) * cell_size / 2.0,
+    top: drawn_at(0.5, zoom.y, zoom.scale, down) - F64(matrix.row_count) * cell_size / 2.0,
+    cell_size,
+    progress,
+  }
+}
+
+// The size of a cell when the whole matrix is in view.
+pub fn whole_cell_size(matrix: Matrix, side: F64) -> F64 {
+  side / F64(max(matrix.row_count, matrix.column_count))
+}
+
+pub fn extents(matrix: Matrix, side: F64) -> (Extent, Extent) {
+  size = whole_cell_size(matrix, side)
+  (Extent(side, F64(matrix.column_count) * size), Extent(side, F64(matrix.row_count) * size))
+}
+
+// These give the near edge of a place.
+pub fn Scene.x_at(self, place: Int) -> F64 { @left + F64(place) * @cell_size }
+
+pub fn Scene.y_at(self, place: Int) -> F64 { @top + F64(place) * @cell_size }
+
+// How far the middle of a row or a column is from the matrix's edge, on its way to a new place.
+pub fn Scene.offset(self, original: Int, place: Int) -> F64 {
+  (F64(original) + F64(place - original) * @progress + 0.5) * @cell_size
+}
+
+pub fn Scene.x_of(self, dot: Dot) -> F64 { @left + @offset(dot.cell.column, dot.column_place) }
+
+pub fn Scene.y_of(self, dot: Dot) -> F64 { @top + @offset(dot.cell.row, dot.row_place) }
+
+pub data Spot { dot: Size, x: F64, y: F64 }
+
+// The wanted dots that are in view. Of those that fall in one square of `grain` pixels, only the
+// first is kept, which limits the painting however many there are.
+pub fn Scene.spots(self, dots: [Dot], grain: F64, is_wanted: fn(Size) -> Bool) -> List<Spot> {
+  margin = @cell_size / 2.0
+  span = @side + 2.0 * margin
+  width = square_at(span, grain) + 1
+  var is_covered = List.filled(width * width, false), spots = List<Spot>()
+  for index, dot in dots {
+    if not is_wanted(index) { continue }
+    x = @x_of(dot)
+    y = @y_of(dot)
+    if not (0.0 <= x + margin <= span and 0.0 <= y + margin <= span) { continue }
+    square = square_at(y + margin, grain) * width + square_at(x + margin, grain)
+    if not is_covered[square] { spots.push(Spot { dot: index, x, y }) }
+    is_covered[square] = true
+  }
+
+  spots
+}
+
+fn square_at(pixel: F64, grain: F64) -> Int { (pixel / grain).floor().to_int_clamped() }
+
+// A label on an axis. It gives the original index of whichever row or column is drawn there.
+pub data Tick { key original: Int, pixel: F64 }
+
+// `edge` is the scene's left or top, and `room` is how many pixels a label needs.
+pub fn Scene.ticks(self, order: Permutation, edge: F64, room: F64, first_index: Int) -> List<Tick> {
+  count = order.place_of.size
+  step = round_step(room / @cell_size)
+  first = (-edge / @cell_size).floor().to_int_clamped(0, count)
+  end = ((@side - edge) / @cell_size).ceil().to_int_clamped(0, count)
+
+  var ticks = List<Tick>()
+  for multiple in (first + first_index).ceil_div(step)..(end + first_index).ceil_div(step) {
+    place = multiple * step - first_index
+    original: Int = if @progress < 0.5 { place } else { order.original_at[place] }
+    pixel = edge + @offset(original, order.place_of[original])
+    if 0.0 <= pixel <= @side { ticks.push(Tick { original, pixel }) }
+  }
+
+  ticks
+}
+
+// The first of 1, 2, 5, 10, 20 and so on that's at least `least`.
+fn round_step(least: F64) -> Int {
+  var power = 1
+  loop {
+    for digit in [1, 2, 5] {
+      if F64(digit * power) >= least { return digit * power }
+    }
+
+    power *= 10
+  }
+}

@@ -1,0 +1,33 @@
+import ../rules/dots { reorder }
+import ../rules/helpers { drawn }
+
+fn backward(count: Int) -> Permutation { Permutation.sorting(List.filled_by(count, i => -i)) }
+
+// The rows are reversed, and the columns stay where they are.
+fn points(picture: Str, progress: F64, zoom: Zoom = Zoom(), grain: F64 = 1.0) -> List<(F64, F64)> {
+  matrix = drawn(picture)
+  columns = Permutation.sorting(List.filled(matrix.column_count, 0))
+  dots = reorder(matrix.cells, backward(matrix.row_count), columns)
+  Scene(matrix, 400.0, zoom, progress).spots(dots, grain, _ => true).map(spot => (spot.x, spot.y))
+}
+
+test "a dot slides from its own cell to its new one, in a matrix that's centered" {
+  expect points("...x/....", 0.0) == [(350.0, 150.0)]
+  expect points("...x/....", 0.5) == [(350.0, 200.0)]
+  expect points("...x/....", 1.0) == [(350.0, 250.0)]
+}
+
+test "a dot is left out only if it's out of view or under another" {
+  picture = "xx../..../..../...x"
+  expect points(picture, 0.0).size == 3
+  expect points(picture, 0.0, zoom: Zoom(2.0, 0.75, 0.75)) == [(300.0, 300.0)]
+  expect points(picture, 0.0, grain: 250.0) == [(50.0, 50.0), (350.0, 350.0)]
+}
+
+test "an axis has round numbers, and then whichever rows have moved to those places" {
+  scene = Scene { side: 100.0, left: 0.0, top: 0.0, cell_size: 10.0, progress: 0.0 }
+  expect scene.ticks(backward(10), 0.0, 30.0, 1)
+    == [Tick { original: 4, pixel: 45.0 }, Tick { original: 9, pixel: 95.0 }]
+  expect Scene { ..scene, progress: 1.0 }.ticks(backward(10), 0.0, 30.0, 1)
+    == [Tick { original: 5, pixel: 45.0 }, Tick { original: 0, pixel: 95.0 }]
+}
