@@ -115,5 +115,14 @@ main.working { opacity: 0.35; transition: opacity 0.2s 0.15s }
 }
 
 .picture { grid-area: picture }
+.picture > header {
+  display: flex;
+  flex-wrap: wrap;
+  gap: 0.5rem;
+  align-items: center;
+  justify-content: space-between;
+  margin-bottom: 0.6rem;
+}
+
 .verdict { grid-area: verdict }
 .details { grid-area: details }

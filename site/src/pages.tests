@@ -1,5 +1,5 @@
 // What the page tests share.
-import test_tabs { BrowserTab, css, open_tab, wait }
+import test_tabs { BrowserTab, TestColor, css, open_tab, wait }
 
 // Rows 2 and 4 have only column 3 between them, since row 4's other entry is a zero. In block
 // order, the rows are 2, 4, 1, 3, 5, and the columns are 3, 1, 4, 2, 5.
@@ -36,4 +36,20 @@ pub fn open_with(text: Str) -> BrowserTab {
   tab = open_tab("/")
   drop(tab, "bug.mtx", text)
   tab
+}
+
+// The middle of a cell of a square plot, in pixels from its corner. Places count from 1 here.
+pub fn middle(tab: BrowserTab, size: Int, place: Int) -> F64 {
+  (F64(place) - 0.5) * tab.bounding_box(css("canvas")).width / F64(size)
+}
+
+// Reads the canvas back. A dot is r, g or b for its color, and / ends a row.
+pub fn plotted(tab: BrowserTab, size: Int) -> Text {
+  middles = List.filled_by(size, i => middle(tab, size, i + 1))
+  middles.map(y => middles.map(x => letter(tab.color_at(css("canvas"), x, y))).join("")).join("/")
+}
+
+fn letter(color: TestColor) -> Text {
+  if min(color.r, min(color.g, color.b)) > 120 { return "." }
+  if color.r > max(color.g, color.b) { "r" } else if color.g > color.b { "g" } else { "b" }
 }

@@ -68,15 +68,39 @@ pub fn Scene.spots(self, dots: [Dot], grain: F64, is_wanted: fn(Size) -> Bool) -
 
 fn square_at(pixel: F64, grain: F64) -> Int { (pixel / grain).floor().to_int_clamped() }
 
+// Here and below, `edge` is the scene's left for columns, and its top for rows.
+pub fn Scene.places_in_view(self, edge: F64, count: Size) -> (Int, Int) {
+  first = (-edge / @cell_size).floor().to_int_clamped(0, count)
+  (first, ((@side - edge) / @cell_size).ceil().to_int_clamped(0, count))
+}
+
+// The start and the size of each run of pixels that these rows or columns cover. Even the
+// thinnest covers one pixel.
+pub fn Scene.bands(self, indexes: [Size], order: Permutation, edge: F64) -> List<(F64, F64)> {
+  var is_covered = List.filled(square_at(@side, 1.0) + 1, false)
+  for index in indexes {
+    near = edge + @offset(index, order.place_of[index]) - @cell_size / 2.0
+    start = square_at(near, 1.0)
+    end = max(square_at(near + @cell_size + 0.001, 1.0), start + 1)
+    for pixel in max(start, 0)..min(end, is_covered.size) { is_covered[pixel] = true }
+  }
+
+  var bands = List<(F64, F64)>(), pixel = 0
+  for run in is_covered.chunks_by(it => it) {
+    if run[0] { bands.push((F64(pixel), F64(run.size))) }
+    pixel += run.size
+  }
+
+  bands
+}
+
 // A label on an axis. It gives the original index of whichever row or column is drawn there.
 pub data Tick { key original: Int, pixel: F64 }
 
-// `edge` is the scene's left or top, and `room` is how many pixels a label needs.
+// `room` is how many pixels a label needs.
 pub fn Scene.ticks(self, order: Permutation, edge: F64, room: F64, first_index: Int) -> List<Tick> {
-  count = order.place_of.size
   step = round_step(room / @cell_size)
-  first = (-edge / @cell_size).floor().to_int_clamped(0, count)
-  end = ((@side - edge) / @cell_size).ceil().to_int_clamped(0, count)
+  (first, end) = @places_in_view(edge, order.place_of.size)
 
   var ticks = List<Tick>()
   for multiple in (first + first_index).ceil_div(step)..(end + first_index).ceil_div(step) {

@@ -31,3 +31,9 @@ test "an axis has round numbers, and then whichever rows have moved to those pla
   expect Scene { ..scene, progress: 1.0 }.ticks(backward(10), 0.0, 30.0, 1)
     == [Tick { original: 5, pixel: 45.0 }, Tick { original: 0, pixel: 95.0 }]
 }
+
+test "neighboring rows share a band, and a very thin row still has one" {
+  scene = Scene { side: 100.0, left: 0.0, top: 0.0, cell_size: 10.0, progress: 1.0 }
+  expect scene.bands([0, 1, 7], backward(10), 0.0) == [(20.0, 10.0), (80.0, 20.0)]
+  expect Scene { ..scene, cell_size: 0.1 }.bands([495], backward(1000), 0.0) == [(50.0, 1.0)]
+}

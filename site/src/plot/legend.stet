@@ -1,0 +1,17 @@
+import ../rules/analysis { Analysis }
+
+// It lists only the marks that this matrix has.
+pub view Legend(found: Analysis) {
+  <ul class="legend" aria-label="Legend">
+    <li>
+      <i></i>if found.ordering.group_count > 1 { "Nonzero, colored by group" } else { "Nonzero" }
+    </li>
+    <li><i class="matched"></i>"Matched"</li>
+    if found.matrix.cells.any(cell => cell.is_mirrored) {
+      <li><i class="mirrored"></i>"Mirrored"</li>
+    }
+    if found.verdict is :singular(_) { <li><i class="crowded"></i>"Too few columns"</li> }
+    if found.nonzero_count() < found.dots.size { <li><i class="zero"></i>"Stored zero"</li> }
+    if not found.findings.is_empty() { <li><i class="flagged"></i>"Flagged"</li> }
+  </ul>
+}

@@ -1,0 +1,117 @@
+// The dot plot, with its axes, and the gestures that move it.
+import browser
+import extra/gestures { Motion }
+import extra/zoomable/buttons { Buttons }
+import extra/zoomable/zoom { Zoom }
+
+import ../rules/analysis { Analysis }
+import ./inks
+import ./legend { Legend }
+import ./paint { paint }
+import ./scene { Scene, extents, whole_cell_size }
+
+const slide_milliseconds = 900.0
+const largest_cell = 64.0
+
+pub view Plot(found: Analysis, is_reordered: Bool) {
+  var canvas: HTMLCanvasElement? = none
+  var side = 500.0
+  var is_dark = false
+  var zoom = Zoom()
+  var slide = 0.0
+  var pointers = gestures.Pointers()
+
+  live scene = Scene(found.matrix, @side, @zoom, ease(@slide))
+  live most_zoom = max(largest_cell / whole_cell_size(found.matrix, @side), 1.0)
+  live is_zoomed = @zoom.scale > 1.0
+
+  fn watch(element: HTMLCanvasElement) {
+    @canvas = element
+    ResizeObserver(_ => @side = max(element.get_bounding_client_rect().width, 1.0)).observe(element)
+    scheme = window.match_media("(prefers-color-scheme: dark)")
+    @is_dark = scheme.matches
+    scheme.on_change(_ => @is_dark = scheme.matches)
+  }
+
+  task repaint {
+    restart on @canvas, @scene, @is_dark
+
+    if @canvas is some(canvas) {
+      paint(canvas, found, @scene, if @is_dark { inks.dark } else { inks.light })
+    }
+  }
+
+  task slide_to_order {
+    restart on is_reordered
+
+    goal = if is_reordered { 1.0 } else { 0.0 }
+    if Window.matches_media("(prefers-reduced-motion: reduce)") { @slide = goal }
+    from = @slide
+    start = await Window.next_frame()
+    while @slide != goal {
+      covered = (await Window.next_frame() - start) / slide_milliseconds
+      @slide = goal.clamp(from - covered, from + covered)
+    }
+  }
+
+  fn follow(motion: Motion) {
+    (across, down) = extents(found.matrix, @side)
+    @zoom.follow(motion, across, down, @most_zoom)
+  }
+
+  fn zoom_by_wheel(event: PointerEvent) {
+    motion = gestures.wheel(event, always_zooms: true)
+
+    // Where there's no zooming left to do, the wheel is left to scroll the page.
+    if @is_zoomed or (motion.scale > 1.0 and @most_zoom > 1.0) { event.prevent_default() }
+    follow(motion)
+  }
+
+  fn move_by_key(event: KeyEvent) {
+    follow(gestures.key(event, @side, @side) else return)
+    event.prevent_default()
+  }
+
+  <div class="plot">
+    <Axes found={found} scene={@scene}/>
+    <canvas
+      role="img"
+      aria-label="Dot plot of {found.dots.size.with_noun("entry", "entries")}"
+      tabindex="0"
+      class.zoomed={@is_zoomed}
+      on.mount={watch(element)}
+      on.pointerdown={if event.button == 0 { @pointers.press(event) }}
+      on.pointermove={if @pointers.move(event) is some(motion) { follow(motion) }}
+      on.pointerup={@pointers.lift(event)}
+      on.pointercancel={@pointers.cancel(event)}
+      on.wheel={zoom_by_wheel(event)}
+      on.keydown={move_by_key(event)}
+    ></canvas>
+    <div class="foot">
+      <Legend found={found}/>
+      <Buttons
+        can_zoom_in={@zoom.scale < @most_zoom}
+        can_zoom_out={@is_zoomed}
+        on.zoom={follow(Motion { x: @side / 2.0, y: @side / 2.0, scale: value })}
+      />
+    </div>
+  </div>
+}
+
+fn ease(share: F64) -> F64 { share * share * (3.0 - 2.0 * share) }
+
+view Axes(found: Analysis, scene: Scene) {
+  live digits = "{max(found.matrix.row_count, found.matrix.column_count)}".size
+  live label_width = 7.0 * F64(@digits) + 6.0
+
+  <div class="column-axis" aria-hidden="true">
+    for tick in scene.ticks(found.ordering.columns, scene.left, @label_width, found.first_index) {
+      <span style.left="{tick.pixel}px">"{found.name(tick.original)}"</span>
+    }
+  </div>
+  <div class="row-axis" aria-hidden="true" style.width="{@digits + 1}ch">
+    for tick in scene.ticks(found.ordering.rows, scene.top, 20.0, found.first_index) {
+      <span style.top="{tick.pixel}px">"{found.name(tick.original)}"</span>
+    }
+  </div>
+}
