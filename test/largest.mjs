@@ -1,0 +1,57 @@
+#!/usr/bin/env node
+// Drops the largest kinds of file on the built site, in Chromium. Page tests can't cover this,
+// since they use neither the optimized build nor a real worker.
+import assert from "node:assert/strict"
+import { openSite } from "./support/chromium.mjs"
+
+// Each `make` runs in the page, and returns the entries' lines.
+const cases = [
+  {
+    name: "a million entries in shuffled blocks",
+    size: 200_000,
+    make: size => Array.from({ length: 5 * size }, (_, i) => {
+      const row = Math.floor(i / 5), column = row - row % 5 + i % 5
+      return `${row * 7919 % size + 1} ${column * 611953 % size + 1} -1.2345678901234567e-3`
+    }),
+    expected: ["Structurally nonsingular", "200,000 of 200,000", "1,000,000", "40,000", "40,000"],
+  },
+  {
+    name: "a million rows, nearly all empty",
+    size: 1_000_000,
+    make: () => ["1 1 1"],
+    expected: ["Structurally singular", "1 of 1,000,000", "1", "1,999,999", "1,999,999"],
+  },
+  {
+    name: "a chain in which every entry is listed twice",
+    size: 250_000,
+    make: size => Array.from({ length: 4 * (size - 1) }, (_, i) => {
+      const column = Math.floor(i / 4) + 1
+      return `${column + i % 2} ${column} 1`
+    }),
+    expected: ["Structurally singular", "249,999 of 250,000", "499,998", "2", "2"],
+  },
+]
+
+async function dropAndRead(name, size, lines) {
+  const head = `%%MatrixMarket matrix coordinate real general\n${size} ${size} ${lines.length}\n`
+  const dataTransfer = new DataTransfer()
+  dataTransfer.items.add(new File([head, lines.join("\n")], name))
+  document.querySelector(".page").dispatchEvent(new DragEvent("drop", { dataTransfer, bubbles: true }))
+  while (!document.querySelector("h2").textContent.includes(name)) {
+    await new Promise(requestAnimationFrame)
+  }
+
+  return [...document.querySelectorAll(".verdict h2, .figures dd")].map(it => it.textContent)
+}
+
+const site = await openSite(process.env.SITE)
+try {
+  for (const { name, size, make, expected } of cases) {
+    const start = Date.now()
+    const shown = await site.run(`(${dropAndRead})("${name}", ${size}, (${make})(${size}))`)
+    assert.deepEqual(shown, expected)
+    console.log(`${name}: ${Date.now() - start} ms`)
+  }
+} finally {
+  await site.close()
+}
