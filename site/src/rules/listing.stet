@@ -7,6 +7,9 @@ import ./value { Value, read_number }
 // Every row and column takes memory even if it's empty, so one line mustn't ask for billions.
 pub const max_side = 1_000_000
 
+// A million entries take about half a gigabyte, and a tab that runs out of memory just crashes.
+const max_entries = 1_000_000
+
 // What the reader had to assume, or noticed about the file as a whole.
 pub type Note =
   | wrong_count(declared: Int)
@@ -27,7 +30,7 @@ pub data Listing {
 type Line { number: Size, text: Str }
 type SizeLine { row_count: Int, column_count: Int, entry_count: Int }
 
-pub fn read_listing(text: Str) -> Listing fails ReadError {
+pub fn read_listing(text: Str, entry_limit: Size = max_entries) -> Listing fails ReadError {
   var header: Header? = none, lines = List<Line>()
   for index, whole in text.lines() {
     line = whole.trim()
@@ -35,6 +38,12 @@ pub fn read_listing(text: Str) -> Listing fails ReadError {
       header = read_header(line, index + 1)
     } else if not (line.is_empty() or line.starts_with("%") or line.starts_with("#")) {
       lines.push(Line { number: index + 1, text: line })
+    }
+
+    // One line more is allowed for the size.
+    if lines.size > entry_limit + 1 {
+      message = "It has more than the {entry_limit.with_commas()} entries that this page can take."
+      fail ReadError { line: none, message }
     }
   }
 

@@ -68,6 +68,12 @@ test "a size is limited before anything is made that large" {
   expect summary("{general}{each("1000001 1", "1 9000000000000", "0 0", "-2 2")} 0") == limit
 }
 
+test "the number of entries is limited" {
+  text = "{general}2 2 2\n1 1 1\n2 2 1\n"
+  expect read_listing(text, entry_limit: 2).entries.size == 2
+  expect read_listing(text, entry_limit: 1) fails ReadError { line: none, .. }
+}
+
 type Word = Int where -1 <= it <= 4
 
 test "whatever is read lies inside its matrix" (has_header: Bool, lines: List<(Word, Word, Word)>) {
