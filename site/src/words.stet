@@ -1,5 +1,6 @@
 // How an analysis is put into English.
 import ./rules/analysis { Analysis }
+import ./rules/cells { Cell }
 import ./rules/evidence { Witness }
 
 pub fn headline(found: Analysis) -> Str {
@@ -64,4 +65,28 @@ pub fn ranges(indexes: [Size], first_index: Int) -> Text {
 pub fn summary(found: Analysis) -> Text {
   size = "{found.matrix.row_count.with_commas()} × {found.matrix.column_count.with_commas()}"
   "{size} · {found.field.name} · {found.entry_count.with_noun("entry", "entries")} listed"
+}
+
+// Where a dot came from, and what part it plays.
+pub fn facts(found: Analysis, index: Size) -> List<Text> {
+  cell = found.matrix.cells[index]
+  own = found.ordering.block_of_row(cell.row) + 1
+  needed = found.ordering.block_of_column(cell.column) + 1
+
+  var lines: List<Text> = [origin(cell)]
+  if found.is_pivot(cell) {
+    lines.push("Matched, in block {own}")
+  } else if cell.is_nonzero() {
+    lines.push(
+      if own == needed { "In block {own}" } else { "Makes block {own} need block {needed}" }
+    )
+  }
+
+  if found.flags[index] is some(kind) { lines.push(kind.label) }
+  lines
+}
+
+fn origin(cell: Cell) -> Text {
+  others = if cell.copies > 1 { " and {cell.copies - 1} more" } else { "" }
+  "{if cell.is_mirrored { "Mirrored from line" } else { "Line" }} {cell.line}{others}"
 }

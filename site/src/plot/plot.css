@@ -14,6 +14,8 @@ canvas {
 
 canvas.zoomed { touch-action: none }
 
+.overlay { position: relative; grid-area: frame; pointer-events: none }
+
 .column-axis, .row-axis {
   position: relative;
   color: var(--muted-foreground);

@@ -5,25 +5,29 @@ import extra/zoomable/buttons { Buttons }
 import extra/zoomable/zoom { Zoom }
 
 import ../rules/analysis { Analysis }
+import ../selection { Selection }
 import ./inks
 import ./legend { Legend }
 import ./paint { paint }
+import ./readout { Readout }
 import ./scene { Scene, extents, whole_cell_size }
 
 const slide_milliseconds = 900.0
 const largest_cell = 64.0
 
-pub view Plot(found: Analysis, is_reordered: Bool) {
+pub view Plot(found: Analysis, is_reordered: Bool, edit selection: Selection) {
   var canvas: HTMLCanvasElement? = none
   var side = 500.0
   var is_dark = false
   var zoom = Zoom()
   var slide = 0.0
   var pointers = gestures.Pointers()
+  var pointer: (F64, F64)? = none
 
   live scene = Scene(found.matrix, @side, @zoom, ease(@slide))
   live most_zoom = max(largest_cell / whole_cell_size(found.matrix, @side), 1.0)
   live is_zoomed = @zoom.scale > 1.0
+  live hovered = if @pointer is some((x, y)) { @scene.dot_near(found.dots, x, y) } else { none }
 
   fn watch(element: HTMLCanvasElement) {
     @canvas = element
@@ -59,6 +63,18 @@ pub view Plot(found: Analysis, is_reordered: Bool) {
     @zoom.follow(motion, across, down, @most_zoom)
   }
 
+  fn move_pointer(event: PointerEvent) {
+    motion = @pointers.move(event)
+    @pointer = if motion is none and not event.touch { (event.x, event.y) } else { none }
+    follow(motion else return)
+  }
+
+  fn lift_pointer(event: PointerEvent) {
+    if not @pointers.lift(event) { return }
+    tapped = @scene.dot_near(found.dots, event.x, event.y)
+    @selection.toggle(if tapped is some(index) { :dot(index) } else { :nothing })
+  }
+
   fn zoom_by_wheel(event: PointerEvent) {
     motion = gestures.wheel(event, always_zooms: true)
 
@@ -81,12 +97,20 @@ pub view Plot(found: Analysis, is_reordered: Bool) {
       class.zoomed={@is_zoomed}
       on.mount={watch(element)}
       on.pointerdown={if event.button == 0 { @pointers.press(event) }}
-      on.pointermove={if @pointers.move(event) is some(motion) { follow(motion) }}
-      on.pointerup={@pointers.lift(event)}
+      on.pointermove={move_pointer(event)}
+      on.pointerup={lift_pointer(event)}
+      on.pointerleave={@pointer = none}
       on.pointercancel={@pointers.cancel(event)}
       on.wheel={zoom_by_wheel(event)}
       on.keydown={move_by_key(event)}
     ></canvas>
+    <div class="overlay">
+      if @hovered is some(index) {
+        <Readout found={found} scene={@scene} index={index}/>
+      } else if @selection is :dot(index) {
+        <Readout found={found} scene={@scene} index={index}/>
+      }
+    </div>
     <div class="foot">
       <Legend found={found}/>
       <Buttons

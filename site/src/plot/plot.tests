@@ -1,4 +1,4 @@
-import test_tabs { css, wait }
+import test_tabs { BrowserTab, css, wait }
 
 import ../pages { drop, middle, open_with, plotted, singular }
 
@@ -61,4 +61,53 @@ test "the plot zooms, follows a drag, and comes back" {
   expect tab.texts(rows).has("42")
   tab.press_in(css("canvas"), "0")
   expect tab.texts(rows) == whole
+}
+
+const card = css(".readout > *")
+
+fn point(tab: BrowserTab, size: Int, row_place: Int, column_place: Int) {
+  tab.point_at(css("canvas"), middle(tab, size, column_place), middle(tab, size, row_place))
+}
+
+test "a dot gives its original coordinates in either order" {
+  tab = open_with(singular)
+  expected: List<Text> = ["Row 1, column 3", "3", "Line 4", "Makes block 2 need block 1"]
+  point(tab, 5, 1, 3)
+  expect tab.texts(card) == expected
+  tab.click("Block order")
+  wait(1s)
+  point(tab, 5, 1, 3)
+  expect tab.texts(card).is_empty()
+  point(tab, 5, 3, 1)
+  expect tab.texts(card) == expected
+  point(tab, 5, 4, 5)
+  expect tab.texts(card)
+    == ["Row 3, column 5", "7.5", "Line 8 and 1 more", "In block 3", "Duplicate"]
+}
+
+test "a symmetric file's diagonal keeps its value, and its triangle is mirrored" {
+  tab = open_with("%%MatrixMarket matrix coordinate real symmetric\n2 2 2\n1 1 4\n2 1 -3")
+  point(tab, 2, 1, 1)
+  expect tab.texts(card)[..3] == ["Row 1, column 1", "4", "Line 3"]
+  point(tab, 2, 1, 2)
+  expect tab.texts(card) == ["Row 1, column 2", "-3", "Mirrored from line 4", "Matched, in block 2"]
+}
+
+test "a click holds a dot through the toggle, until a blank cell is clicked or the file changes" {
+  tab = open_with(singular)
+  point(tab, 5, 5, 2)
+  tab.pointer_down()
+  tab.pointer_up()
+  tab.click("Block order")
+  wait(1s)
+  expect tab.texts(card)[0] == "Row 5, column 2"
+  if each(true, false) {
+    point(tab, 5, 1, 5)
+    tab.pointer_down()
+    tab.pointer_up()
+  } else {
+    drop(tab, "empty.mtx", "%%MatrixMarket matrix coordinate real general\n2 2 0")
+  }
+
+  expect tab.texts(card).is_empty()
 }

@@ -44,6 +44,24 @@ pub fn Scene.x_of(self, dot: Dot) -> F64 { @left + @offset(dot.cell.column, dot.
 
 pub fn Scene.y_of(self, dot: Dot) -> F64 { @top + @offset(dot.cell.row, dot.row_place) }
 
+pub fn Scene.has(self, x: F64, y: F64) -> Bool { 0.0 <= x <= @side and 0.0 <= y <= @side }
+
+const pointer_reach = 8.0
+
+// The dot whose cell has this point. Where cells are too small to aim at, it's the nearest.
+pub fn Scene.dot_near(self, dots: [Dot], x: F64, y: F64) -> Size? {
+  reach = max(@cell_size / 2.0, pointer_reach)
+  var nearest: Size? = none, least = F64.infinity()
+  for index, dot in dots {
+    across = @x_of(dot) - x
+    down = @y_of(dot) - y
+    if across.abs() > reach or down.abs() > reach { continue }
+    if across.hypot(down) < least { (nearest, least) = (index, across.hypot(down)) }
+  }
+
+  nearest
+}
+
 pub data Spot { dot: Size, x: F64, y: F64 }
 
 // The wanted dots that are in view. Of those that fall in one square of `grain` pixels, only the

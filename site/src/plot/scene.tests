@@ -37,3 +37,10 @@ test "neighboring rows share a band, and a very thin row still has one" {
   expect scene.bands([0, 1, 7], backward(10), 0.0) == [(20.0, 10.0), (80.0, 20.0)]
   expect Scene { ..scene, cell_size: 0.1 }.bands([495], backward(1000), 0.0) == [(50.0, 1.0)]
 }
+
+test "the pointer finds the nearest of some tiny dots, if it's close to one" {
+  dots = reorder(drawn("x..x").cells, backward(1), backward(4))
+  scene = Scene { side: 100.0, left: 0.0, top: 0.0, cell_size: 1.0, progress: 0.0 }
+  expect scene.dot_near(dots, 1.0, 3.0) == 0 and scene.dot_near(dots, 3.0, 3.0) == 1
+  expect scene.dot_near(dots, 3.0, 30.0) is none
+}

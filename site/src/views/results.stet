@@ -1,11 +1,13 @@
 import ../plot/plot { Plot }
 import ../rules/analysis { Analysis }
+import ../selection { Selection }
 import ../session
 import ../words
 import ./verdict { Figures, Verdict }
 
 pub view Results(found: Analysis) {
   var is_reordered = false
+  var selection = Selection.nothing
 
   <div class="results">
     <section class="panel picture">
@@ -20,7 +22,7 @@ pub view Results(found: Analysis) {
           </button>
         </div>
       </header>
-      <Plot found={found} is_reordered={@is_reordered}/>
+      <Plot found={found} is_reordered={@is_reordered} selection={edit @selection}/>
     </section>
     <Verdict found={found}/>
     <section class="panel details">
