@@ -125,4 +125,5 @@ main.working { opacity: 0.35; transition: opacity 0.2s 0.15s }
 }
 
 .verdict { grid-area: verdict }
-.details { grid-area: details }
+.details { display: grid; grid-area: details; grid-template-columns: minmax(0, 1fr); gap: 0.75rem }
+.details .row-link { font-family: var(--mono); white-space: nowrap }

@@ -15,11 +15,10 @@ import ./scene { Scene, extents, whole_cell_size }
 const slide_milliseconds = 900.0
 const largest_cell = 64.0
 
-pub view Plot(found: Analysis, is_reordered: Bool, edit selection: Selection) {
+pub view Plot(found: Analysis, is_reordered: Bool, edit selection: Selection, edit zoom: Zoom) {
   var canvas: HTMLCanvasElement? = none
   var side = 500.0
   var is_dark = false
-  var zoom = Zoom()
   var slide = 0.0
   var pointers = gestures.Pointers()
   var pointer: (F64, F64)? = none

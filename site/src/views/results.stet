@@ -1,32 +1,59 @@
+import extra/zoomable/zoom { Zoom }
+
+import ../plot/framing { frame }
 import ../plot/plot { Plot }
 import ../rules/analysis { Analysis }
 import ../selection { Selection }
 import ../session
 import ../words
+import ./excerpt { Excerpt }
+import ./finding_table { FindingTable }
 import ./verdict { Figures, Verdict }
 
+// Its vars hold indexes in `found`, so it has to be given a new key with each analysis.
 pub view Results(found: Analysis) {
   var is_reordered = false
   var selection = Selection.nothing
+  var zoom = Zoom()
+
+  fn set_order(wants_blocks: Bool) {
+    @is_reordered = wants_blocks
+
+    // Up close, what's selected would otherwise slide out of view.
+    if @zoom.scale > 1.0 and @selection != :nothing {
+      @zoom = frame(found, @selection, wants_blocks)
+    }
+  }
+
+  fn pick(picked: Selection) {
+    @selection.toggle(picked)
+    @zoom = frame(found, @selection, @is_reordered)
+    if @selection != :nothing { Window.scroll_into_view("picture") }
+  }
 
   <div class="results">
-    <section class="panel picture">
+    <section id="picture" class="panel picture">
       <header>
         <hgroup><h2>{session.source.name}</h2><p class="summary">{words.summary(found)}</p></hgroup>
         <div class="segmented" role="group" aria-label="Order">
-          <button aria-pressed={not @is_reordered} on.click={@is_reordered = false}>
-            "File order"
-          </button>
-          <button aria-pressed={@is_reordered} on.click={@is_reordered = true}>
-            "Block order"
-          </button>
+          <button aria-pressed={not @is_reordered} on.click={set_order(false)}>"File order"</button>
+          <button aria-pressed={@is_reordered} on.click={set_order(true)}>"Block order"</button>
         </div>
       </header>
-      <Plot found={found} is_reordered={@is_reordered} selection={edit @selection}/>
+      <Plot
+        found={found}
+        is_reordered={@is_reordered}
+        selection={edit @selection}
+        zoom={edit @zoom}
+      />
     </section>
     <Verdict found={found}/>
     <section class="panel details">
       <Figures found={found}/>
+      <FindingTable found={found} selection={@selection} on.pick={pick(value)}/>
+      if @selection is :dot(index) {
+        <Excerpt text={session.source.text} line={found.matrix.cells[index].line} margin={1}/>
+      }
     </section>
   </div>
 }

@@ -23,6 +23,10 @@
 .evidence dt { color: var(--muted-foreground); white-space: nowrap }
 .evidence dd { max-height: 6.2em; overflow-y: auto; font-family: var(--mono); font-weight: 600 }
 
+.notice { display: grid; grid-template-columns: auto 1fr; gap: 0.5rem; font-size: 0.875rem }
+.notice :global(svg) { margin-top: 0.15em }
+.notice:not(.warning) { color: var(--muted-foreground) }
+
 .figures { display: flex; flex-wrap: wrap; gap: 0.5rem 1.5rem; justify-content: space-between }
 .figures dt { color: var(--muted-foreground); font-size: 0.8rem }
 .figures dd { font-size: 1.4rem; font-weight: 600; font-variant-numeric: tabular-nums }

@@ -1,5 +1,6 @@
 import icons { Icon }
 
+import ../advice
 import ../rules/analysis { Analysis }
 import ../rules/evidence { Witness }
 import ../words
@@ -16,6 +17,12 @@ pub view Verdict(found: Analysis) {
       <p>{words.explanation(found)}</p>
     </div>
     if found.verdict is :singular(witness) { <Evidence found={found} witness={witness}/> }
+    for notice in advice.notices(found) {
+      <p class="notice" class.warning={notice.is_warning}>
+        <Icon name={if notice.is_warning { icons.triangle_alert } else { icons.info }}/>
+        {notice.text}
+      </p>
+    }
   </section>
 }
 

@@ -1,0 +1,98 @@
+// What the page says about each thing that's wrong with a file.
+import ./rules/analysis { Analysis }
+import ./rules/cells { Cell, Entry }
+import ./rules/findings { Finding }
+import ./rules/listing { Note }
+
+const max_entries_named = 4
+
+pub fn position(found: Analysis, cell: Cell) -> Text {
+  "({found.name(cell.row)}, {found.name(cell.column)})"
+}
+
+pub fn describe(found: Analysis, finding: Finding) -> Text {
+  cell = found.matrix.cells[finding.cell]
+  value = cell.value.written()
+  listed = name_entries(finding.entries)
+  match finding.kind {
+    :not_finite if cell.copies > 1 => "{listed} add up to {value}, which counts as a nonzero here."
+    :not_finite => "The value is {value}. It counts as a nonzero here."
+    :false_symmetry => contradiction(found, cell, finding.partner)
+    :canceled => "{listed} add up to 0, so this links nothing."
+    :duplicate if cell.value == :present => "It's listed {listed}."
+    :duplicate => "{listed} are added up to {value}."
+    :explicit_zero if cell.is_nonzero() => "There's a zero among {listed}."
+    :explicit_zero => "A zero is stored here, and links nothing."
+    :stored_twice => "Its mirror image is stored too. A reader that mirrors each would double them."
+    :above_diagonal => "Only the lower triangle should be stored. It's mirrored all the same."
+  }
+}
+
+fn name_entries(entries: [Entry]) -> Text {
+  var parts = entries.first_items(max_entries_named).map(name_entry)
+  if entries.size > parts.size { parts.push("{entries.size - parts.size} more") }
+  last = parts.pop() else return ""
+  if parts.is_empty() { last } else { "{parts.join(", ")} and {last}" }
+}
+
+fn name_entry(entry: Entry) -> Text {
+  if entry.value == :present { return "on line {entry.line}" }
+  "{entry.value.written()} on line {entry.line}"
+}
+
+fn contradiction(found: Analysis, cell: Cell, partner: Size?) -> Text {
+  value = cell.value.written()
+  if cell.is_diagonal() {
+    required = if found.claimed == :skew { "zero" } else { "real" }
+    return "It's {value}, but a {found.claimed.word} matrix's diagonal is {required}."
+  }
+
+  index = partner
+    else return "The file stores both triangles, but has nothing opposite this. It's been mirrored."
+
+  other = found.matrix.cells[index]
+  "It's {value}, but {position(found, other)} is {other.value.written()} on line {other.line}."
+}
+
+pub data Notice { key text: Text, is_warning: Bool = true }
+
+// What someone needs to know about how the file was read, before they trust the verdict.
+pub fn notices(found: Analysis) -> List<Notice> {
+  var all = found.notes.map(note => explain(found, note))
+  claim_is_false = "The claim that it's {found.claimed.word} is false"
+  if found.claimed != :general and not found.matrix.is_square() {
+    all.push(Notice { text: "{claim_is_false}, since it isn't square. Nothing was mirrored." })
+  }
+
+  places = found.count_of(:false_symmetry)
+  if places > 0 {
+    mirrored = found.matrix.cells.count(cell => cell.is_mirrored)
+    added = mirrored.with_noun("mirrored entry", "mirrored entries")
+    effect = if mirrored > 0 { " The verdict includes {added}." } else { "" }
+    all.push(Notice { text: "{claim_is_false} in {places.with_noun("place")}.{effect}" })
+  }
+
+  all
+}
+
+fn explain(found: Analysis, note: Note) -> Notice {
+  counting = "Rows and columns count from {found.first_index}."
+  match note {
+    :wrong_count(declared) => Notice {
+      text: "The size line promises {declared.with_noun("entry", "entries")}, but the file has "
+        + "{found.entry_count.with_commas()}. Those are what was analyzed.",
+    }
+    :header_counts_from_zero => Notice {
+      text: "Matrix Market counts from 1, but this file has an index of 0. {counting}",
+    }
+    :size_from_entries => Notice {
+      text: "No size is given, so it's read as the smallest square that fits. For another, begin "
+        + "with a line of the numbers of rows, columns and entries. {counting}",
+      is_warning: false,
+    }
+    :size_from_line(line) => Notice {
+      text: "Line {line} is read as the size, and not as an entry. {counting}",
+      is_warning: false,
+    }
+  }
+}

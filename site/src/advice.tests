@@ -1,0 +1,38 @@
+import ./rules/analysis { analyze }
+
+// `lines` are separated by slashes.
+fn analyzed(claims: Str, lines: Str) -> Analysis {
+  analyze("%%MatrixMarket matrix coordinate {claims}\n{lines.replace("/", "\n")}")
+}
+
+fn first_advice(claims: Str, lines: Str) -> Text {
+  found = analyzed(claims, lines)
+  describe(found, found.findings[0])
+}
+
+fn notice_texts(claims: Str, lines: Str) -> List<Text> {
+  notices(analyzed(claims, lines)).map(notice => notice.text)
+}
+
+test "a duplicate names its lines, up to a point" {
+  expect first_advice("pattern general", "1 1 2/1 1/1 1") == "It's listed on line 3 and on line 4."
+  expect first_advice("real general", "1 1 6{"/1 1 2".repeat(6)}")
+    == "2 on line 3, 2 on line 4, 2 on line 5, 2 on line 6 and 2 more are added up to 12."
+}
+
+test "each way of contradicting a symmetry is explained" {
+  expect first_advice("real symmetric", "2 2 2/2 1 5/1 2 6") == "It's 5, but (1, 2) is 6 on line 4."
+  expect first_advice("complex hermitian", "1 1 1/1 1 2 3")
+    == "It's 2+3i, but a hermitian matrix's diagonal is real."
+  expect first_advice("real skew-symmetric", "1 1 1/1 1 2").ends_with("diagonal is zero.")
+  expect notice_texts("real symmetric", "3 3 3/2 1 5/1 2 5/3 1 1")
+    == ["The claim that it's symmetric is false in 1 place. The verdict includes 1 mirrored entry."]
+  expect notice_texts("real symmetric", "2 1 1/2 1 5")
+    == ["The claim that it's symmetric is false, since it isn't square. Nothing was mirrored."]
+}
+
+test "a file that was cut short says so" {
+  expect notice_texts("real general", "2 2 1/1 1 1").is_empty()
+  expect notice_texts("real general", "2 2 4/1 1 1")
+    == ["The size line promises 4 entries, but the file has 1. Those are what was analyzed."]
+}

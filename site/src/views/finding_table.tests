@@ -1,0 +1,52 @@
+import test_tabs { css, open_tab, wait }
+
+import ../pages { open_with, singular }
+
+with test_tabs
+
+test "each finding is listed with its place and its lines" {
+  tab = open_with(singular)
+  expect tab.texts(css("tbody td")) == [
+    "(3, 5)",
+    "Duplicate. 7 on line 8 and 0.5 on line 13 are added up to 7.5.",
+    "8",
+    "(4, 1)",
+    "Explicit zero. A zero is stored here, and links nothing.",
+    "9",
+  ]
+}
+
+test "the findings can be narrowed to one kind, and widened again" {
+  tab = open_tab("/")
+  tab.click("Not so symmetric")
+  wait(100ms)
+  expect tab.has_text(css(".notice"), "The claim that it's symmetric is false in 3 places.")
+  expect tab.texts(css(".kinds button"))
+    == ["Not finite 1", "False symmetry 3", "In both triangles 2"]
+  tab.click("False symmetry 3")
+  expect tab.texts(css("tbody button")) == ["(3, 2)", "(3, 6)", "(5, 4)"]
+  tab.click("False symmetry 3")
+  expect tab.count(css("tbody button")) == 6
+}
+
+test "picking a finding shows its dot and its line, even in a large matrix" {
+  tab = open_with("1 1 1\n700 20 0\n900 900 1")
+  tab.click("(700, 20)")
+  expect tab.texts(css(".readout strong")) == ["Row 700, column 20"]
+  expect tab.texts(css(".row-axis span")).has("702")
+  expect tab.has_text(css(".excerpt"), "700 20 0")
+  tab.click("(700, 20)")
+  expect tab.count(css(".readout, .excerpt")) == 0
+}
+
+test "a long list is cut short, and says so, but its count is exact" {
+  tab = open_with(List.filled_by(2_001, i => "{i + 1} 1 0\n").join(""))
+  expect tab.texts(css(".kinds button")) == ["Explicit zero 2,001"]
+  expect tab.count(css("tbody button")) == 10
+  expect tab.has_text(css(".details"), "the first 2,000 of each kind")
+}
+
+test "a clean file has a sentence in place of the table" {
+  tab = open_with("1 1 5")
+  expect tab.has_text(css(".details"), "No entry is a duplicate") and tab.count(css("table")) == 0
+}
