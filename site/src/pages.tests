@@ -34,6 +34,7 @@ pub fn drop(tab: BrowserTab, name: Str, contents: [u8]) {
 
 pub fn open_with(text: Str) -> BrowserTab {
   tab = open_tab("/")
+  tab.set_frame_rate(10)
   drop(tab, "bug.mtx", text)
   tab
 }

@@ -11,7 +11,7 @@ import ./scene { Scene, Spot }
 const least_shaped_cell = 5.0
 const least_speck = 2.0
 
-pub fn paint(canvas: HTMLCanvasElement, found: Analysis, scene: Scene, inks: Inks) {
+pub fn paint(canvas: HTMLCanvasElement, found: Analysis, scene: Scene, inks: Inks, picked: Block?) {
   pixels = (scene.side * window.device_pixel_ratio).round().to_int_clamped(1, 4096)
   canvas.width = pixels
   canvas.height = pixels
@@ -23,6 +23,11 @@ pub fn paint(canvas: HTMLCanvasElement, found: Analysis, scene: Scene, inks: Ink
   if scene.progress > 0.0 { painter.blocks(found.ordering.blocks) }
   if found.verdict is :singular(witness) {
     painter.bands(found, witness.rows, witness.columns, inks.bad)
+  }
+
+  if picked is some(block) {
+    (rows, columns) = (found.ordering.rows_in(block), found.ordering.columns_in(block))
+    painter.bands(found, rows, columns, inks.of_group(block.group))
   }
 
   painter.dots(found)

@@ -5,6 +5,7 @@ import extra/zoomable/buttons { Buttons }
 import extra/zoomable/zoom { Zoom }
 
 import ../rules/analysis { Analysis }
+import ../rules/blocks { Block }
 import ../selection { Selection }
 import ./inks
 import ./legend { Legend }
@@ -26,6 +27,12 @@ pub view Plot(found: Analysis, is_reordered: Bool, edit selection: Selection, ed
   live scene = Scene(found.matrix, @side, @zoom, ease(@slide))
   live most_zoom = max(largest_cell / whole_cell_size(found.matrix, @side), 1.0)
   live is_zoomed = @zoom.scale > 1.0
+  live picked_block: Block? = if @selection is :block(index) {
+    found.ordering.blocks[index]
+  } else {
+    none
+  }
+
   live hovered = if @pointer is some((x, y)) { @scene.dot_near(found.dots, x, y) } else { none }
 
   fn watch(element: HTMLCanvasElement) {
@@ -37,10 +44,10 @@ pub view Plot(found: Analysis, is_reordered: Bool, edit selection: Selection, ed
   }
 
   task repaint {
-    restart on @canvas, @scene, @is_dark
+    restart on @canvas, @scene, @is_dark, @picked_block
 
     if @canvas is some(canvas) {
-      paint(canvas, found, @scene, if @is_dark { inks.dark } else { inks.light })
+      paint(canvas, found, @scene, if @is_dark { inks.dark } else { inks.light }, @picked_block)
     }
   }
 

@@ -12,7 +12,7 @@ test "the toggle moves every dot, and the axes keep the original numbers" {
   expect plotted(tab, 5) == in_file_order
   expect tab.texts(css(".row-axis span")) == ["1", "2", "3", "4", "5"]
   tab.click("Block order")
-  wait(1s)
+  wait(2s)
   expect plotted(tab, 5) == in_block_order
   expect tab.texts(css(".row-axis span")) == ["2", "4", "1", "3", "5"]
   expect tab.texts(css(".column-axis span")) == ["3", "1", "4", "2", "5"]
@@ -23,7 +23,7 @@ test "a slide can be turned back halfway, or cut short by another file" {
   tab.click("Block order")
   wait(400ms)
   tab.click("File order")
-  wait(1s)
+  wait(2s)
   expect plotted(tab, 5) == in_file_order
   tab.click("Block order")
   wait(400ms)
@@ -35,7 +35,7 @@ test "with reduced motion, the dots jump" {
   tab = open_with(singular)
   tab.set_reduced_motion(true)
   tab.click("Block order")
-  wait(50ms)
+  wait(200ms)
   expect plotted(tab, 5) == in_block_order
 }
 
@@ -75,7 +75,7 @@ test "a dot gives its original coordinates in either order" {
   point(tab, 5, 1, 3)
   expect tab.texts(card) == expected
   tab.click("Block order")
-  wait(1s)
+  wait(2s)
   point(tab, 5, 1, 3)
   expect tab.texts(card).is_empty()
   point(tab, 5, 3, 1)
@@ -99,7 +99,7 @@ test "a click holds a dot through the toggle, until a blank cell is clicked or t
   tab.pointer_down()
   tab.pointer_up()
   tab.click("Block order")
-  wait(1s)
+  wait(2s)
   expect tab.texts(card)[0] == "Row 5, column 2"
   if each(true, false) {
     point(tab, 5, 1, 5)

@@ -1,5 +1,5 @@
 // Everything that the page shows about a file, worked out in one go.
-import ./blocks { Ordering }
+import ./blocks { Block, Ordering }
 import ./cells { Cell, merge }
 import ./dots { Dot, reorder }
 import ./evidence { Verdict, is_justified }
@@ -82,3 +82,16 @@ pub fn Analysis.nonzero_count(self) -> Int { @matrix.cells.count(cell => cell.is
 
 // What the file calls this row or column.
 pub fn Analysis.name(self, index: Int) -> Int { index + @first_index }
+
+// The earlier blocks whose columns this one's rows touch, in order.
+pub fn Analysis.blocks_needed_by(self, block: Block) -> List<Size> {
+  var needed = Set<Size>()
+  for dot in @dots {
+    is_outside = block.rows.has(dot.row_place) and not block.columns.has(dot.column_place)
+    if is_outside and dot.cell.is_nonzero() {
+      needed.add(@ordering.block_of_column(dot.cell.column))
+    }
+  }
+
+  needed.keys().sorted()
+}

@@ -48,5 +48,6 @@ test "a long list is cut short, and says so, but its count is exact" {
 
 test "a clean file has a sentence in place of the table" {
   tab = open_with("1 1 5")
+  tab.click("Findings 0")
   expect tab.has_text(css(".details"), "No entry is a duplicate") and tab.count(css("table")) == 0
 }

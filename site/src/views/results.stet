@@ -6,9 +6,8 @@ import ../rules/analysis { Analysis }
 import ../selection { Selection }
 import ../session
 import ../words
-import ./excerpt { Excerpt }
-import ./finding_table { FindingTable }
-import ./verdict { Figures, Verdict }
+import ./details { Details }
+import ./verdict { Verdict }
 
 // Its vars hold indexes in `found`, so it has to be given a new key with each analysis.
 pub view Results(found: Analysis) {
@@ -27,6 +26,7 @@ pub view Results(found: Analysis) {
 
   fn pick(picked: Selection) {
     @selection.toggle(picked)
+    if @selection is :block(_) { @is_reordered = true }
     @zoom = frame(found, @selection, @is_reordered)
     if @selection != :nothing { Window.scroll_into_view("picture") }
   }
@@ -48,12 +48,6 @@ pub view Results(found: Analysis) {
       />
     </section>
     <Verdict found={found}/>
-    <section class="panel details">
-      <Figures found={found}/>
-      <FindingTable found={found} selection={@selection} on.pick={pick(value)}/>
-      if @selection is :dot(index) {
-        <Excerpt text={session.source.text} line={found.matrix.cells[index].line} margin={1}/>
-      }
-    </section>
+    <Details found={found} selection={@selection} on.pick={pick(value)}/>
   </div>
 }

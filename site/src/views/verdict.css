@@ -19,9 +19,6 @@
 }
 
 .evidence { display: flex; flex-wrap: wrap; gap: 0.75rem 1.5rem; align-items: center }
-.evidence dl { display: grid; flex: 1 1 13rem; grid-template-columns: auto 1fr; gap: 0.4rem 1rem }
-.evidence dt { color: var(--muted-foreground); white-space: nowrap }
-.evidence dd { max-height: 6.2em; overflow-y: auto; font-family: var(--mono); font-weight: 600 }
 
 .notice { display: grid; grid-template-columns: auto 1fr; gap: 0.5rem; font-size: 0.875rem }
 .notice :global(svg) { margin-top: 0.15em }

@@ -4,6 +4,7 @@ import ../advice
 import ../rules/analysis { Analysis }
 import ../rules/evidence { Witness }
 import ../words
+import ./members { Members }
 
 pub view Verdict(found: Analysis) {
   live is_solvable = found.matching.rank() == found.matrix.column_count
@@ -29,12 +30,7 @@ pub view Verdict(found: Analysis) {
 // The sets are always given in full, since they're the reason for the verdict.
 view Evidence(found: Analysis, witness: Witness) {
   <div class="evidence">
-    <dl>
-      <dt>{witness.rows.size.with_noun("row")}</dt>
-      <dd>{words.ranges(witness.rows, found.first_index)}</dd>
-      <dt>{witness.columns.size.with_noun("column")}</dt>
-      <dd>{words.ranges(witness.columns, found.first_index)}</dd>
-    </dl>
+    <Members rows={witness.rows} columns={witness.columns} first_index={found.first_index}/>
   </div>
 }
 

@@ -1,0 +1,98 @@
+import fields
+import extra/data_table
+
+import ../rules/analysis { Analysis }
+import ../rules/blocks { Block }
+import ../rules/listing { max_side }
+import ../selection { Selection }
+import ../words
+import ./members { Members }
+
+const page_size = 10
+const max_rows = 5_000
+const max_named = 5
+
+data BlockRow { index: Size, group: Size, size: Int }
+BlockRow is fields.Fields
+
+pub view BlockTable(found: Analysis, selection: Selection, on.pick: Selection) {
+  var query = data_table.Query { page_size }
+
+  live rows = rows_of(found.ordering.blocks, max_rows)
+  live columns = [
+    data_table.column("index", "Block"),
+    data_table.column("group", "Group"),
+    data_table.column("size", "Size"),
+    data_table.column("rows", "Rows", sortable: false, has_data: false),
+    data_table.column("columns", "Columns", sortable: false, has_data: false),
+    data_table.column("needs", "Needs", sortable: false, has_data: false),
+  ]
+  live table =
+    data_table.table(@rows, row => "{row.index}", @columns, @query, on.query: @query = value)
+
+  <p class="muted">"Each block needs only earlier ones, and no group needs another."</p>
+  <data_table.Table table={@table} label="Blocks" cards={false}>
+    view cell(row, field) {
+      if field == "index" {
+        <button
+          class="link row-link"
+          aria-label="Show block {row.index + 1}"
+          aria-current={selection == :block(row.index)}
+          on.click={on.pick(:block(row.index))}
+        >
+          "{row.index + 1}"
+        </button>
+      } else {
+        <BlockCell found={found} block={found.ordering.blocks[row.index]} field={field}/>
+      }
+    }
+  </data_table.Table>
+  if @rows.size > page_size { <data_table.Footer table={@table}/> }
+  if @rows.size < found.ordering.blocks.size {
+    <p class="muted">
+      "This lists {max_rows.with_commas()} blocks, choosing those that aren't square and then the largest."
+    </p>
+  }
+  if selection is :block(index) {
+    block = found.ordering.blocks[index]
+    <Members
+      rows={found.ordering.rows_in(block)}
+      columns={found.ordering.columns_in(block)}
+      first_index={found.first_index}
+    />
+  }
+}
+
+view BlockCell(found: Analysis, block: Block, field: Str) {
+  match field {
+    "group" => "{block.group + 1}"
+    "size" => {
+      "{block.rows.size.with_commas()} × {block.columns.size.with_commas()}"
+      if block.shape() != :square {
+        " " <span class="badge warning">{block.shape().label}</span>
+      }
+    }
+    "rows" => "{first_few(found.ordering.rows_in(block), found.first_index)}"
+    "columns" => "{first_few(found.ordering.columns_in(block), found.first_index)}"
+    else => "{first_few(found.blocks_needed_by(block), 1)}"
+  }
+}
+
+fn first_few(indexes: [Size], first_index: Int) -> Text {
+  named = words.ranges(indexes.first_items(max_named), first_index)
+  if indexes.size > max_named { "{named}, …" } else { named }
+}
+
+fn rows_of(blocks: [Block], limit: Size) -> List<BlockRow> {
+  var indexes = List.filled_by(blocks.size, index => index)
+  indexes.sort_by_int(index => -importance(blocks[index]))
+  indexes.first_items(limit).sorted().map(index => {
+    block = blocks[index]
+    BlockRow { index, group: block.group, size: block.rows.size + block.columns.size }
+  })
+}
+
+fn importance(block: Block) -> Int {
+  size = block.rows.size + block.columns.size
+  if block.shape() == :square { size } else { size + 2 * max_side }
+}

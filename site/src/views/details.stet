@@ -1,0 +1,46 @@
+import widgets/tabs
+
+import ../rules/analysis { Analysis }
+import ../selection { Selection }
+import ../session
+import ./block_table { BlockTable }
+import ./excerpt { Excerpt }
+import ./finding_table { FindingTable }
+import ./verdict { Figures }
+
+type Tab = findings | blocks
+
+pub view Details(found: Analysis, selection: Selection, on.pick: Selection) {
+  var tab: Tab = if found.findings.is_empty() { :blocks } else { :findings }
+
+  <section class="panel details">
+    <Figures found={found}/>
+    <tabs.Tabs
+      id="details"
+      aria-label="Details"
+      items={Tab.all}
+      selected={@tab}
+      on.select={@tab = value}
+    >
+      view label(item) {
+        match item {
+          :findings => {
+            "Findings " <span class="badge">{found.findings.size.with_commas()}</span>
+          }
+          :blocks => {
+            "Blocks " <span class="badge">{found.ordering.blocks.size.with_commas()}</span>
+          }
+        }
+      }
+    </tabs.Tabs>
+    <tabs.Panel id="details" class="stack">
+      match @tab {
+        :findings => <FindingTable found={found} selection={selection} on.pick={on.pick(value)}/>
+        :blocks => <BlockTable found={found} selection={selection} on.pick={on.pick(value)}/>
+      }
+    </tabs.Panel>
+    if selection is :dot(index) {
+      <Excerpt text={session.source.text} line={found.matrix.cells[index].line} margin={1}/>
+    }
+  </section>
+}
