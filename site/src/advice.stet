@@ -1,10 +1,11 @@
 // What the page says about each thing that's wrong with a file.
 import ./rules/analysis { Analysis }
 import ./rules/cells { Cell, Entry }
+import ./rules/evidence { Witness }
 import ./rules/findings { Finding }
 import ./rules/listing { Note }
 
-const max_entries_named = 4
+const max_named = 4
 
 pub fn position(found: Analysis, cell: Cell) -> Text {
   "({found.name(cell.row)}, {found.name(cell.column)})"
@@ -13,7 +14,7 @@ pub fn position(found: Analysis, cell: Cell) -> Text {
 pub fn describe(found: Analysis, finding: Finding) -> Text {
   cell = found.matrix.cells[finding.cell]
   value = cell.value.written()
-  listed = name_entries(finding.entries)
+  listed = name_some(finding.entries, name_entry)
   match finding.kind {
     :not_finite if cell.copies > 1 => "{listed} add up to {value}, which counts as a nonzero here."
     :not_finite => "The value is {value}. It counts as a nonzero here."
@@ -28,9 +29,9 @@ pub fn describe(found: Analysis, finding: Finding) -> Text {
   }
 }
 
-fn name_entries(entries: [Entry]) -> Text {
-  var parts = entries.first_items(max_entries_named).map(name_entry)
-  if entries.size > parts.size { parts.push("{entries.size - parts.size} more") }
+fn name_some<T>(items: [T], name: fn(T) -> Text) -> Text {
+  var parts = items.first_items(max_named).map(name)
+  if items.size > parts.size { parts.push("{items.size - parts.size} more") }
   last = parts.pop() else return ""
   if parts.is_empty() { last } else { "{parts.join(", ")} and {last}" }
 }
@@ -52,6 +53,17 @@ fn contradiction(found: Analysis, cell: Cell, partner: Size?) -> Text {
 
   other = found.matrix.cells[index]
   "It's {value}, but {position(found, other)} is {other.value.written()} on line {other.line}."
+}
+
+// Stored zeros are the likeliest reason that a solver disagrees with the verdict.
+pub fn lost_links(found: Analysis, witness: Witness) -> Text? {
+  touched = Set.of(witness.columns)
+  zeros = found.cells_in(witness.rows).filter(cell => not touched.has(cell.column))
+  if zeros.is_empty() { return none }
+
+  places = name_some(zeros, cell => position(found, cell))
+  "These rows also store {if zeros.size == 1 { "a zero" } else { "zeros" }} at {places}. "
+    + "A solver that goes by what's stored would count more columns."
 }
 
 pub data Notice { key text: Text, is_warning: Bool = true }

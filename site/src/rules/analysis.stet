@@ -95,3 +95,8 @@ pub fn Analysis.blocks_needed_by(self, block: Block) -> List<Size> {
 
   needed.keys().sorted()
 }
+
+pub fn Analysis.cells_in(self, rows: [Size]) -> List<Cell> {
+  wanted = Set.of(rows)
+  @matrix.cells.filter(cell => wanted.has(cell.row))
+}

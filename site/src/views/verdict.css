@@ -18,8 +18,6 @@
   font-size: 1.25rem;
 }
 
-.evidence { display: flex; flex-wrap: wrap; gap: 0.75rem 1.5rem; align-items: center }
-
 .notice { display: grid; grid-template-columns: auto 1fr; gap: 0.5rem; font-size: 0.875rem }
 .notice :global(svg) { margin-top: 0.15em }
 .notice:not(.warning) { color: var(--muted-foreground) }

@@ -2,9 +2,8 @@ import icons { Icon }
 
 import ../advice
 import ../rules/analysis { Analysis }
-import ../rules/evidence { Witness }
 import ../words
-import ./members { Members }
+import ./evidence { Evidence }
 
 pub view Verdict(found: Analysis) {
   live is_solvable = found.matching.rank() == found.matrix.column_count
@@ -25,13 +24,6 @@ pub view Verdict(found: Analysis) {
       </p>
     }
   </section>
-}
-
-// The sets are always given in full, since they're the reason for the verdict.
-view Evidence(found: Analysis, witness: Witness) {
-  <div class="evidence">
-    <Members rows={witness.rows} columns={witness.columns} first_index={found.first_index}/>
-  </div>
 }
 
 pub view Figures(found: Analysis) {
