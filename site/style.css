@@ -97,6 +97,8 @@ main.working { opacity: 0.35; transition: opacity 0.2s 0.15s }
   h2 { margin-bottom: 0.25rem; color: var(--bad) }
 }
 
+dialog.editor { --code-max-height: 55dvh; width: min(48rem, 100% - 2rem); max-width: none }
+
 .excerpt { overflow: hidden; border: 1px solid var(--border); border-radius: var(--radius) }
 
 .results {

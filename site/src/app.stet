@@ -4,6 +4,7 @@ import widgets/toasts
 
 import ./samples { Sample }
 import ./session
+import ./views/editor { EditButton }
 import ./views/refusal { Refusal }
 import ./views/results { Results }
 
@@ -17,6 +18,7 @@ view Page() {
         </p>
       </hgroup>
       <div class="row">
+        <EditButton/>
         <FileButton class="primary" multiple={false} on.files={open_first(value)}>
           <Icon name={icons.folder_open}/>"Open a file"
         </FileButton>

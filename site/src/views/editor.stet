@@ -1,0 +1,55 @@
+import icons { Icon }
+import extra/code_view { CodeField }
+import widgets/dialog { Dialog }
+
+import ../session { Source }
+
+// A text field that holds more than this is too slow to type in.
+const max_bytes = 300_000
+const blank = Source { name: "Pasted matrix", text: "" }
+
+pub view EditButton() {
+  var is_open = false
+  var draft = blank
+  var drafted_version: Int? = none
+
+  // The draft is kept until another file is opened, so a stray click outside doesn't lose it.
+  fn open() {
+    if @drafted_version != session.version {
+      @draft = if 0 < session.source.text.size <= max_bytes { session.source } else { blank }
+      @drafted_version = session.version
+    }
+
+    @is_open = true
+  }
+
+  <button on.click={open()}><Icon name={icons.pencil}/>"Edit or paste"</button>
+  if @is_open {
+    <Editor draft={edit @draft} on.close={@is_open = false}/>
+  }
+}
+
+view Editor(edit draft: Source, on.close) {
+  fn submit() {
+    session.open(:source(@draft))
+    on.close()
+  }
+
+  fn clear() {
+    @draft = blank
+    Window.focus("entries")
+  }
+
+  <Dialog class="editor" aria-label="Edit or paste a matrix" on.close={on.close()}>
+    <form on.submit={submit()}>
+      <h2>{@draft.name}</h2>
+      <p class="muted">"Give each entry a line, with its row, its column and its value."</p>
+      <CodeField id="entries" aria-label="Entries" autofocus value={edit @draft.text}/>
+      <footer>
+        <button type="button" class="ghost" on.click={clear()}>"Clear"</button>
+        <button type="button" on.click={on.close()}>"Close"</button>
+        <button class="primary" disabled={@draft.text.is_blank()}>"Analyze"</button>
+      </footer>
+    </form>
+  </Dialog>
+}

@@ -1,0 +1,40 @@
+import test_tabs { css, role, wait }
+
+import ../pages { drop, open_with, singular }
+
+with test_tabs
+
+test "giving the zero a value mends the matrix" {
+  tab = open_with(singular)
+  tab.click("Edit or paste")
+  expect tab.value("Entries") == singular
+  tab.type("Entries", singular.replace("4 1 0", "4 1 1"))
+  tab.click("Analyze")
+  wait(100ms)
+  expect tab.texts(css("h2")) == ["bug.mtx", "Structurally nonsingular"]
+}
+
+test "a matrix can be pasted in place of a file that was refused" {
+  tab = open_with("1 1 one")
+  tab.click("Edit or paste")
+  tab.click("Clear")
+  expect tab.is_disabled("Analyze")
+  tab.paste("Entries", "(1,1) 2\n(2,1) 3")
+  tab.click("Analyze")
+  wait(100ms)
+  expect tab.texts(css("h2")) == ["Pasted matrix", "Structurally singular"]
+}
+
+test "a draft outlasts its dialog, but not its file" {
+  tab = open_with(singular)
+  tab.click("Edit or paste")
+  tab.type("Entries", "1 1")
+  tab.click("Close")
+  expect tab.count(role(:dialog)) == 0 and tab.is_visible("Structurally singular")
+  tab.click("Edit or paste")
+  expect tab.value("Entries") == "1 1"
+  tab.click("Close")
+  drop(tab, "next.txt", "1 1 5")
+  tab.click("Edit or paste")
+  expect tab.value("Entries") == "1 1 5"
+}
