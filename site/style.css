@@ -48,16 +48,32 @@ h1, h2, h3, p, dl, dd, figure { margin: 0 }
   h1 svg { color: var(--primary-text) }
 }
 
+.choices {
+  display: flex;
+  flex-wrap: wrap;
+  gap: 0.25rem 1rem;
+  justify-content: space-between;
+  margin-block: 0.4rem 0.6rem;
+}
+
+.read-as {
+  display: flex;
+  gap: 0.5rem;
+  align-items: center;
+  color: var(--muted-foreground);
+  font-weight: 400;
+  white-space: nowrap;
+}
+
 .samples {
   display: flex;
   gap: 0.4rem;
   align-items: center;
-  margin-block: 0.4rem 0.6rem;
   padding-block: 0.25rem;
   overflow-x: auto;
   white-space: nowrap;
 
-  button { flex: none; border-radius: 999px }
+  button { flex: none; border: 1px solid var(--border); border-radius: 999px; background: var(--paper) }
   [aria-pressed="true"] { border-color: var(--primary); color: var(--primary-text) }
 }
 

@@ -2,6 +2,7 @@ import icons { Icon }
 import uploads { DropZone, FileButton }
 import widgets/toasts
 
+import ./rules/symmetry { Symmetry }
 import ./samples { Sample }
 import ./session
 import ./views/editor { EditButton }
@@ -24,7 +25,10 @@ view Page() {
         </FileButton>
       </div>
     </header>
-    <Samples/>
+    <div class="choices">
+      <Samples/>
+      if session.outcome is :analyzed(found) { <ReadAs claimed={found.claimed}/> }
+    </div>
     <main class.working={session.open.running}>
       match session.outcome {
         :analyzed(found) => <Results key={session.version} found={found}/>
@@ -51,6 +55,18 @@ view Samples() {
       </button>
     }
   </nav>
+}
+
+view ReadAs(claimed: Symmetry) {
+  <label class="read-as">
+    "Read as"
+    <select
+      value={claimed}
+      on.change={session.open(:source(session.Source { ..session.source, read_as: value }))}
+    >
+      for symmetry in Symmetry.all { <option value={symmetry.name}>{symmetry.word}</option> }
+    </select>
+  </label>
 }
 
 fn open_first(files: [File]) {

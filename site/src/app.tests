@@ -63,3 +63,21 @@ test "a choice that's made during an analysis replaces it" {
   expect tab.texts(css("h2")) == ["survey.txt", "More equations than unknowns"]
   expect not tab.is_visible("Analyzing…")
 }
+
+test "a claim of symmetry can be tried on a file that makes none, and ends with that file" {
+  tab = open_with("1 2 5\n2 1 6")
+  expect tab.value("Read as") == "general" and tab.count(css(".notice.warning")) == 0
+  tab.type("Read as", "symmetric")
+  wait(100ms)
+  expect tab.texts(css(".notice.warning")) == ["The claim that it's symmetric is false in 1 place."]
+  drop(tab, "next.txt", "2 1 6")
+  expect tab.value("Read as") == "general" and tab.is_visible("Structurally singular")
+}
+
+test "a file's own claim can be set aside" {
+  tab = open_with("%%MatrixMarket matrix coordinate real symmetric\n2 2 1\n2 1 5")
+  expect tab.value("Read as") == "symmetric" and tab.is_visible("Structurally nonsingular")
+  tab.type("Read as", "general")
+  wait(100ms)
+  expect tab.is_visible("Structurally singular")
+}

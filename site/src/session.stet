@@ -3,11 +3,13 @@ import worker
 
 import ./rules/analysis { Analysis, analyze }
 import ./rules/header { ReadError }
+import ./rules/symmetry { Symmetry }
 import ./samples { Sample }
 
 const max_megabytes = 64
 
-pub data Source { name: Text, text: Text }
+// `read_as` is a symmetry that someone has chosen in place of the file's own.
+pub data Source { name: Text, text: Text, read_as: Symmetry? = none }
 pub type Outcome = analyzed(Analysis) | refused(ReadError)
 pub type Request = file(File) | source(Source)
 
@@ -46,7 +48,7 @@ fn show(next: Source, take result: Outcome) {
 }
 
 fn examine(given: Source) -> Outcome {
-  :analyzed(analyze(given.text) catch error { return :refused(error) })
+  :analyzed(analyze(given.text, given.read_as) catch error { return :refused(error) })
 }
 
 fn read_file(file: File) -> Text {
