@@ -2,8 +2,10 @@ import icons { Icon }
 
 import ../advice
 import ../rules/analysis { Analysis }
+import ../session
 import ../words
 import ./evidence { Evidence }
+import ./export_buttons { ExportButtons }
 
 pub view Verdict(found: Analysis) {
   live is_solvable = found.matching.rank() == found.matrix.column_count
@@ -23,6 +25,7 @@ pub view Verdict(found: Analysis) {
         {notice.text}
       </p>
     }
+    <ExportButtons found={found} file_name={session.source.name}/>
   </section>
 }
 

@@ -1,0 +1,80 @@
+// What can be taken away from the page: a reply to the bug report, and the reordered matrix.
+import ./advice
+import ./rules/analysis { Analysis }
+import ./rules/header { Field }
+import ./rules/value { Value, write_number }
+import ./words
+
+const max_findings_of_a_kind = 5
+
+// It's Markdown, for an issue tracker.
+pub fn report(found: Analysis) -> Text {
+  var lines: List<Text> = ["**{words.headline(found)}.** {words.explanation(found)}", ""]
+  if found.verdict is :singular(witness) {
+    lines.push("- The rows: {words.ranges(witness.rows, found.first_index)}")
+    lines.push("- Their columns: {words.ranges(witness.columns, found.first_index)}")
+    if advice.lost_links(found, witness) is some(hint) { lines.push("- {hint}") }
+  }
+
+  blocks = found.ordering.blocks.size.with_noun("block")
+  groups = found.ordering.group_count.with_noun("independent group")
+  lines.push(
+    "- {words.summary(found)}, read as {found.claimed.word}, counting from {found.first_index}"
+  )
+  lines.push("- Structural rank {found.matching.rank().with_commas()}, with {blocks} in {groups}")
+  for notice in advice.notices(found) {
+    if notice.is_warning { lines.push("- {notice.text}") }
+  }
+
+  (lines + finding_lines(found)).join("\n")
+}
+
+fn finding_lines(found: Analysis) -> List<Text> {
+  var lines = List<Text>()
+  for alike in found.findings.chunks_by(finding => finding.kind) {
+    lines.append(["", "**{alike[0].kind.label}: {alike.size.with_commas()}**"])
+    for finding in alike.first_items(max_findings_of_a_kind) {
+      position = advice.position(found, found.matrix.cells[finding.cell])
+      lines.push("- {position}: {advice.describe(found, finding)}")
+    }
+
+    left_out = alike.size - max_findings_of_a_kind
+    if left_out > 0 { lines.push("- and {left_out.with_commas()} more") }
+  }
+
+  lines
+}
+
+// A Matrix Market file with a line for each dot. Its comments say where each row and column was.
+pub fn reordered_file(found: Analysis) -> Text {
+  field = if found.field == :integer { Field.real } else { found.field }
+  var text = "%%MatrixMarket matrix coordinate {field.name} general\n"
+  text.add("% In block order, with duplicates added up and any symmetry expanded.\n")
+  text.add(order_comment("rows", found.ordering.rows.original_at, found.first_index))
+  text.add(order_comment("columns", found.ordering.columns.original_at, found.first_index))
+  text.add("{found.matrix.row_count} {found.matrix.column_count} {found.dots.size}\n")
+  for dot in found.dots {
+    text.add("{dot.row_place + 1} {dot.column_place + 1}{value_words(dot.cell.value, field)}\n")
+  }
+
+  text
+}
+
+// The format limits the length of a line, so a long order takes several.
+fn order_comment(side: Str, originals: [Size], first_index: Int) -> Text {
+  var text = ""
+  for chunk in originals.chunks(12) {
+    text.add("% Original {side}: {chunk.map(index => "{index + first_index}").join(" ")}\n")
+  }
+
+  text
+}
+
+fn value_words(value: Value, field: Field) -> Text {
+  :number(real, imaginary) = value else return ""
+  if field == :complex {
+    " {write_number(real)} {write_number(imaginary)}"
+  } else {
+    " {write_number(real)}"
+  }
+}

@@ -1,0 +1,34 @@
+import test_tabs
+
+import ../pages { open_with, singular }
+
+with test_tabs
+
+test "the report has the verdict, its evidence and the findings" {
+  tab = open_with(singular)
+  tab.click("Copy a report")
+  expect tab.copied() == """
+    **Structurally singular.** 2 rows touch only 1 column. Whatever the nonzero values are, there's no unique solution.
+
+    - The rows: 2, 4
+    - Their columns: 3
+    - These rows also store a zero at (4, 1). A solver that goes by what's stored would count more columns.
+    - 5 × 5 · real · 11 entries listed, read as general, counting from 1
+    - Structural rank 4, with 3 blocks in 2 independent groups
+
+    **Duplicate: 1**
+    - (3, 5): 7 on line 8 and 0.5 on line 13 are added up to 7.5.
+
+    **Explicit zero: 1**
+    - (4, 1): A zero is stored here, and links nothing.
+    """
+}
+
+test "the download is the matrix in block order, with its original numbering" {
+  tab = open_with(singular)
+  tab.click("Download in block order")
+  expect tab.downloads().map(file => file.name) == ["bug-blocks.mtx"]
+  expect tab.downloads()[0].text().lines()[2..].join("/")
+    == "% Original rows: 2 4 1 3 5/% Original columns: 3 1 4 2 5/5 5 10/"
+      + "3 2 2/3 1 3/3 3 4/1 1 5/4 4 6/4 5 7.5/2 2 0/2 1 8/5 4 9/5 5 10"
+}
