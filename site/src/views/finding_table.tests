@@ -1,6 +1,6 @@
 import test_tabs { css, open_tab, wait }
 
-import ../pages { open_with, singular }
+import ../pages { open_with, plotted, singular }
 
 with test_tabs
 
@@ -50,4 +50,12 @@ test "a clean file has a sentence in place of the table" {
   tab = open_with("1 1 5")
   tab.click("Findings 0")
   expect tab.has_text(css(".details"), "No entry is a duplicate") and tab.count(css("table")) == 0
+}
+
+test "picking a finding leaves a small matrix wholly in view" {
+  tab = open_with(singular)
+  before = plotted(tab, 5)
+  tab.click("(4, 1)")
+  expect tab.texts(css(".column-axis span")) == ["1", "2", "3", "4", "5"]
+  expect plotted(tab, 5) == before
 }
