@@ -128,7 +128,9 @@ dialog.editor { --code-max-height: 55dvh; width: min(48rem, 100% - 2rem); max-wi
     grid-template:
       "picture verdict" auto
       "picture details" 1fr
-      / clamp(30rem, 100dvh - 14.5rem, 56%) minmax(0, 1fr);
+      / clamp(30rem, 100dvh - 13.5rem, 56%) minmax(0, 1fr);
+
+    .picture { position: sticky; top: 0.5rem }
   }
 }
 
@@ -143,5 +145,17 @@ dialog.editor { --code-max-height: 55dvh; width: min(48rem, 100% - 2rem); max-wi
 }
 
 .verdict { grid-area: verdict }
-.details { display: grid; grid-area: details; grid-template-columns: minmax(0, 1fr); gap: 0.75rem }
-.details .row-link { font-family: var(--mono); white-space: nowrap }
+
+.details {
+  display: grid;
+  grid-area: details;
+  grid-template-columns: minmax(0, 1fr);
+  gap: 0.75rem;
+
+  .stack { --gap: 0.5rem }
+  th { background: var(--paper) }
+  tr:not(:hover, :has([aria-current="true"])) { --row-background: var(--paper) }
+  td { height: auto; padding-block: 0.4rem }
+  .row-link { color: var(--primary-text); font-family: var(--mono); white-space: nowrap }
+  .shape { display: block; color: var(--doubtful) }
+}

@@ -81,3 +81,16 @@ test "a file's own claim can be set aside" {
   wait(100ms)
   expect tab.is_visible("Structurally singular")
 }
+
+test "the page fits a phone" {
+  tab = open_with(singular)
+  tab.resize(360, 700)
+  expect not tab.overflows_horizontally(css("html"))
+  tab.click("Blocks 3")
+  expect not tab.overflows_horizontally(css("html"))
+}
+
+test "nothing that's done at random makes the page panic" {
+  set_time_limit(120s)
+  open_with(singular).run_random_steps(60)
+}

@@ -42,11 +42,12 @@ fn shortage(witness: Witness, spare_rows: Int) -> Text {
   "{rows} {columns}{shape}. Whatever the nonzero values are, there's no unique solution."
 }
 
-// Sorted rows or columns, as the file numbers them: "1–4, 7, 8".
-pub fn ranges(indexes: [Size], first_index: Int) -> Text {
+// Sorted rows or columns, as the file numbers them: "1–4, 7, 8". It stops after `most_runs`.
+pub fn ranges(indexes: [Size], first_index: Int, most_runs: Size? = none) -> Text {
   if indexes.is_empty() { return "none" }
   var parts = List<Text>(), start = 0
   for i, index in indexes {
+    if parts.size == most_runs { return "{parts.join(", ")}, …" }
     if indexes.get(i + 1) == index + 1 { continue }
     (from, to) = (indexes[start] + first_index, index + first_index)
     parts.push(match to - from {

@@ -30,7 +30,8 @@ pub fn frame(found: Analysis, selection: Selection, is_reordered: Bool) -> Zoom 
 
   (height, width) = (found.matrix.row_count, found.matrix.column_count)
   in_view = max(3 * max(rows.size, columns.size), least_cells_in_view)
-  var close = Zoom(F64(max(height, width)) / F64(in_view), middle(columns, width), middle(rows, height))
+  var close =
+    Zoom(F64(max(height, width)) / F64(in_view), middle(columns, width), middle(rows, height))
 
   // A motion that goes nowhere pulls the matrix's edges back to the frame's, whatever its size.
   (across, down) = extents(found.matrix, 1000.0)

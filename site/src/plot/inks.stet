@@ -1,4 +1,6 @@
 // The canvas's colors. The legend shows the same ones, from style.css.
+import ../rules/blocks { Block }
+
 pub data Inks { sheet: Text, grid: Text, bad: Text, doubtful: Text, groups: List<Text> }
 
 pub const light = Inks {
@@ -18,3 +20,7 @@ pub const dark = Inks {
 }
 
 pub fn Inks.of_group(self, group: Size) -> Str { @groups[group % @groups.size] }
+
+pub fn Inks.of_block(self, block: Block) -> Str {
+  if block.shape() == :square { @of_group(block.group) } else { @doubtful }
+}

@@ -1,12 +1,12 @@
 import ../rules/analysis { Analysis }
 
 // It lists only the marks that this matrix has.
-pub view Legend(found: Analysis) {
+pub view Legend(found: Analysis, shows_shapes: Bool) {
   <ul class="legend" aria-label="Legend">
     <li>
-      <i></i>if found.ordering.group_count > 1 { "Nonzero, colored by group" } else { "Nonzero" }
+      <i></i>if found.ordering.group_count > 1 { "Nonzero, by group" } else { "Nonzero" }
     </li>
-    <li><i class="matched"></i>"Matched"</li>
+    if shows_shapes { <li><i class="matched"></i>"Matched"</li> }
     if found.matrix.cells.any(cell => cell.is_mirrored) {
       <li><i class="mirrored"></i>"Mirrored"</li>
     }

@@ -7,8 +7,6 @@ import ../rules/blocks { Block }
 import ./inks { Inks }
 import ./scene { Scene, Spot }
 
-// In a cell that's smaller than this, a dot is just a speck, with no shape of its own.
-const least_shaped_cell = 5.0
 const least_speck = 2.0
 
 pub fn paint(canvas: HTMLCanvasElement, found: Analysis, scene: Scene, inks: Inks, picked: Block?) {
@@ -27,7 +25,7 @@ pub fn paint(canvas: HTMLCanvasElement, found: Analysis, scene: Scene, inks: Ink
 
   if picked is some(block) {
     (rows, columns) = (found.ordering.rows_in(block), found.ordering.columns_in(block))
-    painter.bands(found, rows, columns, inks.of_group(block.group))
+    painter.bands(found, rows, columns, inks.of_block(block))
   }
 
   painter.dots(found)
@@ -60,9 +58,9 @@ fn Painter.blocks(self, blocks: [Block]) {
   strength = @scene.progress.powi(4)
   var group_start = 0
   for index, block in blocks {
-    color = @inks.of_group(block.group)
-    @box(block, block, if block.shape() == :square { color } else { @inks.doubtful }, strength)
+    @box(block, block, @inks.of_block(block), strength)
     if blocks.get(index + 1)?.group == block.group { continue }
+    color = @inks.of_group(block.group)
     if group_start < index { @box(blocks[group_start], block, color, 0.3 * strength) }
     group_start = index + 1
   }
@@ -121,7 +119,7 @@ fn Painter.dot(self, found: Analysis, spot: Spot, color: Str) {
   @pen.fill_style = color
   if cell.value.is_zero() {
     @ring(spot, @radius() * 0.85, @inks.doubtful)
-  } else if @scene.cell_size < least_shaped_cell or found.is_pivot(cell) {
+  } else if not @scene.shows_shapes() or found.is_pivot(cell) {
     @pen.fill_rect(spot.x - @radius(), spot.y - @radius(), 2.0 * @radius(), 2.0 * @radius())
   } else {
     @pen.begin_path()

@@ -30,6 +30,9 @@ pub fn extents(matrix: Matrix, side: F64) -> (Extent, Extent) {
   (Extent(side, F64(matrix.column_count) * size), Extent(side, F64(matrix.row_count) * size))
 }
 
+// In a smaller cell, a dot is just a speck.
+pub fn Scene.shows_shapes(self) -> Bool { @cell_size >= 5.0 }
+
 // These give the near edge of a place.
 pub fn Scene.x_at(self, place: Int) -> F64 { @left + F64(place) * @cell_size }
 

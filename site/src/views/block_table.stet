@@ -10,7 +10,6 @@ import ./members { Members }
 
 const page_size = 10
 const max_rows = 5_000
-const max_named = 5
 
 data BlockRow { index: Size, group: Size, size: Int }
 BlockRow is fields.Fields
@@ -69,7 +68,7 @@ view BlockCell(found: Analysis, block: Block, field: Str) {
     "size" => {
       "{block.rows.size.with_commas()} × {block.columns.size.with_commas()}"
       if block.shape() != :square {
-        " " <span class="badge warning">{block.shape().label}</span>
+        " " <small class="shape">{block.shape().label}</small>
       }
     }
     "rows" => "{first_few(found.ordering.rows_in(block), found.first_index)}"
@@ -79,8 +78,7 @@ view BlockCell(found: Analysis, block: Block, field: Str) {
 }
 
 fn first_few(indexes: [Size], first_index: Int) -> Text {
-  named = words.ranges(indexes.first_items(max_named), first_index)
-  if indexes.size > max_named { "{named}, …" } else { named }
+  words.ranges(indexes, first_index, most_runs: 4)
 }
 
 fn rows_of(blocks: [Block], limit: Size) -> List<BlockRow> {

@@ -17,7 +17,7 @@ test "picking a block shows it in block order, and names all of its members" wit
   ring = List.filled_by(8, i => "{2 * i + 1} {i + 1} 1\n{2 * i + 1} {(i + 1) % 8 + 1} 1\n")
   tab = open_with(ring.join(""))
   tab.click("Blocks 15")
-  expect tab.is_visible("1, 3, 5, 7, 9, …")
+  expect tab.is_visible("1, 3, 5, 7, …")
   tab.click("Show block 1")
   wait(2s)
   expect tab.texts(css(".segmented [aria-pressed=true]")) == ["Block order"]

@@ -22,7 +22,14 @@
 .notice :global(svg) { margin-top: 0.15em }
 .notice:not(.warning) { color: var(--muted-foreground) }
 
-.figures { display: flex; flex-wrap: wrap; gap: 0.5rem 1.5rem; justify-content: space-between }
+.figures {
+  display: grid;
+  grid-template-columns: repeat(4, auto);
+  gap: 0.5rem 1rem;
+
+  @media (width < 34rem) { grid-template-columns: 1fr 1fr }
+}
+
 .figures dt { color: var(--muted-foreground); font-size: 0.8rem }
 .figures dd { font-size: 1.4rem; font-weight: 600; font-variant-numeric: tabular-nums }
 .figures small { color: var(--muted-foreground); font-size: 0.85rem; font-weight: 400 }
