@@ -1,6 +1,6 @@
 // Everything that the page shows about a file, worked out in one go.
 import ./blocks { Block, Ordering }
-import ./cells { Cell, merge }
+import ./cells { Cell, has_no_repeats, merge }
 import ./dots { Dot, reorder }
 import ./evidence { Verdict, is_justified }
 import ./findings { Finding, Kind, check_entries, check_symmetry }
@@ -26,8 +26,13 @@ pub type Analysis {
   pub readonly dots: List<Dot>,
 }
   claim is_justified(@matrix, @verdict)
+  claim has_no_repeats(@matrix.cells)
   claim @dots.size == @matrix.cells.size
   claim every i, dot in @dots { identical(dot.cell, @matrix.cells[i]) }
+  claim every dot in @dots {
+    @ordering.rows.original_at.get(dot.row_place) == dot.cell.row
+      and @ordering.columns.original_at.get(dot.column_place) == dot.cell.column
+  }
 
 // `read_as` takes the place of the symmetry that the file claims.
 pub fn analyze(text: Str, read_as: Symmetry? = none) -> Analysis fails ReadError {

@@ -13,7 +13,11 @@ pub data Cell {
   is_mirrored: Bool = false,
 }
 
-pub fn Cell.is_nonzero(self) -> Bool { not @value.is_zero() }
+pub fn Cell.is_nonzero(self) -> Bool {
+  claim result == (@value != :number(0.0, 0.0))
+
+  not @value.is_zero()
+}
 
 pub fn Cell.is_diagonal(self) -> Bool { @row == @column }
 
@@ -28,6 +32,14 @@ pub spec fn is_in_order(cells: [Cell]) -> Bool {
   every later in 0..cells.size {
     every earlier in 0..later {
       cells[earlier].is_before(cells[later].row, cells[later].column)
+    }
+  }
+}
+
+pub spec fn has_no_repeats(cells: [Cell]) -> Bool {
+  every later in 0..cells.size {
+    every earlier in 0..later {
+      cells[earlier].row != cells[later].row or cells[earlier].column != cells[later].column
     }
   }
 }

@@ -1,5 +1,5 @@
 // A file that claims a symmetry stores one triangle, and leaves its reader to fill in the other.
-import ./cells { Cell, find, is_in_order }
+import ./cells { Cell, find, has_no_repeats, is_in_order }
 import ./value { Value }
 
 // `word` is how a Matrix Market header spells it.
@@ -30,6 +30,14 @@ pub fn expand(stored: [Cell], symmetry: Symmetry) -> List<Cell> {
   claim every i in stored.size..result.size { result[i].row != result[i].column }
   claim every i in stored.size..result.size {
     every cell in stored { cell.row != result[i].row or cell.column != result[i].column }
+  }
+
+  // No position is counted twice, and all that's added is opposite something stored.
+  claim has_no_repeats(result)
+  claim every i in stored.size..result.size {
+    any cell in stored {
+      cell.row == result[i].column and cell.column == result[i].row
+    }
   }
 
   // Every stored cell ends up with a partner, unless there's no symmetry.
