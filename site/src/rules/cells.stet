@@ -56,8 +56,14 @@ pub fn merge(entries: [Entry]) -> List<Cell> {
     any entry in entries { cell.is_at(entry.row, entry.column) }
   }
 
+  sorted = entries.sorted_by(entry => (entry.row, entry.column))
   var cells = List<Cell>()
-  for entry in entries.sorted_by(entry => (entry.row, entry.column)) {
+  for i, entry in sorted {
+    invariant is_in_order(cells)
+    invariant if cells.last() is some(last) {
+      i > 0 and last.is_at(sorted[i - 1].row, sorted[i - 1].column)
+    }
+
     if edit cells.last() is some(cell) and cell.is_at(entry.row, entry.column) {
       cell.value = cell.value.plus(entry.value)
       cell.copies += 1

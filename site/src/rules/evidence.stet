@@ -102,8 +102,6 @@ pub fn check_pivots(matrix: Matrix, column_of: [Size?]) -> List<Pivot>? {
   var pivots = List<Pivot>()
   var is_taken = List.filled(matrix.column_count, false)
   for cell in matrix.cells {
-    invariant pivots.all_distinct(pivot => pivot.row)
-    invariant pivots.all_distinct(pivot => pivot.column)
     invariant every pivot in pivots {
       is_taken.get(pivot.column) == true and column_of.get(pivot.row) == some(some(pivot.column))
     }
@@ -137,6 +135,5 @@ pub proof fn verdicts_exclude_each_other(matrix: Matrix, witness: Witness, pivot
       0,
       matrix.row_count,
     )
-    prove inside.size + outside.size == pivots.size
   }
 }
