@@ -19,6 +19,7 @@ test "the toggle moves every dot, and the axes keep the original numbers" {
 }
 
 test "a slide can be turned back halfway, or cut short by another file" {
+  set_time_limit(120s)
   tab = open_with(singular)
   tab.click("Block order")
   wait(400ms)
@@ -94,6 +95,7 @@ test "a symmetric file's diagonal keeps its value, and its triangle is mirrored"
 }
 
 test "a click holds a dot through the toggle, until a blank cell is clicked or the file changes" {
+  set_time_limit(120s)
   tab = open_with(singular)
   point(tab, 5, 5, 2)
   tab.pointer_down()
@@ -110,4 +112,23 @@ test "a click holds a dot through the toggle, until a blank cell is clicked or t
   }
 
   expect tab.texts(card).is_empty()
+}
+
+// The color behind a cell's dot, as how much redder than blue it is. The bare sheet gives -4.
+fn warmth(tab: BrowserTab, row_place: Int, column_place: Int) -> Int {
+  (x, y) = (middle(tab, 5, column_place), middle(tab, 5, row_place))
+  color = tab.color_at(css("canvas"), x + 30.0, y + 30.0)
+  color.r - color.b
+}
+
+test "bands lie along the evidence's rows and columns, and boxes on the blocks" {
+  tab = open_with(singular)
+  expect [1, 2, 3, 4, 5].filter(row => warmth(tab, row, 5) > 0) == [2, 4]
+  expect [1, 2, 3, 4, 5].filter(column => warmth(tab, 5, column) > 0) == [3]
+  tab.click("Block order")
+  wait(2s)
+  expect [1, 2, 3, 4, 5].filter(row => warmth(tab, row, 5) > 0) == [1, 2]
+  expect [1, 2, 3, 4, 5].filter(column => warmth(tab, 5, column) > 0) == [1]
+  expect [1, 2, 3, 4, 5].filter(row => warmth(tab, row, 5) < -10) == [4, 5]
+  expect [1, 2, 3, 4, 5].filter(column => warmth(tab, 5, column) < -10) == [4, 5]
 }

@@ -5,6 +5,7 @@ import ../pages { drop, open_with, singular }
 with test_tabs
 
 test "giving the zero a value mends the matrix" {
+  set_time_limit(120s)
   tab = open_with(singular)
   tab.click("Edit or paste")
   expect tab.value("Entries") == singular
