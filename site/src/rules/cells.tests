@@ -21,3 +21,12 @@ test "each position has the sum of its entries" (triples: List<(Index, Index, i8
     }
   }
 }
+
+test "duplicates are added in the file's order, even where that rounds one away" {
+  parts = [1e17, 1.0, -1e17, 0.5].list()
+  cells = merge(List.filled_by(8, i => {
+    Entry { row: 1 - i % 2, column: 0, value: :number(parts[i / 2], parts[3 - i / 2]), line: i + 1 }
+  }))
+
+  expect cells.map(cell => cell.value.written()) == ["0.5", "0.5"]
+}

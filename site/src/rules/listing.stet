@@ -1,5 +1,5 @@
 // Reads a Matrix Market file, or a bare list with a row, a column and a value on each line.
-import ./cells { Entry }
+import ./cells { Entry, is_in_file_order }
 import ./header { Field, Header, ReadError, is_header, quoted, read_header }
 import ./symmetry { Symmetry }
 import ./value { Value, read_number }
@@ -27,10 +27,25 @@ pub data Listing {
   notes: List<Note> = [],
 }
 
+// No line gave two entries, and every entry is inside the matrix.
+pub spec fn is_sound(listing: Listing) -> Bool {
+  is_in_file_order(listing.entries) and every entry in listing.entries {
+    entry.row < listing.row_count and entry.column < listing.column_count
+  }
+}
+
 type Line { number: Size, text: Str }
 type SizeLine { row_count: Int, column_count: Int, entry_count: Int }
 
+spec fn are_in_order(lines: [Line]) -> Bool {
+  every later in 0..lines.size {
+    every earlier in 0..later { lines[earlier].number < lines[later].number }
+  }
+}
+
 pub fn read_listing(text: Str, entry_limit: Size = max_entries) -> Listing fails ReadError {
+  claim if succeeds { is_sound(result) }
+
   var header: Header? = none, lines = List<Line>()
   for index, whole in text.lines() {
     line = whole.trim()
@@ -51,6 +66,9 @@ pub fn read_listing(text: Str, entry_limit: Size = max_entries) -> Listing fails
 }
 
 fn read_market(header: Header, lines: [Line]) -> Listing {
+  proved require are_in_order(lines)
+  claim if succeeds { is_sound(result) }
+
   first = lines.first() else fail ReadError { line: none, message: "The file ends at its header." }
   size = read_size(first) else fail error_at(
     first.number,
@@ -67,6 +85,9 @@ fn read_market(header: Header, lines: [Line]) -> Listing {
 }
 
 fn read_bare(all_lines: [Line]) -> Listing {
+  proved require are_in_order(all_lines)
+  claim if succeeds { is_sound(result) }
+
   has_titles = all_lines.first() is some(top) and not top.text.bytes.any(byte => byte.is_digit())
   lines = all_lines[Int(has_titles)..]
   last = lines.last() else fail ReadError { line: none, message: "There are no entries in it." }
@@ -105,6 +126,9 @@ fn first_index_of(entries: [Entry]) -> Size {
 
 // Checks that the entries fit, and renumbers them from 0.
 fn with_size(take entries: List<Entry>, size: SizeLine, size_line: Size?) -> Listing {
+  proved require is_in_file_order(entries)
+  claim if succeeds { is_sound(result) }
+
   SizeLine { row_count, column_count, .. } = size
   if not (1 <= row_count <= max_side and 1 <= column_count <= max_side) {
     message = "A matrix here can have from 1 to {max_side.with_commas()} rows and columns."
@@ -144,6 +168,8 @@ fn read_size(line: Line) -> SizeLine? {
 }
 
 fn read_entry(line: Line, field: Field) -> Entry {
+  claim if succeeds { result.line == line.number }
+
   words = words_of(line)
   if words.size != 2 + field.value_count {
     fail error_at(

@@ -1,7 +1,11 @@
 import ./cells { Entry, merge }
 
 fn expanded(triples: [(Size, Size, Value)], symmetry: Symmetry) -> List<Text> {
-  entries = triples.map(((row, column, value)) => Entry { row, column, value, line: 1 })
+  entries = List.filled_by(triples.size, i => {
+    (row, column, value) = triples[i]
+    Entry { row, column, value, line: i + 1 }
+  })
+
   expand(merge(entries), symmetry).map(cell => "{cell.row} {cell.column} {cell.value.written()}")
 }
 
