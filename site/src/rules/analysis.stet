@@ -1,6 +1,7 @@
 // Everything that the page shows about a file, worked out in one go.
 import ./blocks { Block, Ordering }
-import ./cells { Cell, has_no_repeats, merge }
+import ./cells { Cell, Entry, entries_in, has_no_repeats, listed_at, merge, total }
+import ./contents { are_cells_of }
 import ./dots { Dot, reorder }
 import ./evidence { Verdict, is_justified }
 import ./findings { Finding, Kind, check_entries, check_symmetry }
@@ -15,6 +16,7 @@ pub type Analysis {
   pub readonly field: Field,
   pub readonly claimed: Symmetry,
   pub readonly first_index: Size,
+  pub readonly entries: ProofOnly<List<Entry>>,  // As they were read.
   pub readonly entry_count: Size,
   pub readonly notes: List<Note>,
   pub readonly matrix: Matrix,
@@ -25,6 +27,21 @@ pub type Analysis {
   pub readonly ordering: Ordering,
   pub readonly dots: List<Dot>,
 }
+  // The matrix is the one that the entries describe.
+  claim are_cells_of(@matrix.cells, @entries, if @matrix.is_square() { @claimed } else { :general })
+  claim every cell in @matrix.cells {
+    cell.row < @matrix.row_count and cell.column < @matrix.column_count
+  }
+
+  // Each entry is counted exactly once, and the diagonal has only what was listed there.
+  claim @entry_count == @entries.size
+  claim @matrix.cells.sum(entries_in) == @entries.size
+  claim every dot in @dots {
+    if dot.cell.row == dot.cell.column {
+      identical(dot.cell.value, total(listed_at(@entries, dot.cell.row, dot.cell.row)))
+    }
+  }
+
   claim is_justified(@matrix, @verdict)
   claim has_no_repeats(@matrix.cells)
   claim @dots.size == @matrix.cells.size
@@ -36,6 +53,15 @@ pub type Analysis {
 
 // `read_as` takes the place of the symmetry that the file claims.
 pub fn analyze(text: Str, read_as: Symmetry? = none) -> Analysis fails ReadError {
+  claim succeeds == (read_listing(text) succeeds)
+  claim if succeeds and read_listing(text) returns listing {
+    identical(result.entries, listing.entries)
+      and result.matrix.row_count == listing.row_count
+      and result.matrix.column_count == listing.column_count
+      and result.first_index == listing.first_index
+      and result.claimed == (read_as else listing.symmetry)
+  }
+
   listing = read_listing(text)
   (row_count, column_count) = (listing.row_count, listing.column_count)
   claimed = read_as else listing.symmetry
@@ -54,6 +80,7 @@ pub fn analyze(text: Str, read_as: Symmetry? = none) -> Analysis fails ReadError
     field: listing.field,
     claimed,
     first_index: listing.first_index,
+    entries: proof_only(listing.entries),
     entry_count: listing.entries.size,
     notes: listing.notes,
     flags: flag_cells(findings, matrix.cells.size),

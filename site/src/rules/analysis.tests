@@ -1,3 +1,4 @@
+import ./drafts { Draft, are_alike }
 import ./evidence { Witness }
 import ./value { Value }
 
@@ -49,4 +50,34 @@ test "a file gives the matrix that a dense reader would" (
 
 fn numbers_at(lines: [(Index, Index, i8)], row: Int, column: Int) -> List<Int> {
   lines.filter(line => line.0 == row and line.1 == column).map(line => Int(line.2))
+}
+
+test "so does a file of any field and shape, with numbers that round or aren't finite" (
+  draft: Draft,
+) {
+  found = analyze(draft.text())
+  expect (Int(found.matrix.row_count), Int(found.matrix.column_count))
+    == (draft.row_count(), draft.column_count())
+  expect found.first_index == draft.first_index() and found.entry_count == draft.lines.size
+  var dot_count = 0, nonzero_count = 0
+  for row in 0..draft.row_count() {
+    for column in 0..draft.column_count() {
+      stored = draft.sum(row, column)
+      expected = stored else draft.implied(row, column) else continue
+      dot = found.dots.first_where(dot => dot.cell.row == row and dot.cell.column == column)
+        else panic("no dot")
+      expect dot.cell.is_mirrored == (stored is none) and dot.cell.line == expected.line
+      expect match dot.cell.value {
+        :present => draft.field == :pattern
+        :number(real, imaginary) => draft.field != :pattern
+          and are_alike(real, expected.real)
+          and are_alike(imaginary, expected.imaginary)
+      }
+
+      dot_count += 1
+      if not expected.is_zero() { nonzero_count += 1 }
+    }
+  }
+
+  expect found.dots.size == dot_count and found.nonzero_count() == nonzero_count
 }

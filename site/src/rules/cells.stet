@@ -29,6 +29,11 @@ pub fn Cell.is_before(self, row: Int, column: Int) -> Bool {
   @row < row or (@row == row and @column < column)
 }
 
+// How many of the file's entries a cell stands for. A mirror image isn't another entry.
+pub spec fn entries_in(cell: Cell) -> Int {
+  if cell.is_mirrored { 0 } else { cell.copies }
+}
+
 // The cells go row by row, and no two share a position.
 pub spec fn is_in_order(cells: [Cell]) -> Bool {
   every later in 0..cells.size {
@@ -80,7 +85,7 @@ pub spec fn adds_up(cell: Cell, listed: [Entry]) -> Bool {
 pub fn merge(entries: [Entry]) -> List<Cell> {
   proved require is_in_file_order(entries)
   claim is_in_order(result)
-  claim result.sum(cell => cell.copies) == entries.size
+  claim result.sum(entries_in) == entries.size
   claim every entry in entries {
     any cell in result { cell.is_at(entry.row, entry.column) }
   }

@@ -1,5 +1,5 @@
 // A file that claims a symmetry stores one triangle, and leaves its reader to fill in the other.
-import ./cells { Cell, find, has_no_repeats, is_in_order }
+import ./cells { Cell, entries_in, find, has_no_repeats, is_in_order }
 import ./value { Value }
 
 // `word` is how a Matrix Market header spells it.
@@ -10,8 +10,28 @@ pub table Symmetry | word: Str {
   hermitian        | "hermitian"
 }
 
+// The Matrix Market format's definition of each symmetry, part by part.
+pub spec fn opposite(value: Value, symmetry: Symmetry) -> Value {
+  match (value, symmetry) {
+    (:number(real, imaginary), :skew) => :number(-real, -imaginary)
+    (:number(real, imaginary), :hermitian) => :number(real, -imaginary)
+    else => value
+  }
+}
+
+pub spec fn is_mirror_of(image: Cell, cell: Cell, symmetry: Symmetry) -> Bool {
+  image.is_mirrored
+    and image.row == cell.column
+    and image.column == cell.row
+    and identical(image.value, opposite(cell.value, symmetry))
+    and image.line == cell.line
+    and image.copies == cell.copies
+}
+
 // What this symmetry says is across the diagonal from `value`.
 pub fn Symmetry.reflect(self, value: Value) -> Value {
+  claim identical(result, opposite(value, self))
+
   match self {
     :general | :symmetric => value
     :skew => value.negated()
@@ -32,12 +52,11 @@ pub fn expand(stored: [Cell], symmetry: Symmetry) -> List<Cell> {
     every cell in stored { cell.row != result[i].row or cell.column != result[i].column }
   }
 
-  // No position is counted twice, and all that's added is opposite something stored.
+  // No position is counted twice, and all that's added is the mirror image of something stored.
   claim has_no_repeats(result)
+  claim result.sum(entries_in) == stored.sum(entries_in)
   claim every i in stored.size..result.size {
-    any cell in stored {
-      cell.row == result[i].column and cell.column == result[i].row
-    }
+    any cell in stored { is_mirror_of(result[i], cell, symmetry) }
   }
 
   // Every stored cell ends up with a partner, unless there's no symmetry.
