@@ -25,6 +25,19 @@ test "a singular matrix is shown with its rows and their columns" {
   expect tab.texts(css(".figures dd")) == ["4 of 5", "9", "3", "2"]
 }
 
+test "the verdict is colored as solvable only if a solution could be unique" {
+  (text, headline, rank, is_solvable) = each(
+    ("1 1 5", "Structurally nonsingular", "1 of 1", true),
+    ("2 1 1\n1 1 5", "More equations than unknowns", "1 of 1", true),
+    ("1 2 1\n1 1 5", "More unknowns than equations", "1 of 1", false),
+    ("3 2 2\n1 1 5\n2 1 5", "Structurally singular", "1 of 2", false),
+  )
+
+  tab = open_with(text)
+  expect tab.texts(css(".verdict h2")) == [headline] and tab.texts(css(".figures dd"))[0] == rank
+  expect tab.count(css(".verdict.solvable")) == Int(is_solvable)
+}
+
 test "a list that counts from 0 is answered in its own numbers" {
   tab = open_with("0,0,1.5\n1,0,2.5")
   expect tab.texts(css(".evidence dd")) == ["0, 1", "0"]

@@ -21,7 +21,7 @@ pub fn report(found: Analysis) -> Text {
   lines.push(
     "- {words.summary(found)}, read as {found.claimed.word}, counting from {found.first_index}"
   )
-  lines.push("- Structural rank {found.matching.rank().with_commas()}, with {blocks} in {groups}")
+  lines.push("- Structural rank {found.rank.with_commas()}, with {blocks} in {groups}")
   for notice in advice.notices(found) {
     if notice.is_warning { lines.push("- {notice.text}") }
   }

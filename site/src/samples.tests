@@ -3,12 +3,7 @@ import ./rules/analysis { analyze }
 // The rank, and the numbers of blocks, of groups and of findings.
 fn figures(sample: Sample) -> (Int, Int, Int, Int) {
   found = analyze(sample.source())
-  (
-    found.matching.rank(),
-    found.ordering.blocks.size,
-    found.ordering.group_count,
-    found.findings.size,
-  )
+  (found.rank, found.ordering.blocks.size, found.ordering.group_count, found.findings.size)
 }
 
 expect figures(:circuit) == (19, 7, 2, 4)

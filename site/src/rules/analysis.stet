@@ -3,14 +3,14 @@ import ./blocks { Block, Ordering }
 import ./cells { Cell, Entry, entries_in, has_no_repeats, listed_at, merge, total }
 import ./contents { are_cells_of }
 import ./dots { Dot, reorder }
-import ./evidence { Verdict, is_justified }
+import ./evidence { Verdict, is_justified, is_rank, verdict_agrees_with_rank }
 import ./findings { Finding, Kind, check_entries, check_symmetry }
 import ./header { Field, ReadError }
 import ./listing { Note, read_listing }
 import ./matching { Matching }
 import ./matrix { Matrix }
 import ./symmetry { Symmetry, expand }
-import ./verdict { decide }
+import ./verdict { decide, structural_rank }
 
 pub type Analysis {
   pub readonly field: Field,
@@ -23,6 +23,7 @@ pub type Analysis {
   pub readonly findings: List<Finding>,
   pub readonly flags: List<Kind?>,  // The most serious finding about each cell.
   pub readonly matching: Matching,
+  pub readonly rank: Size,
   pub readonly verdict: Verdict,
   pub readonly ordering: Ordering,
   pub readonly dots: List<Dot>,
@@ -42,7 +43,12 @@ pub type Analysis {
     }
   }
 
+  // The verdict has its evidence, and says the same as the rank.
   claim is_justified(@matrix, @verdict)
+  claim is_rank(@matrix, @rank) and @rank <= @matrix.full_rank()
+  claim (@verdict is :singular(_)) == (@rank < @matrix.full_rank())
+
+  // Each cell is one dot, which is drawn where the axes give its own coordinates.
   claim has_no_repeats(@matrix.cells)
   claim @dots.size == @matrix.cells.size
   claim every i, dot in @dots { identical(dot.cell, @matrix.cells[i]) }
@@ -76,6 +82,9 @@ pub fn analyze(text: Str, read_as: Symmetry? = none) -> Analysis fails ReadError
   pattern = matrix.pattern()
   matching = Matching(pattern)
   ordering = Ordering(pattern, matching)
+  rank = structural_rank(matrix, pattern, matching)
+  verdict = decide(matrix, pattern, matching)
+  proof verdict_agrees_with_rank(matrix, verdict, rank)
   Analysis {
     field: listing.field,
     claimed,
@@ -84,11 +93,12 @@ pub fn analyze(text: Str, read_as: Symmetry? = none) -> Analysis fails ReadError
     entry_count: listing.entries.size,
     notes: listing.notes,
     flags: flag_cells(findings, matrix.cells.size),
-    verdict: decide(matrix, pattern, matching),
     dots: reorder(matrix.cells, ordering.rows, ordering.columns),
     matrix,
     findings,
     matching,
+    rank,
+    verdict,
     ordering,
   }
 }
@@ -102,6 +112,13 @@ fn flag_cells(findings: [Finding], cell_count: Size) -> List<Kind?> {
   }
 
   flags
+}
+
+// Whether the zeros leave room for a unique solution, if only a least-squares one.
+pub fn Analysis.is_solvable(self) -> Bool {
+  claim result == (@verdict is :full_rank(_) and @matrix.row_count >= @matrix.column_count)
+
+  @rank == @matrix.column_count
 }
 
 pub fn Analysis.is_pivot(self, cell: Cell) -> Bool { @matching.column_of[cell.row] == cell.column }

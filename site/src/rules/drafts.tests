@@ -3,21 +3,21 @@ import ./header { Field }
 import ./symmetry { Symmetry }
 
 // Between them, these cancel, round, overflow and underflow.
-pub table Part | word: Str | number: F64 {
-  one | "1" | 1.0
-  minus_one | "-1" | -1.0
-  zero | "0" | 0.0
-  minus_zero | "-0.0" | -0.0
-  tenth | "0.1" | 0.1
-  fifth | ".2" | 0.2
-  minus_three_tenths | "-3D-1" | -0.3
-  large | "1e17" | 1e17
-  minus_large | "-1e17" | -1e17
-  huge | "1e308" | 1e308
-  tiny | "1e-400" | 0.0
-  nan | "NaN" | F64.nan()
-  infinity | "inf" | F64.infinity()
-  minus_infinity | "-Inf" | -F64.infinity()
+pub table Part       | word: Str | number: F64 {
+  one                | "1"       | 1.0
+  minus_one          | "-1"      | -1.0
+  zero               | "0"       | 0.0
+  minus_zero         | "-0.0"    | -0.0
+  tenth              | "0.1"     | 0.1
+  fifth              | ".2"      | 0.2
+  minus_three_tenths | "-3D-1"   | -0.3
+  large              | "1e17"    | 1e17
+  minus_large        | "-1e17"   | -1e17
+  huge               | "1e308"   | 1e308
+  tiny               | "1e-400"  | 0.0
+  nan                | "NaN"     | F64.nan()
+  infinity           | "inf"     | F64.infinity()
+  minus_infinity     | "-Inf"    | -F64.infinity()
 }
 
 pub type Index = Int where 0 <= it <= 3
@@ -34,9 +34,13 @@ pub data Draft {
 
 pub type Form = square | larger_square | tall | wide
 
-pub fn Draft.row_count(self) -> Int { if @form is :larger_square | :tall { 5 } else { 4 } }
+pub fn Draft.row_count(self) -> Int {
+  if @form is :larger_square | :tall { 5 } else { 4 }
+}
 
-pub fn Draft.column_count(self) -> Int { if @form is :larger_square | :wide { 5 } else { 4 } }
+pub fn Draft.column_count(self) -> Int {
+  if @form is :larger_square | :wide { 5 } else { 4 }
+}
 
 // A file can only count from 0 if it has an index of 0 to show it.
 pub fn Draft.first_index(self) -> Int {

@@ -29,8 +29,6 @@ pub fn Matching.new(pattern: Pattern) -> Matching {
   }
 }
 
-pub fn Matching.rank(self) -> Size { @column_of.count(column => column is not none) }
-
 pub fn Matching.free_rows(self) -> List<Size> { unmatched(@column_of) }
 
 fn unmatched(partners: [Size?]) -> List<Size> {

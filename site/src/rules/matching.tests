@@ -2,7 +2,9 @@ import ./cells { Cell }
 import ./helpers { Sketch, drawn, has_nonzero, slow_rank }
 import ./matrix { Matrix }
 
-fn rank_of(picture: Str) -> Int { Matching(drawn(picture).pattern()).rank() }
+fn pair_count(matching: Matching) -> Int { matching.column_of.count(column => column is not none) }
+
+fn rank_of(picture: Str) -> Int { pair_count(Matching(drawn(picture).pattern())) }
 
 expect rank_of("xx/x.") == 2
 expect rank_of("x0/x.") == 1
@@ -11,8 +13,8 @@ expect rank_of("../..") == 0
 test "the matching uses only nonzeros, and no other is larger" (sketch: Sketch) {
   matrix = sketch.matrix()
   matching = Matching(matrix.pattern())
-  expect matching.rank() == slow_rank(matrix)
-  expect matching.row_of.count(row => row is not none) == matching.rank()
+  expect pair_count(matching) == slow_rank(matrix)
+  expect matching.row_of.count(row => row is not none) == pair_count(matching)
   for row, partner in matching.column_of {
     column = partner else continue
     expect has_nonzero(matrix, row, column) and matching.row_of[column] == row
@@ -36,5 +38,6 @@ test "one row can displace a hundred thousand others" {
   }
 
   cells.push(Cell { row: size - 1, column: 0, value: :present, line: 1 })
-  expect Matching(Matrix { row_count: size, column_count: size, cells }.pattern()).rank() == size
+  expect pair_count(Matching(Matrix { row_count: size, column_count: size, cells }.pattern()))
+    == size
 }

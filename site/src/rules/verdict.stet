@@ -1,4 +1,4 @@
-import ./evidence { Verdict, check_pivots, check_witness, is_justified }
+import ./evidence { Verdict, check_pivots, check_rank, check_witness, is_justified, is_rank }
 import ./matching { Matching }
 import ./matrix { Matrix, Pattern }
 
@@ -10,9 +10,21 @@ pub fn decide(matrix: Matrix, pattern: Pattern, matching: Matching) -> Verdict {
 
   if check_pivots(matrix, matching.column_of) is some(pivots) { return :full_rank(pivots) }
 
-  var is_chosen = List.filled(matrix.row_count, false)
-  for row in crowded_rows(matrix, pattern, matching) { is_chosen[row] = true }
+  is_chosen = marked(crowded_rows(matrix, pattern, matching), matrix.row_count)
   :singular(check_witness(matrix, is_chosen) else panic("the crowded rows have enough columns"))
+}
+
+pub fn structural_rank(matrix: Matrix, pattern: Pattern, matching: Matching) -> Size {
+  claim is_rank(matrix, result)
+
+  is_chosen = marked(matching.overdetermined(pattern).rows, matrix.row_count)
+  check_rank(matrix, matching.column_of, is_chosen) else panic("the matching isn't the largest")
+}
+
+fn marked(rows: [Size], row_count: Size) -> List<Bool> {
+  var is_chosen = List.filled(row_count, false)
+  for row in rows { is_chosen[row] = true }
+  is_chosen
 }
 
 // A free row and its rivals are one column short. A small set is the easiest to check by eye, so

@@ -40,3 +40,16 @@ test "there's a witness exactly when the rank is short" (sketch: Sketch) {
     expect witness.columns.has(column) == witness.rows.any(row => has_nonzero(matrix, row, column))
   }
 }
+
+test "a rank is refused unless the matching and the shortage meet" {
+  expect check_rank(drawn("xx/x."), [some(1), some(0)], [false, false]) == 2
+  expect check_rank(drawn("x./x0"), [some(0), none], [true, true]) == 1
+  expect check_rank(drawn("xx/x."), [some(0), none], [each(true, false), each(true, false)]) is none
+  expect check_rank(drawn("x./x0"), [some(0), some(1)], [false, false]) is none
+}
+
+test "the rank is the most rows that can each be given a column" (sketch: Sketch) {
+  matrix = sketch.matrix()
+  pattern = matrix.pattern()
+  expect structural_rank(matrix, pattern, Matching(pattern)) == slow_rank(matrix)
+}

@@ -8,7 +8,7 @@ import ./evidence { Evidence }
 import ./export_buttons { ExportButtons }
 
 pub view Verdict(found: Analysis) {
-  live is_solvable = found.matching.rank() == found.matrix.column_count
+  live is_solvable = found.is_solvable()
 
   <section class="panel verdict" class.solvable={@is_solvable}>
     <div role="status">
@@ -34,7 +34,7 @@ pub view Figures(found: Analysis) {
     <div>
       <dt>"Structural rank"</dt>
       <dd>
-        {found.matching.rank().with_commas()}
+        {found.rank.with_commas()}
         <small>" of {found.matrix.full_rank().with_commas()}"</small>
       </dd>
     </div>
