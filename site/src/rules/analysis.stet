@@ -10,6 +10,7 @@ import ./listing { Note, read_listing }
 import ./matching { Matching }
 import ./matrix { Matrix }
 import ./symmetry { Symmetry, expand }
+import ./turns { check_turns, is_solved_in_turn }
 import ./verdict { decide, structural_rank }
 
 pub type Analysis {
@@ -57,6 +58,14 @@ pub type Analysis {
       and @ordering.columns.original_at.get(dot.column_place) == dot.cell.column
   }
 
+  // The blocks cover the matrix, and can be solved in turn. If it's nonsingular, each is square.
+  claim @ordering.rows.original_at.size == @matrix.row_count
+  claim @ordering.columns.original_at.size == @matrix.column_count
+  claim is_solved_in_turn(@ordering, @dots, @rank)
+  claim if @verdict is :full_rank(_) and @matrix.is_square() {
+    every block in @ordering.blocks { block.rows.size == block.columns.size }
+  }
+
 // `read_as` takes the place of the symmetry that the file claims.
 pub fn analyze(text: Str, read_as: Symmetry? = none) -> Analysis fails ReadError {
   claim succeeds == (read_listing(text) succeeds)
@@ -85,6 +94,9 @@ pub fn analyze(text: Str, read_as: Symmetry? = none) -> Analysis fails ReadError
   rank = structural_rank(matrix, pattern, matching)
   verdict = decide(matrix, pattern, matching)
   proof verdict_agrees_with_rank(matrix, verdict, rank)
+
+  dots = reorder(matrix.cells, ordering.rows, ordering.columns)
+  if not check_turns(ordering, dots, rank) { panic("the blocks can't be solved in turn") }
   Analysis {
     field: listing.field,
     claimed,
@@ -93,13 +105,13 @@ pub fn analyze(text: Str, read_as: Symmetry? = none) -> Analysis fails ReadError
     entry_count: listing.entries.size,
     notes: listing.notes,
     flags: flag_cells(findings, matrix.cells.size),
-    dots: reorder(matrix.cells, ordering.rows, ordering.columns),
     matrix,
     findings,
     matching,
     rank,
     verdict,
     ordering,
+    dots,
   }
 }
 

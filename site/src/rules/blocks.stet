@@ -15,6 +15,8 @@ pub fn Span.has(self, place: Int) -> Bool { @start <= place < @end() }
 // No nonzero links the blocks of one `group` to those of another.
 pub data Block { rows: Span, columns: Span, group: Size }
 
+pub fn Block.diagonal_size(self) -> Int { min(@rows.size, @columns.size) }
+
 pub table Shape   | label: Str {
   square          | "Square"
   overdetermined  | "Too many rows"
@@ -35,6 +37,9 @@ pub data Ordering {
 }
 
 pub fn Ordering.new(pattern: Pattern, matching: Matching) -> Ordering {
+  claim result.rows.original_at.size == pattern.columns_of.size
+  claim result.columns.original_at.size == pattern.rows_of.size
+
   row_count = pattern.columns_of.size
   groups = strong_components(link(pattern, (_, _) => true))
   pieces = strong_components(dependencies(pattern, matching))

@@ -14,6 +14,8 @@ pub fn Matrix.spare_rows(self) -> Size { @row_count - @full_rank() }
 pub data Pattern { columns_of: Graph, rows_of: Graph }
 
 pub fn Matrix.pattern(self) -> Pattern {
+  claim result.columns_of.size == @row_count and result.rows_of.size == @column_count
+
   var across = Edges(), down = Edges()
   for cell in @cells {
     if not cell.is_nonzero() { continue }
