@@ -144,10 +144,42 @@ pub fn Analysis.nonzero_count(self) -> Int { @matrix.cells.count(cell => cell.is
 // What the file calls this row or column.
 pub fn Analysis.name(self, index: Int) -> Int { index + @first_index }
 
+// This is a nonzero in `block`'s rows, outside its own columns and inside `other`'s.
+pub spec fn links(dot: Dot, block: Block, other: Block) -> Bool {
+  dot.cell.is_nonzero()
+    and block.rows.has(dot.row_place)
+    and not block.columns.has(dot.column_place)
+    and other.columns.has(dot.column_place)
+}
+
 // The earlier blocks whose columns this one's rows touch, in order.
 pub fn Analysis.blocks_needed_by(self, block: Block) -> List<Size> {
+  claim every index in result { index < @ordering.blocks.size }
+  claim every index, other in @ordering.blocks {
+    result.has(index) == any dot in @dots { links(dot, block, other) }
+  }
+
+  // Nobody is told to solve a later block first, or one in another group.
+  claim every own, same in @ordering.blocks {
+    if same == block {
+      every index in result { index < own and @ordering.blocks[index].group == block.group }
+    }
+  }
+
   var needed = Set<Size>()
-  for dot in @dots {
+  for at, dot in @dots {
+    invariant every index in needed {
+      index < @ordering.blocks.size
+        and any seen in @dots { links(seen, block, @ordering.blocks[index]) }
+    }
+
+    invariant every seen in 0..at {
+      every index, other in @ordering.blocks {
+        if links(@dots[seen], block, other) { needed.has(index) }
+      }
+    }
+
+    prove @ordering.columns.place_of.get(dot.cell.column) == dot.column_place
     is_outside = block.rows.has(dot.row_place) and not block.columns.has(dot.column_place)
     if is_outside and dot.cell.is_nonzero() {
       needed.add(@ordering.block_of_column(dot.cell.column))

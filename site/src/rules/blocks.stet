@@ -4,6 +4,7 @@ import ./graph { Edges, Graph }
 import ./matching { Matching }
 import ./matrix { Pattern }
 import ./permutation { Permutation }
+import ./turns { is_tiled }
 
 // A run of places in the new order.
 pub data Span { start: Size, size: Size }
@@ -106,17 +107,42 @@ fn spans(blocks: [Int], block_count: Size) -> List<Span> {
 }
 
 pub fn Ordering.block_of_row(self, row: Int) -> Size {
+  claim if is_tiled(self) and 0 <= row < @rows.place_of.size {
+    result < @blocks.size and @blocks[result].rows.has(@rows.place_of[row])
+  }
+
   @blocks.partition_point(block => block.rows.end() <= @rows.place_of[row])
 }
 
 pub fn Ordering.block_of_column(self, column: Int) -> Size {
+  claim if is_tiled(self) and 0 <= column < @columns.place_of.size {
+    result < @blocks.size and @blocks[result].columns.has(@columns.place_of[column])
+  }
+
   @blocks.partition_point(block => block.columns.end() <= @columns.place_of[column])
 }
 
 pub fn Ordering.rows_in(self, block: Block) -> List<Size> {
-  @rows.original_at[block.rows.start..block.rows.end()].sorted()
+  claim are_members(result, block.rows, @rows)
+
+  members(block.rows, @rows)
 }
 
 pub fn Ordering.columns_in(self, block: Block) -> List<Size> {
-  @columns.original_at[block.columns.start..block.columns.end()].sorted()
+  claim are_members(result, block.columns, @columns)
+
+  members(block.columns, @columns)
+}
+
+// These are just the rows or columns that the order puts in this span.
+pub spec fn are_members(indexes: [Size], span: Span, order: Permutation) -> Bool {
+  indexes.size == span.size
+    and (every index in indexes { index < order.place_of.size })
+    and every index, place in order.place_of { indexes.has(index) == span.has(place) }
+}
+
+fn members(span: Span, order: Permutation) -> List<Size> {
+  claim are_members(result, span, order)
+
+  order.original_at[span.start..span.end()].sorted()
 }

@@ -3,22 +3,26 @@
 import ./blocks { Block, Ordering, Span }
 import ./dots { Dot }
 
-// The spans follow one another, and each place from 0 to `count` is in just one of them.
-pub spec fn tile(spans: [Span], count: Int) -> Bool {
-  spans.sum(span => span.size) == count
-    and (every span in spans { span.end() <= count })
+// Along this side, the blocks follow one another, and each place up to `count` is in just one.
+pub spec fn tile(blocks: [Block], side: fn(Block) -> Span, count: Int) -> Bool {
+  blocks.sum(block => side(block).size) == count
+    and (every block in blocks { side(block).end() <= count })
     and (every place in 0..count {
-      any span in spans { span.has(place) }
+      any block in blocks { side(block).has(place) }
     })
-    and every later in 0..spans.size {
-      every earlier in 0..later { spans[earlier].end() <= spans[later].start }
+    and every later in 0..blocks.size {
+      every earlier in 0..later { side(blocks[earlier]).end() <= side(blocks[later]).start }
     }
 }
 
 pub spec fn is_tiled(ordering: Ordering) -> Bool {
-  tile(ordering.blocks.map(block => block.rows), ordering.rows.original_at.size)
-    and tile(ordering.blocks.map(block => block.columns), ordering.columns.original_at.size)
+  tile(ordering.blocks, rows_of, ordering.rows.original_at.size)
+    and tile(ordering.blocks, columns_of, ordering.columns.original_at.size)
 }
+
+pub fn rows_of(block: Block) -> Span { block.rows }
+
+pub fn columns_of(block: Block) -> Span { block.columns }
 
 // No block or group is empty, and a group's blocks are together.
 pub spec fn are_grouped(blocks: [Block], group_count: Int) -> Bool {
@@ -75,34 +79,35 @@ pub fn check_turns(ordering: Ordering, dots: [Dot], rank: Size) -> Bool {
   claim if result { is_solved_in_turn(ordering, dots, rank) }
 
   blocks = ordering.blocks
-  row_owners =
-    owners(blocks.map(block => block.rows), ordering.rows.original_at.size) else return false
-  column_owners =
-    owners(blocks.map(block => block.columns), ordering.columns.original_at.size) else return false
+  row_owners = owners(blocks, rows_of, ordering.rows.original_at.size) else return false
+  column_owners = owners(blocks, columns_of, ordering.columns.original_at.size) else return false
   check_groups(blocks, ordering.group_count)
     and check_links(blocks, dots, row_owners, column_owners)
     and check_diagonals(blocks, dots, row_owners)
     and blocks.sum(block => block.diagonal_size()) == rank
 }
 
-// Which span has each place, unless they leave a gap or overlap.
-fn owners(spans: [Span], count: Size) -> List<Size>? {
+// Which block has each place along this side, unless they leave a gap or overlap.
+fn owners(blocks: [Block], side: fn(Block) -> Span, count: Size) -> List<Size>? {
   claim if result is some(found) {
-    tile(spans, count) and found.size == count and every index, span in spans {
-      every place in span.start..span.end() { found[place] == index }
+    tile(blocks, side, count) and found.size == count and every index, block in blocks {
+      every place in side(block).start..side(block).end() { found[place] == index }
     }
   }
 
   var found = List<Size>()
-  for index, span in spans {
-    invariant found.size == spans[..index].sum(done => done.size)
+  for index, block in blocks {
+    invariant found.size == blocks[..index].sum(done => side(done).size)
     invariant every earlier in 0..index {
-      spans[earlier].end() <= found.size
-        and every place in spans[earlier].start..spans[earlier].end() { found[place] == earlier }
+      side(blocks[earlier]).end() <= found.size
+        and every place in side(blocks[earlier]).start..side(blocks[earlier]).end() {
+          found[place] == earlier
+        }
     }
 
-    invariant every place, owner in found { owner < index and spans[owner].has(place) }
+    invariant every place, owner in found { owner < index and side(blocks[owner]).has(place) }
 
+    span = side(block)
     if span.start != found.size or span.end() > count { return none }
     found.grow_by(span.size, index)
   }
