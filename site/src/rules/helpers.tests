@@ -51,3 +51,23 @@ pub fn slow_rank(matrix: Matrix, row: Int = 0, taken: [Int] = []) -> Int {
 
   best
 }
+
+// Reads a list such as "1–4, 7, 8", and panics at anything else.
+pub fn read_ranges(text: Str) -> List<Int> {
+  if text == "none" { return [] }
+  text.split_text(", ").list().flat_map(run => {
+    ends = run.split_text("–").list().map(end => end.to_int() else panic("{end} isn't a number"))
+    List.filled_by(ends[ends.size - 1] - ends[0] + 1, i => ends[0] + i)
+  })
+}
+
+// The matrix as a Matrix Market file. One that counts from 0 shows that by a zero in its corner.
+pub fn file_of(matrix: Matrix, first_index: Int) -> Text {
+  var lines = matrix.cells.map(cell => {
+    "{cell.row + first_index} {cell.column + first_index} {cell.value.written()}"
+  })
+
+  if first_index == 0 { lines.push("0 0 0") }
+  "%%MatrixMarket matrix coordinate real general\n"
+    + "{matrix.row_count} {matrix.column_count} {lines.size}\n{lines.join("\n")}"
+}

@@ -1,6 +1,7 @@
 import test_tabs { css }
 
 import ../pages { open_with, singular }
+import ../rules/helpers { read_ranges }
 
 with test_tabs
 
@@ -21,4 +22,23 @@ test "a stored zero that would have given the rows another column is pointed out
   tab = open_with(singular)
   expect tab.count(css(".evidence line")) == 2
   expect tab.texts(css(".hint"))[0].starts_with("These rows also store a zero at (4, 1).")
+}
+
+test "a long set of rows is named in full, on the page and in the report" {
+  // Three rows in every four make a chain that's one column short. The rest have a column each.
+  first_index = each(0, 1)
+  all = List.filled_by(399, i => i + first_index)
+  rows = all.filter(row => (row - first_index) % 4 != 3)
+  columns = rows[1..].list()
+  var lines = all.filter(row => not rows.has(row)).map(row => "{row} {row} 1")
+  for i, column in columns {
+    lines.append(["{rows[i]} {column} 1", "{column} {column} 1"])
+  }
+
+  tab = open_with(lines.join("\n"))
+  shown = tab.texts(css(".evidence dd"))
+  expect tab.texts(css(".evidence dt")) == ["300 rows", "299 columns"]
+  expect shown.map(read_ranges) == [rows, columns]
+  tab.click("Copy a report")
+  expect tab.copied()?.contains("- The rows: {shown[0]}\n- Their columns: {shown[1]}\n") == true
 }
