@@ -4,7 +4,7 @@ import ./cells { Cell, Entry, entries_in, has_no_repeats, listed_at, merge, tota
 import ./contents { are_cells_of }
 import ./dots { Dot, reorder }
 import ./evidence { Verdict, is_justified, is_rank, verdict_agrees_with_rank }
-import ./findings { Finding, Kind, check_entries, check_symmetry }
+import ./findings { Finding, Kind, check_file, flag_entries, flag_symmetry }
 import ./header { Field, ReadError }
 import ./listing { Note, read_listing }
 import ./matching { Matching }
@@ -21,6 +21,7 @@ pub type Analysis {
   pub readonly entry_count: Size,
   pub readonly notes: List<Note>,
   pub readonly matrix: Matrix,
+  pub readonly stored: ProofOnly<List<Cell>>,  // The cells that aren't mirrored, which come first.
   pub readonly findings: List<Finding>,
   pub readonly flags: List<Kind?>,  // The most serious finding about each cell.
   pub readonly matching: Matching,
@@ -42,6 +43,21 @@ pub type Analysis {
     if dot.cell.row == dot.cell.column {
       identical(dot.cell.value, total(listed_at(@entries, dot.cell.row, dot.cell.row)))
     }
+  }
+
+  // The findings are about the stored cells, and each one's dot has a flag.
+  claim @stored.size <= @matrix.cells.size
+  claim every i, cell in @matrix.cells {
+    if i < @stored.size {
+      identical(cell, @stored[i]) and not cell.is_mirrored
+    } else {
+      cell.is_mirrored
+    }
+  }
+  claim flag_entries(@findings, @entries, @stored)
+  claim flag_symmetry(@findings, @stored, if @matrix.is_square() { @claimed } else { :general })
+  claim every finding in @findings {
+    finding.cell < @stored.size and @flags.get(finding.cell) is some(some(_))
   }
 
   // The verdict has its evidence, and says the same as the rank.
@@ -84,8 +100,7 @@ pub fn analyze(text: Str, read_as: Symmetry? = none) -> Analysis fails ReadError
   // Only a square can be symmetric. Mirroring any other shape would put cells outside it.
   symmetry = if row_count == column_count { claimed } else { :general }
   stored = merge(listing.entries)
-  var findings = check_entries(listing.entries, stored) + check_symmetry(stored, symmetry)
-  findings.sort_by(finding => (Int(finding.kind), finding.cell))
+  findings = check_file(listing.entries, stored, symmetry)
 
   matrix = Matrix { row_count, column_count, cells: expand(stored, symmetry) }
   pattern = matrix.pattern()
@@ -102,6 +117,7 @@ pub fn analyze(text: Str, read_as: Symmetry? = none) -> Analysis fails ReadError
     claimed,
     first_index: listing.first_index,
     entries: proof_only(listing.entries),
+    stored: proof_only(stored),
     entry_count: listing.entries.size,
     notes: listing.notes,
     flags: flag_cells(findings, matrix.cells.size),
@@ -117,6 +133,9 @@ pub fn analyze(text: Str, read_as: Symmetry? = none) -> Analysis fails ReadError
 
 // The most serious findings come first, so going backward leaves those on top.
 fn flag_cells(findings: [Finding], cell_count: Size) -> List<Kind?> {
+  claim result.size == cell_count
+  claim every finding in findings { result.get(finding.cell) is some(some(_)) }
+
   var flags: List<Kind?> = List.filled(cell_count, none)
   for finding in reverse findings {
     flags[finding.cell] = finding.kind

@@ -1,4 +1,6 @@
+import ./analysis { analyze }
 import ./cells { merge }
+import ./drafts { Draft, are_alike }
 import ./listing { read_listing }
 
 // `lines` are separated by slashes. Each finding is given as its kind, its row and its column.
@@ -50,4 +52,81 @@ test "a missing partner is only a contradiction if the file stores both triangle
   expect found("real symmetric", "2 1 5/1 2 5/3 1 0") == ["explicit_zero 3 1", "stored_twice 2 1"]
   expect found("real symmetric", "2 1 5/1 2 5/3 1 7/3 2 7/4 1 7") == ["stored_twice 2 1"]
   expect found("real symmetric", "2 1 5/1 3 7") == ["above_diagonal 1 3"]
+}
+
+// The findings that README.md promises for one position, worked out from the draft alone.
+fn expected_at(draft: Draft, row: Int, column: Int) -> List<Kind> {
+  sum = draft.sum(row, column) else return []
+  listed = draft.listed(row, column)
+  var kinds = List<Kind>()
+  if not (sum.real.is_finite() and sum.imaginary.is_finite()) { kinds.push(:not_finite) }
+  if listed.any(entry => entry.is_zero()) { kinds.push(:explicit_zero) }
+  if listed.size > 1 {
+    cancels = sum.is_zero() and not listed.all(entry => entry.is_zero())
+    kinds.push(if cancels { :canceled } else { :duplicate })
+  }
+
+  if draft.is_mirrored() and expected_of_symmetry(draft, row, column) is some(kind) {
+    kinds.push(kind)
+  }
+
+  kinds
+}
+
+fn expected_of_symmetry(draft: Draft, row: Int, column: Int) -> Kind? {
+  sum = try draft.sum(row, column)
+  implied = draft.implied(row, column) else {
+    if is_mostly_paired(draft) {
+      return if sum.is_zero() { none } else { :false_symmetry }
+    }
+
+    return if row < column { :above_diagonal } else { none }
+  }
+
+  agrees = are_alike(sum.real, implied.real) and are_alike(sum.imaginary, implied.imaginary)
+  if row < column { return none }
+  if row > column {
+    return if agrees { :stored_twice } else { :false_symmetry }
+  }
+
+  is_sound = if draft.symmetry == :skew { sum.is_zero() } else { agrees }
+  if is_sound { none } else { :false_symmetry }
+}
+
+fn is_mostly_paired(draft: Draft) -> Bool {
+  places =
+    Set.of(draft.lines.map(line => (line.row, line.column))).keys().filter(it => it.0 != it.1)
+  2 * places.count(((row, column)) => places.has((column, row))) >= places.size
+}
+
+test "a file of any kind has just the findings that its lines call for" (draft: Draft) {
+  var expected = List<(Kind, Int, Int)>()
+  for kind in Kind.all {
+    for row in 0..4 {
+      for column in 0..4 {
+        if expected_at(draft, row, column).has(kind) { expected.push((kind, row, column)) }
+      }
+    }
+  }
+
+  analysis = analyze(draft.text())
+  cells = analysis.matrix.cells
+  expect analysis.findings.map(it => (it.kind, Int(cells[it.cell].row), Int(cells[it.cell].column)))
+    == expected
+  for finding in analysis.findings {
+    if finding.kind is :false_symmetry | :stored_twice | :above_diagonal { continue }
+    listed = draft.listed(cells[finding.cell].row, cells[finding.cell].column)
+    expect finding.entries.map(entry => Int(entry.line)) == listed.map(entry => entry.line)
+  }
+
+  // A dot is flagged with its most serious finding. Both halves of a pair share theirs.
+  for index, cell in cells {
+    flag = expected.first_where(((kind, row, column)) => {
+      is_shared = kind is :false_symmetry | :stored_twice and not cell.is_mirrored
+      (cell.row == row and cell.column == column)
+        or (is_shared and cell.row == column and cell.column == row)
+    })
+
+    expect analysis.flags[index] == flag.map(it => it.0)
+  }
 }

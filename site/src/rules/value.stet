@@ -31,6 +31,9 @@ pub fn Value.conjugate(self) -> Value {
 
 // Two NaNs agree here, so that one bad number isn't also reported as a lack of symmetry.
 pub fn Value.agrees_with(self, other: Value) -> Bool {
+  // Only a value that has a NaN in it differs from itself.
+  claim if self == self or other == other { result == (self == other) }
+
   (:number(a, b), :number(c, d)) = (self, other) else return self == other
   is_same(a, c) and is_same(b, d)
 }
