@@ -1,5 +1,8 @@
+import random
 import ./rules/analysis { analyze }
+import ./rules/drafts { Draft, are_alike }
 import ./rules/helpers { Sketch, file_of, has_nonzero, read_ranges, slow_rank }
+import ./rules/value { read_number }
 import ./samples { Sample }
 
 test "a reordered file has the same entries, at the places that the ordering gives" {
@@ -49,4 +52,78 @@ test "the rows in a report can be checked against the file" (sketch: Sketch, is_
   expect text.contains(
     if columns.is_empty() { " no columns" } else { " only {columns.size} column" }
   )
+}
+
+// An entry of a download, with the row and column that the comments say it came from.
+type Restored { row: Int, column: Int, parts: List<F64> }
+
+fn whole_numbers(line: Str) -> List<Int> {
+  line.words().list().map(word => word.to_int() else panic("{word} isn't a whole number"))
+}
+
+// Undoes the reordering from the download's text alone, as whoever is sent it would.
+fn restored(download: Str, row_count: Int, column_count: Int, first_index: Int) -> List<Restored> {
+  rows = after("% Original rows: ", download).flat_map(line => whole_numbers(line))
+  columns = after("% Original columns: ", download).flat_map(line => whole_numbers(line))
+  expect rows.sorted() == List.filled_by(row_count, i => i + first_index)
+  expect columns.sorted() == List.filled_by(column_count, i => i + first_index)
+
+  // Matrix Market allows 1,024 characters on a line.
+  expect download.lines().all(line => line.size <= 1_024)
+  lines = download.lines().filter(line => not line.starts_with("%"))
+  expect whole_numbers(lines[0]) == [row_count, column_count, lines.size - 1]
+  lines[1..].map(line => {
+    words = line.words().list()
+    places = whole_numbers(words[..2].join(" "))
+    Restored {
+      row: rows[places[0] - 1],
+      column: columns[places[1] - 1],
+      parts: words[2..].map(word => read_number(word) else panic("{word} isn't a number")),
+    }
+  })
+}
+
+test "a download of any kind of file gives back each of its values, once" (draft: Draft) {
+  download = reordered_file(analyze(draft.text()))
+  field = if draft.field == :integer { "real" } else { draft.field.name }
+  expect download.starts_with("%%MatrixMarket matrix coordinate {field} general\n")
+
+  first_index = draft.first_index()
+  entries = restored(download, draft.row_count(), draft.column_count(), first_index)
+  for row in 0..draft.row_count() {
+    for column in 0..draft.column_count() {
+      here = entries.filter(it => it.row == row + first_index and it.column == column + first_index)
+      expected = draft.sum(row, column) else draft.implied(row, column) else {
+        expect here.is_empty()
+        continue
+      }
+
+      expect here.size == 1 and here[0].parts.size == draft.field.value_count
+      for i, part in here[0].parts {
+        expect are_alike(part, [expected.real, expected.imaginary][i])
+      }
+    }
+  }
+}
+
+test "a download's comments undo its order where they take several lines, and from 0" {
+  (height, width) = each((12, 13), (25, 24), (400, 400))
+  first_index = each(0, 1)
+
+  // Each entry has a value of its own, so none can stand in for another.
+  var dice = random.new(5), places = Set.of([(first_index, first_index)])
+  for _ in 0..2 * height {
+    places.add((dice.below(height) + first_index, dice.below(width) + first_index))
+  }
+
+  entries = List.filled_by(places.size, i => {
+    (row, column) = places.keys()[i]
+    Restored { row, column, parts: [F64(i) + 0.5] }
+  })
+
+  lines = entries.map(entry => "{entry.row} {entry.column} {entry.parts[0]}")
+  download = reordered_file(analyze("{height} {width} {lines.size}\n{lines.join("\n")}"))
+  expect after("% Original columns: ", download).size > 1
+  expect restored(download, height, width, first_index).sorted_by(entry => entry.parts[0])
+    == entries
 }
