@@ -32,25 +32,55 @@ const cases = [
   },
 ]
 
-async function dropAndRead(name, size, lines) {
+// A 1 × 1 matrix, with a comment that brings it to this many bytes.
+const padded = bytes => "1 1 5\n%".padEnd(bytes, "x")
+const limit = 64 * 1024 * 1024
+const limitCases = [
+  {
+    name: "a file of exactly 64 MB",
+    bytes: limit,
+    expected: ["Structurally nonsingular", "1 of 1", "1", "1", "1"],
+  },
+  {
+    name: "a file of one byte more",
+    bytes: limit + 1,
+    expected: ["It's larger than the 64 MB that this page can take."],
+  },
+]
+
+function marketFile(size, lines) {
   const head = `%%MatrixMarket matrix coordinate real general\n${size} ${size} ${lines.length}\n`
+  return head + lines.join("\n")
+}
+
+async function dropAndRead(name, text) {
   const dataTransfer = new DataTransfer()
-  dataTransfer.items.add(new File([head, lines.join("\n")], name))
+  dataTransfer.items.add(new File([text], name))
   document.querySelector(".page").dispatchEvent(new DragEvent("drop", { dataTransfer, bubbles: true }))
   while (!document.querySelector("h2").textContent.includes(name)) {
     await new Promise(requestAnimationFrame)
   }
 
-  return [...document.querySelectorAll(".verdict h2, .figures dd")].map(it => it.textContent)
+  const shown = document.querySelectorAll(".verdict h2, .figures dd, .refusal [role=alert] p")
+  return [...shown].map(it => it.textContent)
 }
 
 const site = await openSite(process.env.SITE)
+
+// `source` is an expression that gives the file's text in the page.
+async function check(name, source, expected) {
+  const start = Date.now()
+  assert.deepEqual(await site.run(`(${dropAndRead})("${name}", ${source})`), expected)
+  console.log(`${name}: ${Date.now() - start} ms`)
+}
+
 try {
   for (const { name, size, make, expected } of cases) {
-    const start = Date.now()
-    const shown = await site.run(`(${dropAndRead})("${name}", ${size}, (${make})(${size}))`)
-    assert.deepEqual(shown, expected)
-    console.log(`${name}: ${Date.now() - start} ms`)
+    await check(name, `(${marketFile})(${size}, (${make})(${size}))`, expected)
+  }
+
+  for (const { name, bytes, expected } of limitCases) {
+    await check(name, `(${padded})(${bytes})`, expected)
   }
 } finally {
   await site.close()

@@ -132,3 +132,59 @@ test "bands lie along the evidence's rows and columns, and boxes on the blocks" 
   expect [1, 2, 3, 4, 5].filter(row => warmth(tab, row, 5) < -10) == [4, 5]
   expect [1, 2, 3, 4, 5].filter(column => warmth(tab, 5, column) < -10) == [4, 5]
 }
+
+const canvas = css("canvas")
+
+// It's diagonal, so the dot under a point of the diagonal tells where the plot has moved to.
+fn open_diagonal() -> BrowserTab {
+  open_with(List.filled_by(40, i => "{i + 1} {i + 1} 1\n").join(""))
+}
+
+// The row of the dot that's now where this row's dot began.
+fn row_at(tab: BrowserTab, place: Int) -> Int {
+  point(tab, 40, place, place)
+  (row, _) = tab.texts(card)[0].cut(',')
+  row.strip_prefix("Row ")?.to_int() else panic("no dot is there")
+}
+
+test "the wheel zooms in, and back out to the whole matrix" {
+  tab = open_diagonal()
+  top = tab.bounding_box(canvas).y
+  tab.scroll_by(canvas, 0.0, -300.0)
+  first = row_at(tab, 3)
+  expect 3 < first < 20 and row_at(tab, 38) == 41 - first
+  tab.scroll_by(canvas, 0.0, 5000.0)
+  expect row_at(tab, 3) == 3 and row_at(tab, 38) == 38
+  expect tab.bounding_box(canvas).y == top
+}
+
+test "with nothing to zoom out of, the wheel scrolls the page" {
+  tab = open_diagonal()
+  tab.resize(390, 800)
+  tab.hover(canvas)
+  top = tab.bounding_box(canvas).y
+  tab.scroll_by(canvas, 0.0, 50.0)
+  expect tab.bounding_box(canvas).y == top - 50.0
+}
+
+// Puts a finger on each of two dots' places, and slides them to two others.
+fn pinch(tab: BrowserTab, from: [Int], to: [Int]) {
+  for i, place in from {
+    tab.finger_down(canvas, middle(tab, 40, place), middle(tab, 40, place), finger: i + 1)
+  }
+
+  for i, place in to {
+    tab.finger_move(canvas, middle(tab, 40, place), middle(tab, 40, place), finger: i + 1)
+  }
+
+  for finger in [1, 2] { tab.finger_up(finger) }
+}
+
+test "a pinch keeps its dots under the fingers, and picks neither" {
+  tab = open_diagonal()
+  pinch(tab, [10, 16], [7, 19])
+  expect tab.texts(card).is_empty()
+  expect [7, 13, 19, 33].map(place => row_at(tab, place)) == [10, 13, 16, 23]
+  pinch(tab, [5, 35], [19, 21])
+  expect [7, 13, 19, 33].map(place => row_at(tab, place)) == [7, 13, 19, 33]
+}
