@@ -53,6 +53,12 @@ pub fn read_listing(text: Str, entry_limit: Size = max_entries) -> Listing fails
       header = read_header(line, index + 1)
     } else if not (line.is_empty() or line.starts_with("%") or line.starts_with("#")) {
       lines.push(Line { number: index + 1, text: line })
+    } else if not lines.is_empty() and is_header(line) {
+      // To skip it as a comment would lose its symmetry, or take its size line for an entry.
+      fail error_at(
+        index + 1,
+        "Only comments can come before a header, and line {lines[0].number} isn't one.",
+      )
     }
 
     // One line more is allowed for the size.

@@ -62,6 +62,15 @@ test "a header that can't be used is refused" {
   expect summary("%%MatrixMarket matrix").starts_with("1: A header should look like")
 }
 
+test "a header that comes late isn't skipped as a comment" {
+  symmetric = "%%MatrixMarket matrix coordinate real symmetric\n2 2 1\n2 1 5\n"
+  expect summary("Here it is:\n{symmetric}")
+    == "2: Only comments can come before a header, and line 1 isn't one."
+  expect summary(symmetric + symmetric)
+    == "4: Only comments can come before a header, and line 2 isn't one."
+  expect summary("% Here it is:\n{symmetric}% The end") == "2x2 from 1: 1,0=5"
+}
+
 test "a size is limited before anything is made that large" {
   limit = "2: A matrix here can have from 1 to 1,000,000 rows and columns."
   expect summary("{general}1000000 1000000 0") == "1000000x1000000 from 1: "
