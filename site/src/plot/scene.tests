@@ -1,5 +1,6 @@
+import ../rules/analysis { analyze }
 import ../rules/dots { reorder }
-import ../rules/helpers { drawn }
+import ../rules/helpers { Sketch, drawn, file_of }
 
 fn backward(count: Int) -> Permutation { Permutation.sorting(List.filled_by(count, i => -i)) }
 
@@ -43,4 +44,23 @@ test "the pointer finds the nearest of some tiny dots, if it's close to one" {
   scene = Scene { side: 100.0, left: 0.0, top: 0.0, cell_size: 1.0, progress: 0.0 }
   expect scene.dot_near(dots, 1.0, 3.0) == 0 and scene.dot_near(dots, 3.0, 3.0) == 1
   expect scene.dot_near(dots, 3.0, 30.0) is none
+}
+
+test "in either order, the axes give each entry's own row and column, once" (
+  sketch: Sketch,
+  is_reordered: Bool,
+) {
+  matrix = sketch.matrix()
+  found = analyze(file_of(matrix, 1))
+  scene = Scene(found.matrix, 420.0, Zoom(), if is_reordered { 1.0 } else { 0.0 })
+  rows = scene.ticks(found.ordering.rows, scene.top, 20.0, 1)
+  columns = scene.ticks(found.ordering.columns, scene.left, 20.0, 1)
+  read_off = scene
+    .spots(found.dots, 2.0, _ => true)
+    .map(spot => (label_at(rows, spot.y), label_at(columns, spot.x)))
+  expect read_off.sorted() == matrix.cells.map(cell => (Int(cell.row), Int(cell.column)))
+}
+
+fn label_at(ticks: [Tick], pixel: F64) -> Int {
+  ticks.first_where(tick => tick.pixel == pixel)?.original else panic("no label is in line with it")
 }

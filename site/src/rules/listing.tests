@@ -38,6 +38,7 @@ test "a bare list's first line is its size only if it fits the rest" {
   expect summary("2 5 3\n1 1 7\n2 4 8") == "5x5 from 1: 1,4=3 0,0=7 1,3=8"
   expect summary("2 5 2.0\n1 1 7\n2 4 8") == "5x5 from 1: 1,4=2 0,0=7 1,3=8"
   expect summary("1 1 1\n2 2 1") == "2x2 from 1: 0,0=1 1,1=1"
+  expect summary("1 1 2\n1 1 0\n1 1 5") == "1x1 from 1: 0,0=0 0,0=5"
   expect summary("1 1 0") == "1x1 from 1: 0,0=0"
 }
 
@@ -97,4 +98,66 @@ test "whatever is read lies inside its matrix" (has_header: Bool, lines: List<(W
 test "no text makes the reader panic" (text: Text) {
   _ = summary(text)
   _ = summary(general + text)
+}
+
+type Punctuation = spaces | tabs | commas | semicolons | brackets | floats
+type Filler = nothing | blank | percent | hash
+type Place = Int where 0 <= it <= 11
+data Written { row: Place, column: Place, eighths: i16, punctuation: Punctuation, above: Filler }
+
+fn Written.line(self, first_index: Int, has_value: Bool) -> Text {
+  (row, column) = (@row + first_index, @column + first_index)
+  (place, gap) = match @punctuation {
+    :spaces => ("  {row}   {column}", " ")
+    :tabs => ("{row}\t{column}", "\t")
+    :commas => ("{row},{column}", ",")
+    :semicolons => ("{row}; {column}", "; ")
+    :brackets => ("({row}, {column})", "\t")
+    :floats => ("{row}.0e+00 {column}.00", " ")
+  }
+
+  if has_value { "{place}{gap}{F64(@eighths) / 8.0}" } else { place }
+}
+
+test "a bare list gives an entry for each of its lines, however it's written" (
+  written: List<Written>,
+  has_values: Bool,
+  has_titles: Bool,
+  has_size: Bool,
+  is_from_zero: Bool,
+  is_from_windows: Bool,
+  starts_with_count: Bool,
+) {
+  // The entry in the corner shows where the list counts from.
+  var all =
+    written + [Written { row: 0, column: 0, eighths: 1, punctuation: :spaces, above: :nothing }]
+  if starts_with_count { all[0].eighths = i16(8 * written.size) }
+  first_index = 1 - Int(is_from_zero)
+  var lines = List<Text>(), expected = List<Entry>()
+  if has_titles { lines.push("row, column, value") }
+  if has_size { lines.push("12 13 {all.size}") }
+  for item in all {
+    if item.above != :nothing { lines.push(["", " ", "% 1 1 1", "# 1 1 1"][Int(item.above)]) }
+    lines.push(item.line(first_index, has_values))
+    value: Value = if has_values { Value.of(F64(item.eighths) / 8.0) } else { :present }
+    expected.push(Entry { row: item.row, column: item.column, value, line: lines.size })
+  }
+
+  listing =
+    read_listing(if is_from_windows { "\u{feff}" + lines.join("\r\n") } else { lines.join("\n") })
+  side = 1 + (all.map(item => Int(max(item.row, item.column))).max() else 0)
+  var size = if has_size { (12, 13) } else { (side, side) }
+
+  // A first entry of three whole numbers may happen to describe the rest, and is then their size.
+  (height, width) = (all[0].row + first_index, all[0].column + first_index)
+  is_like_size = has_values and all[0].punctuation != :floats and all[0].eighths == 8 * written.size
+  fits = all.size > 1 and all[1..].all(item => item.row < height and item.column < width)
+  if not has_size and is_like_size and fits {
+    expect listing.notes == [:size_from_line(expected[0].line)]
+    expected.remove(0)
+    size = (height, width)
+  }
+
+  expect listing.entries == expected and listing.first_index == first_index
+  expect (Int(listing.row_count), Int(listing.column_count)) == size
 }

@@ -59,3 +59,12 @@ test "picking a finding leaves a small matrix wholly in view" {
   expect tab.texts(css(".column-axis span")) == ["1", "2", "3", "4", "5"]
   expect plotted(tab, 5) == before
 }
+
+test "a finding that's seen up close stays in view when the order changes" {
+  // Row 700 needs only rows 1 and 20, so it moves nearly to the top.
+  tab = open_with("1 1 1\n700 20 1\n700 20 1\n20 1 1\n20 20 1\n900 900 1")
+  tab.click("(700, 20)")
+  tab.click("Block order")
+  wait(2s)
+  expect tab.texts(css(".readout strong")) == ["Row 700, column 20"]
+}
