@@ -99,7 +99,6 @@ fn run_of(from: Int, to: Int) -> Text {
   claim numbers_in(result) == range_list(from, to + 1)
 
   proof reads_number(from)
-  proof reads_number(to)
   proof reads_on("{from}", "{to}")
   proof reads_range(from, to)
   match to - from {

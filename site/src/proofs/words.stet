@@ -25,7 +25,6 @@ proof fn reads_word(word: [u8]) {
   claim numbers_in(word) == numbers_in_word(word)
 
   parts_one(word, ',')
-  parts_one(word, ' ')
 }
 
 proof fn reads_number(number: Int) {

@@ -54,7 +54,7 @@ pub spec fn lacks_partner(cell: Cell, stored: [Cell]) -> Bool {
     }
 }
 
-// Each duplicate, explicit zero and value that isn't finite is flagged, and nothing else is as one.
+// A cell has a finding about its entries just when they call for one.
 pub spec fn flag_entries(findings: [Finding], entries: [Entry], stored: [Cell]) -> Bool {
   every index, cell in stored {
     every kind: Kind {

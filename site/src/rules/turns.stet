@@ -97,7 +97,6 @@ fn owners(blocks: [Block], side: fn(Block) -> Span, count: Size) -> List<Size>? 
 
   var found = List<Size>()
   for index, block in blocks {
-    invariant found.size == blocks[..index].sum(done => side(done).size)
     invariant every earlier in 0..index {
       side(blocks[earlier]).end() <= found.size
         and every place in side(blocks[earlier]).start..side(blocks[earlier]).end() {
@@ -123,10 +122,6 @@ fn check_groups(blocks: [Block], group_count: Size) -> Bool {
     invariant every earlier in 0..index { blocks[earlier].group < seen }
     invariant every group in 0..seen {
       any other in blocks { other.group == group }
-    }
-
-    invariant every later in 0..index {
-      every earlier in 0..later { blocks[earlier].group <= blocks[later].group }
     }
 
     if block.group == seen { seen += 1 }

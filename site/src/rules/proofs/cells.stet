@@ -12,8 +12,7 @@ spec fn has_ties_in_file_order(sorted: [Entry]) -> Bool {
   }
 }
 
-// Both lists have a position's entries in the order of their lines, and there's only one such
-// order.
+// Both lists have a position's entries in the order of their lines.
 proof fn sorting_keeps_file_order(sorted: [Entry], entries: [Entry], row: Int, column: Int) {
   require is_in_file_order(entries) and is_permutation(sorted, entries)
   require has_ties_in_file_order(sorted)
@@ -23,6 +22,8 @@ proof fn sorting_keeps_file_order(sorted: [Entry], entries: [Entry], row: Int, c
   prove is_in_file_order(listed_at(entries, row, column))
 
   permutation_filter(sorted, entries, entry => entry.row == row and entry.column == column)
+
+  // No two entries share a line, so there's only one way to put them in that order.
   permutation_sorted(
     listed_at(sorted, row, column),
     listed_at(entries, row, column),
