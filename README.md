@@ -21,32 +21,58 @@ It's written in Stet, whose pages are experimental, and has been tried only in C
 
 ## The rules that it keeps
 
-The proofs are about site/src/rules/, for calls that return. They start from the entries that were
-read, and end at the analysis that the views are given.
+The proofs are for calls that return. They start from the entries that were read, and end at the
+analysis that the views are given, whose claims are in site/src/rules/analysis.stet. A few go on to
+the words on the page. The verdict, the rank and the blocks come from searches that aren't proved,
+so they're **checked on every call** by code that is. If a check refuses, the file gets no analysis.
 
 **A matrix is called structurally singular only with a displayed set of rows that touch fewer
-columns than there are rows in the set.** This is checked on every call: the search proposes the
-rows, and the page gives no verdict if the check refuses them. The check is proved to pass only
-distinct rows, with exactly the columns that their nonzeros touch, and too few of those. Any other
-verdict passes a proved check of a full matching. It's also proved that no matrix has both kinds of
-evidence. That the search always finds one, and that the page displays it, are only tested.
+columns than there are rows in the set.** This is checked on every call. The check is proved to pass
+only distinct rows, with exactly the columns that their nonzeros touch, and too few of those. Any
+other verdict passes a proved check of a full matching, and no matrix has both kinds of evidence.
+It's proved that the headline follows the verdict, and that a list such as "1–4, 7" reads back as
+just the rows that it was written from. That the page and the report show that list is only tested.
 
-**Reordering never adds or loses an entry.** It's proved that each cell of the matrix, stored zeros
-included, becomes exactly one dot with the same value and coordinates. No two dots land in one
-place, and the ordering maps each place back to its dot's row and column. Painting the dots and
-writing the download are only tested. Dots that fall in the same two pixels are painted as one until
-you zoom in.
+**The rank is the most rows that can each be matched to a column of their own.** This is checked on
+every call. It's proved that the rank is short exactly when the verdict is singular, and that a
+matrix counts as solvable just when it's neither singular nor wide. Coloring the verdict by that is
+only tested.
 
-**Expanding symmetric storage never doubles the diagonal.** It's proved that expanding leaves every
-stored cell as it was, adds none on the diagonal, never has two in one position, and fills just the
-empty positions opposite stored ones. The values that it puts there are only tested.
+**Reordering never adds or loses an entry.** It's proved that the matrix has one cell for each
+position that's listed or mirrored, and no other. A listed cell's value is the sum of its entries,
+in the file's order. Each cell, stored zeros included, becomes exactly one dot with the same value
+and coordinates. No two dots land in one place, and the ordering maps each place back to its dot's
+row and column. Painting the dots and writing the download are only tested. Dots that fall in the
+same two pixels are painted as one until you zoom in.
 
-Before those steps, entries in the same position are merged into one cell. It's proved that there's
-one cell for each listed position, and no other. Their sums are only tested.
+**Expanding symmetric storage never doubles the diagonal.** It's proved that a dot on the diagonal
+has the sum of what was listed there and nothing more. In a square matrix, expanding fills just the
+empty positions opposite stored ones, with the same, the negated or the conjugate value.
 
-**Only tested** are the reader, the findings, the rank, the blocks and all of the views. The rank
-and the blocks are compared with brute force on small generated matrices. Page tests read back the
-figures, the tables and the canvas, and test/largest.mjs drops a million entries on the built site.
+**The blocks can be solved in turn, and the groups are independent.** This is checked on every call.
+The check is proved to pass only if every row and column is in just one block, and no nonzero makes
+a block need a later one or one in another group. Each block's diagonal has to be nonzero, and
+together they have to reach the rank, so a nonsingular matrix's blocks are all square. Looking up a
+block's rows, its columns and the blocks that it needs is proved. That no block or group could be
+split further is only tested.
+
+**Duplicates, explicit zeros and false claims of symmetry are flagged.** It's proved that a position
+has a duplicate's or a zero's finding exactly when its entries call for one. In a square matrix,
+every stored pair or diagonal value that contradicts the symmetry is found. Nothing else is called
+false symmetry, except a nonzero with no partner in a file that stores some other pair. Whether it's
+called so then is only tested, as are comparing two NaNs, the other kinds of finding, and the notice
+that a symmetric matrix isn't square.
+
+**Only tested** are also the reader, that the searches always satisfy the checks, the other words on
+the page, and all of the views. Of the reader it's proved only that each entry is inside the matrix,
+and that they're in the file's order with no line used twice.
+
+- Generated files of every field and symmetry are compared with a dense model, for their values,
+  their findings and their download. Bare lists are generated in every punctuation.
+- The rank and the blocks are compared with brute force up to 7 × 7, and with planted answers on
+  shuffled matrices of up to 500 blocks.
+- Page tests read back the figures, the tables and the canvas, and use the wheel and a pinch.
+- test/largest.mjs drops a million entries on the built site, and files on both sides of 64 MB.
 
 ## What it decides where the spec is silent
 
@@ -59,6 +85,8 @@ figures, the tables and the canvas, and test/largest.mjs drops a million entries
 - A matrix that isn't square is singular only if its rank is less than its shorter side.
 - The displayed set of rows is the smallest of up to 32 tries, and may not be the smallest there is.
 - An empty row or column is a block, and an independent group, by itself.
+- Only comments may come before a Matrix Market header. A file with a later one is refused.
+- A bare list's first line is skipped as titles if it has no digit.
 - A file counts from 0 if it has an index of 0, and otherwise from 1.
 - A bare list's first line is its size if it has the right count of entries and they all fit.
   Otherwise the matrix is the smallest square that fits. The page says which it chose.
@@ -69,7 +97,9 @@ figures, the tables and the canvas, and test/largest.mjs drops a million entries
 ## The code
 
 In site/src/, rules/ goes from text to an analysis, and analysis.stet is the place to start. plot/
-is the canvas, views/ is the rest of the page, and session.stet holds the open file.
+is the canvas, views/ is the rest of the page, and session.stet holds the open file. The proved
+checks are in rules/evidence.stet and rules/turns.stet, and the longer lemmas are in folders named
+proofs/.
 
 It uses Stet's look, uploads, icons, data_table, code_view, tabs, dialog and toasts. Of
 extra/zoomable it uses the zoom rules and the buttons, with extra/gestures, but not the `Zoomable`
