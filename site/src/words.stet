@@ -86,7 +86,7 @@ pub fn ranges(indexes: [Size], first_index: Int, most_runs: Size? = none) -> Tex
     if parts.size == most_runs { return "{parts.join(", ")}, …" }
     if indexes.get(i + 1) == index + 1 { continue }
     run = run_of(indexes[start] + first_index, index + first_index)
-    proof reads_on(parts.join(", "), run)
+    proof reads_last_part(parts, run)
     prove numbers_in(run) == numbers[start..i + 1]
     parts.push(run)
     start = i + 1

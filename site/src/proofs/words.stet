@@ -8,6 +8,18 @@ proof fn reads_on(before: [u8], after: [u8]) {
   skips_space(after)
 }
 
+proof fn reads_last_part(parts: [Text], last: Text) {
+  claim numbers_in((parts + [last]).join(", ")) == numbers_in(parts.join(", ")) + numbers_in(last)
+
+  if parts.is_empty() {
+    prove (parts + [last]).join(", ") == last
+    prove numbers_in("").is_empty()
+  } else {
+    prove (parts + [last]).join(", ") == parts.join(", ") + ", " + last
+    reads_on(parts.join(", "), last)
+  }
+}
+
 proof fn skips_space(text: [u8]) {
   claim numbers_in(" " + text) == numbers_in(text)
 
