@@ -72,6 +72,17 @@ test "a header that comes late isn't skipped as a comment" {
   expect summary("% Here it is:\n{symmetric}% The end") == "2x2 from 1: 1,0=5"
 }
 
+test "a header with something in front of it isn't skipped, as a comment or as titles" {
+  start = each("Here it is: %%", "%% ", "%%%%", "# %%", "\u{a0}%%", "")
+  expect summary("{start}MatrixMarket matrix coordinate real symmetric\n2 2 1\n2 1 5")
+    == "1: This looks like a header, but a header's line begins with “%%MatrixMarket”."
+}
+
+test "a second header that contradicts the first isn't skipped" {
+  expect summary("{general}%%MatrixMarket matrix coordinate real symmetric\n2 2 1\n2 1 5")
+    == "2: This header contradicts the one above it."
+}
+
 test "a size is limited before anything is made that large" {
   limit = "2: A matrix here can have from 1 to 1,000,000 rows and columns."
   expect summary("{general}1000000 1000000 0") == "1000000x1000000 from 1: "
