@@ -172,3 +172,55 @@ test "a bare list gives an entry for each of its lines, however it's written" (
   expect listing.entries == expected and listing.first_index == first_index
   expect (Int(listing.row_count), Int(listing.column_count)) == size
 }
+
+type Clutter = percent | hash | space | no_break_space | byte_order_mark | quote | prose
+
+fn clutter_text(pieces: [Clutter]) -> Text {
+  pieces
+    .map(piece => match piece {
+      :percent => "%"
+      :hash => "#"
+      :space => " "
+      :no_break_space => "\u{a0}"
+      :byte_order_mark => "\u{feff}"
+      :quote => "\""
+      :prose => "It's in coordinate form:"
+    })
+    .join("")
+}
+
+// A few pieces, since a file with many is sure to be refused.
+type Litter = List<Clutter> where it.size <= 3
+
+test "a file whose header has a symmetry is read with it, or else refused" (
+  before: Litter,
+  after: Litter,
+  field: Field,
+  symmetry: Symmetry,
+  has_percents: Bool,
+  follows_general: Bool,
+) {
+  if symmetry == :general { return }
+  start = if has_percents { "%%" } else { "" }
+  header = "{start}MatrixMarket matrix coordinate {field.name} {symmetry.word}"
+  body = "2 2 1\n2 1{" 5".repeat(field.value_count)}"
+  above = if follows_general { general } else { clutter_text(before) }
+  listing = read_listing("{above}{header}{clutter_text(after)}\n{body}") catch _ {
+    expect not (has_percents and above.is_empty() and after.is_empty())
+    return
+  }
+
+  expect listing.symmetry == symmetry
+}
+
+test "a comment may still speak of a header or a symmetry" {
+  comment = each(
+    "% Expanded from MatrixMarket matrix coordinate real symmetric",
+    "%MatrixMarket file, written by hand",
+    general.trim(),
+  )
+
+  expect summary("{general}{comment}\n2 2 1\n2 1 5") == "2x2 from 1: 1,0=5"
+  expect summary("# A symmetric matrix in coordinate form\n2 1 5") == "2x2 from 1: 1,0=5"
+  expect summary("# {general}2 2 1\n2 1 5") == "2x2 from 1: 1,0=5"
+}
