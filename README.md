@@ -85,7 +85,9 @@ and that they're in the file's order with no line used twice.
 - A matrix that isn't square is singular only if its rank is less than its shorter side.
 - The displayed set of rows is the smallest of up to 32 tries, and may not be the smallest there is.
 - An empty row or column is a block, and an independent group, by itself.
-- Only comments may come before a Matrix Market header. A file with a later one is refused.
+- Only comments may come before a Matrix Market header. A file is refused if its header comes
+  later, if a second names another symmetry, or if its only one names a symmetry but doesn't begin
+  its line.
 - A bare list's first line is skipped as titles if it has no digit.
 - A file counts from 0 if it has an index of 0, and otherwise from 1.
 - A bare list's first line is its size if it has the right count of entries and they all fit.

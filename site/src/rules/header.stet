@@ -19,6 +19,19 @@ pub fn is_header(line: Str) -> Bool {
   start.starts_with("%%matrixmarket") or start.starts_with("%matrixmarket")
 }
 
+// The symmetry after words such as "coordinate real", whatever else is on the line.
+pub fn symmetry_named_in(line: Str) -> Symmetry? {
+  lowered = line.lower_ascii()
+  (_, after) = lowered.cut_text("coordinate")
+  for piece in (try after).split_text("coordinate") {
+    [field, rest, ..] = piece.words().list() else continue
+    if Field.from_name(field) is none { continue }
+    if Symmetry.all.first_where(it => rest.starts_with(it.word)) is some(named) { return named }
+  }
+
+  none
+}
+
 pub fn read_header(text: Str, line: Size) -> Header fails ReadError {
   lowered = text.lower_ascii()
   [_, "matrix", format, field_word, symmetry_word] = lowered.words().list() else {

@@ -1,6 +1,6 @@
 // Reads a Matrix Market file, or a bare list with a row, a column and a value on each line.
 import ./cells { Entry, is_in_file_order }
-import ./header { Field, Header, ReadError, is_header, quoted, read_header }
+import ./header { Field, Header, ReadError, is_header, quoted, read_header, symmetry_named_in }
 import ./symmetry { Symmetry }
 import ./value { Value, read_number }
 
@@ -46,8 +46,9 @@ spec fn are_in_order(lines: [Line]) -> Bool {
 pub fn read_listing(text: Str, entry_limit: Size = max_entries) -> Listing fails ReadError {
   claim if succeeds { is_sound(result) }
 
+  all_lines = text.lines()
   var header: Header? = none, lines = List<Line>()
-  for index, whole in text.lines() {
+  for index, whole in all_lines {
     line = whole.trim()
     if lines.is_empty() and header is none and is_header(line) {
       header = read_header(line, index + 1)
@@ -59,6 +60,11 @@ pub fn read_listing(text: Str, entry_limit: Size = max_entries) -> Listing fails
         index + 1,
         "Only comments can come before a header, and line {lines[0].number} isn't one.",
       )
+    } else if header is some(first) and is_header(line) {
+      is_at_odds = symmetry_named_in(line) is some(named) and named != first.symmetry
+      if is_at_odds {
+        fail error_at(index + 1, "This header contradicts the one above it.")
+      }
     }
 
     // One line more is allowed for the size.
@@ -68,7 +74,20 @@ pub fn read_listing(text: Str, entry_limit: Size = max_entries) -> Listing fails
     }
   }
 
-  if header is some(found) { read_market(found, lines) } else { read_bare(lines) }
+  if header is some(found) { return read_market(found, lines) }
+  refuse_lost_header(all_lines)
+  read_bare(lines)
+}
+
+// With anything in front of it, a header would pass for a comment or for titles, and a triangle
+// would be taken for the whole matrix.
+fn refuse_lost_header(lines: [Str]) {
+  for index, line in lines {
+    if symmetry_named_in(line) is some(named) and named != :general {
+      message = "This looks like a header, but a header's line begins with “%%MatrixMarket”."
+      fail error_at(index + 1, message)
+    }
+  }
 }
 
 fn read_market(header: Header, lines: [Line]) -> Listing {
