@@ -44,3 +44,16 @@ test "a file that was cut short says so" {
   expect notice_texts("real general", "2 2 4/1 1 1")
     == ["The size line promises 4 entries, but the file has 1. Those are what was analyzed."]
 }
+
+fn warnings(text: Str) -> List<Text> {
+  notices(analyze(text)).filter(notice => notice.is_warning).map(notice => notice.text)
+}
+
+test "a bare list that was cut short isn't quietly mended by its size line" {
+  expect warnings("3 3 3\n1 1 1\n2 2 1") == [
+    "Line 1 is read as an entry, but may be meant as the size. For that, it has to be three plain "
+      + "whole numbers that end with the count of the entries below it, which is 2.",
+  ]
+  expect warnings("1 1 1\n2 2 1\n3 3 3").is_empty()
+  expect warnings("3 3 0.5\n1 1 1\n2 2 1").is_empty()
+}
