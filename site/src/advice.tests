@@ -57,3 +57,27 @@ test "a bare list that was cut short isn't quietly mended by its size line" {
   expect warnings("1 1 1\n2 2 1\n3 3 3").is_empty()
   expect warnings("3 3 0.5\n1 1 1\n2 2 1").is_empty()
 }
+
+type Place = Int where 0 <= it <= 4
+type Count = Int where 1 <= it <= 12
+
+test "a list that begins with its size is read without it as an entry, or has a warning" (
+  places: List<(Place, Place)>,
+  spare: (Place, Place),
+  count: Count,
+  is_from_zero: Bool,
+  is_in_floats: Bool,
+) {
+  first_index = 1 - Int(is_from_zero)
+  all = places + [(0, 0)]
+  height = 1 + spare.0 + (all.map(place => Int(place.0)).max() else 0)
+  width = 1 + spare.1 + (all.map(place => Int(place.1)).max() else 0)
+  size = if is_in_floats { "{height}.0 {width}.0 {count}.0" } else { "{height} {width} {count}" }
+  lines = all.map(((row, column)) => "{row + first_index} {column + first_index} 0.5")
+  text = "% A comment\n{size}\n{lines.join("\n")}"
+
+  is_read_as_meant = analyze(text).entry_count == all.size
+  expect is_read_as_meant or count != all.size or is_in_floats
+  expect warnings(text).count(warning => warning.starts_with("Line 2 "))
+    == Int(not is_read_as_meant)
+}
