@@ -91,7 +91,8 @@ and that they're in the file's order with no line used twice.
 - A bare list's first line is skipped as titles if it has no digit.
 - A file counts from 0 if it has an index of 0, and otherwise from 1.
 - A bare list's first line is its size if it has the right count of entries and they all fit.
-  Otherwise the matrix is the smallest square that fits. The page says which it chose.
+  Otherwise the matrix is the smallest square that fits. The page says which it chose, and warns
+  of a first entry that looks like a size with the wrong count.
 - The limits are 64 MB, a million rows or columns, and about a million entries, which take 5 to 15
   seconds and about half a gigabyte. The tables list up to 5,000 blocks and 2,000 findings of each
   kind, and the editor opens files of up to 300 KB. Archives and the dense `array` format are refused.

@@ -16,6 +16,7 @@ pub type Note =
   | header_counts_from_zero
   | size_from_entries
   | size_from_line(line: Size)
+  | entry_like_size(line: Size)
 
 pub data Listing {
   row_count: Size,
@@ -126,11 +127,15 @@ fn read_bare(all_lines: [Line]) -> Listing {
     return Listing { ..sized, field, notes: [:size_from_line(first.number)] }
   }
 
-  entries.insert(0, read_entry(first, field))
+  top_entry = read_entry(first, field)
+  var notes: List<Note> = [:size_from_entries]
+  if is_like_size(top_entry, entries) { notes.push(:entry_like_size(first.number)) }
+
+  entries.insert(0, top_entry)
   side =
     (entries.map(entry => max(entry.row, entry.column)).max() else 0) + 1 - first_index_of(entries)
   square = SizeLine { row_count: side, column_count: side, entry_count: entries.size }
-  Listing { ..with_size(entries, square, none), field, notes: [:size_from_entries] }
+  Listing { ..with_size(entries, square, none), field, notes }
 }
 
 // Whether a bare list's first line gives the size of the rest, and so isn't an entry itself.
@@ -139,6 +144,13 @@ fn describes(size: SizeLine, entries: [Entry]) -> Bool {
   size.entry_count == entries.size
     and not entries.is_empty()
     and entries.all(entry => size.holds(entry, first_index))
+}
+
+// It would be the size of the rest, but for its count or the way that it's written.
+fn is_like_size(top: Entry, rest: [Entry]) -> Bool {
+  :number(count, _) = top.value else return false
+  size = SizeLine { row_count: top.row, column_count: top.column, entry_count: rest.size }
+  count >= 1.0 and count == count.floor() and describes(size, rest)
 }
 
 fn SizeLine.holds(self, entry: Entry, first_index: Size) -> Bool {
