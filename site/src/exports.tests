@@ -25,6 +25,13 @@ test "a report counts the findings that it leaves out" {
   expect text.contains("**Explicit zero: 7**") and text.ends_with("- and 2 more")
 }
 
+test "a report says when the size was a guess" {
+  // As the 2 × 3 matrix that it may well be, this has full rank.
+  text = report(analyze("1 1 1\n1 2 1\n2 2 1\n2 3 1"))
+  expect text.starts_with("**Structurally singular.**") and text.contains("No size is given")
+  expect report(analyze("2 2 2\n1 1 4\n1 2 3")).contains("Line 1 is read as the size")
+}
+
 // What follows `start`, on each line that begins with it.
 fn after(start: Str, text: Str) -> List<Text> {
   text.lines().filter_map(line => line.strip_prefix(start).map(rest => Text(rest)))
