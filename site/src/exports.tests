@@ -2,6 +2,7 @@ import random
 import ./rules/analysis { analyze }
 import ./rules/drafts { Draft, are_alike }
 import ./rules/helpers { Sketch, file_of, has_nonzero, read_ranges, slow_rank }
+import ./rules/symmetry { Symmetry }
 import ./rules/value { read_number }
 import ./samples { Sample }
 
@@ -30,6 +31,19 @@ test "a report says when the size was a guess" {
   text = report(analyze("1 1 1\n1 2 1\n2 2 1\n2 3 1"))
   expect text.starts_with("**Structurally singular.**") and text.contains("No size is given")
   expect report(analyze("2 2 2\n1 1 4\n1 2 3")).contains("Line 1 is read as the size")
+}
+
+type Skipped = Int where 0 <= it <= 2
+
+test "a report has everything that the page says about how the file was read" (
+  draft: Draft,
+  skipped: Skipped,
+  read_as: Symmetry?,
+) {
+  // Without its header and then its size, the file is a bare list.
+  found = analyze(draft.text().lines()[skipped..].join("\n"), read_as) catch _ { return }
+  lines = report(found).lines().map(line => Text(line))
+  for notice in advice.notices(found) { expect lines.has("- {notice.text}") }
 }
 
 // What follows `start`, on each line that begins with it.
