@@ -22,9 +22,7 @@ pub fn report(found: Analysis) -> Text {
     "- {words.summary(found)}, read as {found.claimed.word}, counting from {found.first_index}"
   )
   lines.push("- Structural rank {found.rank.with_commas()}, with {blocks} in {groups}")
-  for notice in advice.notices(found) {
-    if notice.is_warning { lines.push("- {notice.text}") }
-  }
+  for notice in advice.notices(found) { lines.push("- {notice.text}") }
 
   (lines + finding_lines(found)).join("\n")
 }
