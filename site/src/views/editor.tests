@@ -39,3 +39,18 @@ test "a draft outlasts its dialog, but not its file" {
   tab.click("Edit or paste")
   expect tab.value("Entries") == "1 1 5"
 }
+
+test "a symmetry that was tried on one file doesn't overrule the header of a pasted one" {
+  set_time_limit(120s)
+  tab = open_with("1 2 5\n2 1 6")
+  for choice in ["symmetric", "general"] {
+    tab.type("Read as", choice)
+    wait(100ms)
+  }
+
+  tab.click("Edit or paste")
+  tab.type("Entries", "%%MatrixMarket matrix coordinate real symmetric\n2 2 1\n2 1 5")
+  tab.click("Analyze")
+  wait(100ms)
+  expect tab.value("Read as") == "symmetric" and tab.is_visible("Structurally nonsingular")
+}
