@@ -1,4 +1,6 @@
 import ./rules/analysis { analyze }
+import ./rules/drafts { Draft }
+import ./rules/symmetry { Symmetry }
 
 // `lines` are separated by slashes.
 fn analyzed(claims: Str, lines: Str) -> Analysis {
@@ -80,4 +82,14 @@ test "a list that begins with its size is read without it as an entry, or has a 
   expect is_read_as_meant or count != all.size or is_in_floats
   expect warnings(text).count(warning => warning.starts_with("Line 2 "))
     == Int(not is_read_as_meant)
+}
+
+test "there's a warning just when a file isn't read with its own symmetry" (
+  draft: Draft,
+  read_as: Symmetry?,
+) {
+  chosen = read_as else draft.symmetry
+  all = notices(analyze(draft.text(), read_as))
+  expect all.count(it => it.is_warning and it.text.starts_with("It's read as {chosen.word}, "))
+    == Int(chosen != draft.symmetry)
 }

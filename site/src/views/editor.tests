@@ -54,3 +54,21 @@ test "a symmetry that was tried on one file doesn't overrule the header of a pas
   wait(100ms)
   expect tab.value("Read as") == "symmetric" and tab.is_visible("Structurally nonsingular")
 }
+
+fn claiming(symmetry: Str, value: Int) -> Text {
+  "%%MatrixMarket matrix coordinate real {symmetry}\n2 2 1\n2 1 {value}"
+}
+
+test "a choice of symmetry lasts through an edit only if the file's own claim does" {
+  set_time_limit(120s)
+  (edited, expected) = each(("symmetric", "general"), ("hermitian", "hermitian"))
+  tab = open_with(claiming("symmetric", 5))
+  tab.type("Read as", "general")
+  wait(100ms)
+  tab.click("Edit or paste")
+  tab.type("Entries", claiming(edited, 6))
+  tab.click("Analyze")
+  wait(100ms)
+  expect tab.value("Read as") == expected
+  expect tab.count(css(".notice.warning")) == Int(expected != edited)
+}
