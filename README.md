@@ -9,7 +9,8 @@ which entries look like mistakes. It has no server, and the file stays on your d
 - **Block order** slides the dots into block lower triangular form. The axes, and any dot that you
   point at, keep the file's own numbers. Drag to pan, and zoom with the wheel, a pinch, or + and -.
 - **Findings** lists duplicates, explicit zeros, NaNs, infinities and false claims of symmetry. Pick
-  one to see its dot and its line. **Read as** tries another symmetry on the same file.
+  one to see its dot and its line. **Read as** tries another symmetry on the same file, and
+  warns of it. The choice lasts through an edit, unless that changes the file's own claim.
 - **Copy a report** gives a reply in Markdown, and the reordered matrix can be downloaded.
 
 It's written in Stet, whose pages are experimental, and has been tried only in Chromium.

@@ -71,6 +71,16 @@ pub data Notice { key text: Text, is_warning: Bool = true }
 // What someone needs to know about how the file was read, before they trust the verdict.
 pub fn notices(found: Analysis) -> List<Notice> {
   var all = found.notes.map(note => explain(found, note))
+  if found.claimed != found.declared {
+    own = if found.declared == :general {
+      "claims no symmetry"
+    } else {
+      "says {found.declared.word}"
+    }
+
+    all.push(Notice { text: "It's read as {found.claimed.word}, though the file {own}." })
+  }
+
   claim_is_false = "The claim that it's {found.claimed.word} is false"
   if found.claimed != :general and not found.matrix.is_square() {
     all.push(Notice { text: "{claim_is_false}, since it isn't square. Nothing was mirrored." })

@@ -27,7 +27,9 @@ view Page() {
     </header>
     <div class="choices">
       <Samples/>
-      if session.outcome is :analyzed(found) { <ReadAs claimed={found.claimed}/> }
+      if session.outcome is :analyzed(found) {
+        <ReadAs declared={found.declared} claimed={found.claimed}/>
+      }
     </div>
     <main class.working={session.open.running}>
       match session.outcome {
@@ -57,13 +59,15 @@ view Samples() {
   </nav>
 }
 
-view ReadAs(claimed: Symmetry) {
+view ReadAs(declared: Symmetry, claimed: Symmetry) {
+  fn choose(read_as: Symmetry) {
+    choice = session.Choice { declared, read_as }
+    session.open(:source(session.Source { ..session.source, choice }))
+  }
+
   <label class="read-as">
     "Read as"
-    <select
-      value={claimed}
-      on.change={session.open(:source(session.Source { ..session.source, read_as: value }))}
-    >
+    <select value={claimed} on.change={choose(value)}>
       for symmetry in Symmetry.all { <option value={symmetry.name}>{symmetry.word}</option> }
     </select>
   </label>

@@ -82,7 +82,10 @@ test "a claim of symmetry can be tried on a file that makes none, and ends with 
   expect tab.value("Read as") == "general" and tab.count(css(".notice.warning")) == 0
   tab.type("Read as", "symmetric")
   wait(100ms)
-  expect tab.texts(css(".notice.warning")) == ["The claim that it's symmetric is false in 1 place."]
+  expect tab.texts(css(".notice.warning")) == [
+    "It's read as symmetric, though the file claims no symmetry.",
+    "The claim that it's symmetric is false in 1 place.",
+  ]
   drop(tab, "next.txt", "2 1 6")
   expect tab.value("Read as") == "general" and tab.is_visible("Structurally singular")
 }

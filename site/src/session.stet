@@ -8,8 +8,10 @@ import ./samples { Sample }
 
 const max_megabytes = 64
 
-// `read_as` is a symmetry that someone has chosen in place of the file's own.
-pub data Source { name: Text, text: Text, read_as: Symmetry? = none }
+// A symmetry that someone has chosen in place of the one that the file declared at the time.
+pub data Choice { declared: Symmetry, read_as: Symmetry }
+
+pub data Source { name: Text, text: Text, choice: Choice? = none }
 pub type Outcome = analyzed(Analysis) | refused(ReadError)
 pub type Request = file(File) | source(Source)
 
@@ -48,7 +50,14 @@ fn show(next: Source, take result: Outcome) {
 }
 
 fn examine(given: Source) -> Outcome {
-  :analyzed(analyze(given.text, given.read_as) catch error { return :refused(error) })
+  :analyzed(analyze_as_chosen(given) catch error { return :refused(error) })
+}
+
+// A choice lapses if the text is edited to declare something else.
+fn analyze_as_chosen(given: Source) -> Analysis {
+  choice = given.choice else return analyze(given.text)
+  found = analyze(given.text, choice.read_as)
+  if found.declared == choice.declared { found } else { analyze(given.text) }
 }
 
 fn read_file(file: File) -> Text {

@@ -15,7 +15,8 @@ import ./verdict { decide, structural_rank }
 
 pub type Analysis {
   pub readonly field: Field,
-  pub readonly claimed: Symmetry,
+  pub readonly declared: Symmetry,  // What the file says.
+  pub readonly claimed: Symmetry,  // What it's read as.
   pub readonly first_index: Size,
   pub readonly entries: ProofOnly<List<Entry>>,  // As they were read.
   pub readonly entry_count: Size,
@@ -90,6 +91,7 @@ pub fn analyze(text: Str, read_as: Symmetry? = none) -> Analysis fails ReadError
       and result.matrix.row_count == listing.row_count
       and result.matrix.column_count == listing.column_count
       and result.first_index == listing.first_index
+      and result.declared == listing.symmetry
       and result.claimed == (read_as else listing.symmetry)
   }
 
@@ -114,6 +116,7 @@ pub fn analyze(text: Str, read_as: Symmetry? = none) -> Analysis fails ReadError
   if not check_turns(ordering, dots, rank) { panic("the blocks can't be solved in turn") }
   Analysis {
     field: listing.field,
+    declared: listing.symmetry,
     claimed,
     first_index: listing.first_index,
     entries: proof_only(listing.entries),
