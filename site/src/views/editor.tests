@@ -72,3 +72,18 @@ test "a choice of symmetry lasts through an edit only if the file's own claim do
   expect tab.value("Read as") == expected
   expect tab.count(css(".notice.warning")) == Int(expected != edited)
 }
+
+test "trying a symmetry doesn't lose the draft, and applies to it" {
+  set_time_limit(120s)
+  tab = open_with("1 1 5")
+  tab.click("Edit or paste")
+  tab.type("Entries", "2 1 7")
+  tab.click("Close")
+  tab.type("Read as", "symmetric")
+  wait(100ms)
+  tab.click("Edit or paste")
+  expect tab.value("Entries") == "2 1 7"
+  tab.click("Analyze")
+  wait(100ms)
+  expect tab.value("Read as") == "symmetric" and tab.texts(css(".figures dd"))[0] == "2 of 2"
+}
