@@ -87,3 +87,28 @@ test "trying a symmetry doesn't lose the draft, and applies to it" {
   wait(100ms)
   expect tab.value("Read as") == "symmetric" and tab.texts(css(".figures dd"))[0] == "2 of 2"
 }
+
+type Deed = close | analyze | analyze_and_reread
+
+test "what's been entered is there to edit until another file is opened, whatever its size" {
+  set_time_limit(120s)
+  (deed, bytes) =
+    each((Deed.close, max_bytes), (Deed.analyze, max_bytes), (Deed.analyze_and_reread, 0))
+  text = "1 1 5\n%{"x".repeat(bytes)}"
+  tab = open_with(singular)
+  tab.click("Edit or paste")
+  tab.click("Clear")
+  tab.paste("Entries", text)
+  tab.click(if deed == :close { "Close" } else { "Analyze" })
+  wait(100ms)
+  if deed == :analyze_and_reread { tab.type("Read as", "hermitian") }
+  tab.click("Block order")
+  wait(100ms)
+  tab.click("Edit or paste")
+  expect tab.value("Entries") == text
+  tab.click("Close")
+  tab.click("Least squares")
+  wait(100ms)
+  tab.click("Edit or paste")
+  expect tab.value("Entries").starts_with("20 12 39\n")
+}
