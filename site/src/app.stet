@@ -51,7 +51,7 @@ view Samples() {
       <button
         class="small"
         aria-pressed={session.source == session.source_of(sample)}
-        on.click={session.open(:source(session.source_of(sample)))}
+        on.click={session.open(:sample(sample))}
       >
         {sample.title}
       </button>
@@ -62,7 +62,7 @@ view Samples() {
 view ReadAs(declared: Symmetry, claimed: Symmetry) {
   fn choose(read_as: Symmetry) {
     choice = session.Choice { declared, read_as }
-    session.open(:source(session.Source { ..session.source, choice }))
+    session.open(:revision(session.Source { ..session.source, choice }))
   }
 
   <label class="read-as">

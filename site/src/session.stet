@@ -13,13 +13,18 @@ pub data Choice { declared: Symmetry, read_as: Symmetry }
 
 pub data Source { name: Text, text: Text, choice: Choice? = none }
 pub type Outcome = analyzed(Analysis) | refused(ReadError)
-pub type Request = file(File) | source(Source)
+
+// A revision is the open file after an edit, or with another symmetry.
+pub type Request = file(File) | sample(Sample) | revision(Source)
 
 pub var source = source_of(:circuit)
 pub var outcome = examine(source_of(:circuit))
 
-// Counts the files that have been opened, so that views can start over for each.
+// Counts the analyses, so that views can start over for each.
 pub var version = 0
+
+// Counts the files and samples that have been opened, and not their revisions.
+pub var file_count = 0
 
 pub fn source_of(sample: Sample) -> Source {
   Source { name: sample.file_name, text: sample.source() }
@@ -30,23 +35,25 @@ pub action open(request: Request) {
   restart if running
 
   next = match request {
-    :source(given) => given
+    :revision(given) => given
+    :sample(sample) => source_of(sample)
     :file(file) => Source {
       name: Files.name(file),
       text: await read_file(file) catch ReadError(error) {
-        return show(Source { name: Files.name(file), text: "" }, :refused(error))
+        return show(request, Source { name: Files.name(file), text: "" }, :refused(error))
       },
     }
   }
 
   // If the worker's script can't be loaded, it's better to be slow than to give no answer.
-  show(next, await worker.run(() => examine(next)) else examine(next))
+  show(request, next, await worker.run(() => examine(next)) else examine(next))
 }
 
-fn show(next: Source, take result: Outcome) {
+fn show(request: Request, next: Source, take result: Outcome) {
   @source = next
   @outcome = result
   @version += 1
+  if request is not :revision(_) { @file_count += 1 }
 }
 
 fn examine(given: Source) -> Outcome {

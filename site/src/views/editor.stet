@@ -11,13 +11,15 @@ const blank = Source { name: "Pasted matrix", text: "" }
 pub view EditButton() {
   var is_open = false
   var draft = blank
-  var drafted_version: Int? = none
+  var drafted_file: Int? = none
 
   // The draft is kept until another file is opened, so a stray click outside doesn't lose it.
   fn open() {
-    if @drafted_version != session.version {
+    if @drafted_file != session.file_count {
       @draft = if 0 < session.source.text.size <= max_bytes { session.source } else { blank }
-      @drafted_version = session.version
+      @drafted_file = session.file_count
+    } else if @draft.name == session.source.name {
+      @draft.choice = session.source.choice
     }
 
     @is_open = true
@@ -31,7 +33,7 @@ pub view EditButton() {
 
 view Editor(edit draft: Source, on.close) {
   fn submit() {
-    session.open(:source(@draft))
+    session.open(:revision(@draft))
     on.close()
   }
 
