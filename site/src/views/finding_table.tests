@@ -68,3 +68,12 @@ test "a finding that's seen up close stays in view when the order changes" {
   wait(2s)
   expect tab.texts(css(".readout strong")) == ["Row 700, column 20"]
 }
+
+test "a NaN among duplicates is shown on its own line" {
+  set_time_limit(120s)
+  tab = open_with("2 2 0.5\n2 2 2\n2 2 3\n2 2 4\n2 2 5\n2 2 nan\n2 2 7")
+  tab.click("Not finite 1")
+  expect tab.has_text(css(".finding"), "NaN on line 6") and tab.texts(css("tbody td"))[2] == "6"
+  tab.click("(2, 2)")
+  expect tab.has_text(css(".excerpt"), "2 2 nan")
+}
