@@ -1,6 +1,8 @@
 import test_tabs { css, open_tab, wait }
 
 import ../pages { open_with, plotted, singular }
+import ../rules/analysis { analyze }
+import ../rules/drafts { Part }
 
 with test_tabs
 
@@ -76,4 +78,22 @@ test "a NaN among duplicates is shown on its own line" {
   expect tab.has_text(css(".finding"), "NaN on line 6") and tab.texts(css("tbody td"))[2] == "6"
   tab.click("(2, 2)")
   expect tab.has_text(css(".excerpt"), "2 2 nan")
+}
+
+test "a finding about a bad value gives a line that has one" (parts: List<Part>) {
+  found = analyze("2 2 0.5\n" + parts.map(part => "1 1 {part.word}\n").join(""))
+  for row in rows_of(found) {
+    culprit = match row.kind {
+      :explicit_zero => parts.find_where(part => part.number == 0.0)
+      :not_finite => parts.find_where(part => not part.number.is_finite())
+      else => none
+    }
+
+    // Duplicates, and a sum that overflows, are about all of the lines.
+    line = 2 + (culprit else 0)
+    expect row.line == line
+    if row.detail.contains(" on line ") {
+      expect row.detail.replace(",", " ").replace(".", " ").contains(" on line {line} ")
+    }
+  }
 }
