@@ -14,7 +14,7 @@ pub fn position(found: Analysis, cell: Cell) -> Text {
 pub fn describe(found: Analysis, finding: Finding) -> Text {
   cell = found.matrix.cells[finding.cell]
   value = cell.value.written()
-  listed = name_some(finding.entries, name_entry)
+  listed = name_entries(finding)
   match finding.kind {
     :not_finite if cell.copies > 1 => "{listed} add up to {value}, which counts as a nonzero here."
     :not_finite => "The value is {value}. It counts as a nonzero here."
@@ -27,6 +27,13 @@ pub fn describe(found: Analysis, finding: Finding) -> Text {
     :stored_twice => "Its mirror image is stored too. A reader that mirrors each would double them."
     :above_diagonal => "Only the lower triangle should be stored. It's mirrored all the same."
   }
+}
+
+// A long list is cut short, but never of the entry that's at fault.
+fn name_entries(finding: Finding) -> Text {
+  var entries = copy finding.entries
+  if finding.culprit() is some(index) and index >= max_named { entries.swap(index, max_named - 1) }
+  name_some(entries, name_entry)
 }
 
 fn name_some<T>(items: [T], name: fn(T) -> Text) -> Text {

@@ -15,7 +15,7 @@ pub fn frame(found: Analysis, selection: Selection, is_reordered: Bool) -> Zoom 
       block = found.ordering.blocks[index]
       (block.rows, block.columns)
     }
-    :dot(index) => {
+    :dot(index, _) => {
       dot = found.dots[index]
       (row, column) = if is_reordered {
         (dot.row_place, dot.column_place)

@@ -78,7 +78,7 @@ pub view Plot(found: Analysis, is_reordered: Bool, edit selection: Selection, ed
   fn lift_pointer(event: PointerEvent) {
     if not @pointers.lift(event) { return }
     tapped = @scene.dot_near(found.dots, event.x, event.y)
-    @selection.toggle(if tapped is some(index) { :dot(index) } else { :nothing })
+    @selection.toggle(selection_of(found, tapped))
   }
 
   fn zoom_by_wheel(event: PointerEvent) {
@@ -113,7 +113,7 @@ pub view Plot(found: Analysis, is_reordered: Bool, edit selection: Selection, ed
     <div class="overlay">
       if @hovered is some(index) {
         <Readout found={found} scene={@scene} index={index}/>
-      } else if @selection is :dot(index) {
+      } else if @selection is :dot(index, _) {
         <Readout found={found} scene={@scene} index={index}/>
       }
     </div>
@@ -126,6 +126,11 @@ pub view Plot(found: Analysis, is_reordered: Bool, edit selection: Selection, ed
       />
     </div>
   </div>
+}
+
+fn selection_of(found: Analysis, dot: Size?) -> Selection {
+  index = dot else return :nothing
+  :dot(index, found.dots[index].cell.line)
 }
 
 fn ease(share: F64) -> F64 { share * share * (3.0 - 2.0 * share) }

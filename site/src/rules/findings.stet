@@ -16,6 +16,15 @@ pub table Kind   | label: Str             | is_error: Bool {
 // `cell` and `partner` are indexes of stored cells. `entries` are the lines that it's about.
 pub data Finding { kind: Kind, cell: Size, partner: Size? = none, entries: List<Entry> = [] }
 
+// Which of its entries is the first to be a zero, or not to be finite, if that's what it's about.
+pub fn Finding.culprit(self) -> Size? {
+  match @kind {
+    :not_finite => @entries.find_where(entry => not entry.value.is_finite())
+    :explicit_zero => @entries.find_where(entry => entry.value.is_zero())
+    else => none
+  }
+}
+
 pub spec fn is_flagged(findings: [Finding], cell: Int, kind: Kind) -> Bool {
   any finding in findings { finding.cell == cell and finding.kind == kind }
 }

@@ -39,8 +39,8 @@ pub view Details(found: Analysis, selection: Selection, on.pick: Selection) {
         :blocks => <BlockTable found={found} selection={selection} on.pick={on.pick(value)}/>
       }
     </tabs.Panel>
-    if selection is :dot(index) {
-      <Excerpt text={session.source.text} line={found.matrix.cells[index].line} margin={1}/>
+    if selection is :dot(_, line) {
+      <Excerpt text={session.source.text} line={line} margin={1}/>
     }
   </section>
 }

@@ -53,8 +53,8 @@ pub view FindingTable(found: Analysis, selection: Selection, on.pick: Selection)
       match field {
         "position" => <button
           class="link row-link"
-          aria-current={selection == :dot(row.cell)}
-          on.click={on.pick(:dot(row.cell))}
+          aria-current={selection == :dot(row.cell, row.line)}
+          on.click={on.pick(:dot(row.cell, row.line))}
         >
           {row.position}
         </button>
@@ -82,7 +82,11 @@ fn rows_of(found: Analysis) -> List<FindingRow> {
         kind: finding.kind,
         cell: finding.cell,
         position: advice.position(found, cell),
-        line: cell.line,
+        line: if finding.culprit() is some(index) {
+          finding.entries[index].line
+        } else {
+          cell.line
+        },
         detail: advice.describe(found, finding),
       })
     }
