@@ -188,3 +188,13 @@ test "a pinch keeps its dots under the fingers, and picks neither" {
   pinch(tab, [5, 35], [19, 21])
   expect [7, 13, 19, 33].map(place => row_at(tab, place)) == [7, 13, 19, 33]
 }
+
+test "a dot that has no finding can be read with the keyboard" {
+  set_time_limit(120s)
+  tab = open_with(singular)
+  for key in ["n", "n", "n", "p"] { tab.press_in(canvas, key) }
+  expect tab.texts(card) == ["Row 1, column 3", "3", "Line 4", "Makes block 2 need block 1"]
+  expect tab.has_text(css(".excerpt"), "1 3 3")
+  tab.press_in(canvas, "escape")
+  expect tab.texts(card).is_empty()
+}
