@@ -198,3 +198,34 @@ test "a dot that has no finding can be read with the keyboard" {
   tab.press_in(canvas, "escape")
   expect tab.texts(card).is_empty()
 }
+
+test "in either order, the keys read every dot that the pointer can, row by row" {
+  set_time_limit(120s)
+  tab = open_with("1 1 2\n1 3 3\n2 3 5\n3 1 0\n3 2 6\n3 2 1")
+  tab.set_reduced_motion(true)
+  tab.click(each("File order", "Block order"))
+  wait(200ms)
+  var pointed = List<List<Text>>()
+  for place in 0..9 {
+    point(tab, 3, place / 3 + 1, place % 3 + 1)
+    shown = tab.texts(card)
+    if not shown.is_empty() { pointed.push(shown) }
+  }
+
+  expect pointed.size == 5
+  for (key, cards) in [("n", pointed), ("p", pointed.reversed())] {
+    // A step past the last dot lets go of it.
+    for expected in cards + [[]] {
+      tab.press_in(canvas, key)
+      expect tab.texts(card) == expected
+    }
+  }
+}
+
+test "up close, the keys go through the dots that are in view" {
+  set_time_limit(120s)
+  tab = open_diagonal()
+  for key in ["+", "+", "n"] { tab.press_in(canvas, key) }
+  expect tab.texts(card)[0].starts_with("Row {tab.texts(css(".row-axis span"))[0]}, ")
+  expect not tab.texts(card)[0].starts_with("Row 1, ")
+}
