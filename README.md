@@ -8,6 +8,7 @@ which entries look like mistakes. It has no server, and the file stays on your d
   CSV and lines such as `(3, 7) -0.5` work too. You can also paste a matrix, edit one, or try a sample.
 - **Block order** slides the dots into block lower triangular form. The axes, and any dot that you
   point at, keep the file's own numbers. Drag to pan, and zoom with the wheel, a pinch, or + and -.
+  N and P step through the dots in view.
 - **Findings** lists duplicates, explicit zeros, NaNs, infinities and false claims of symmetry. Pick
   one to see its dot and its line. **Read as** tries another symmetry on the same file, and
   warns of it. The choice lasts through an edit, unless that changes the file's own claim.

@@ -27,6 +27,9 @@ canvas.zoomed { touch-action: none }
 .row-axis { grid-area: rows }
 .row-axis span { position: absolute; right: 5px; translate: 0 -50% }
 
+.keys { display: none; grid-column: 1 / -1; margin: 0.6rem 0 0; font-size: 0.78rem }
+canvas:focus-visible ~ .keys { display: block }
+
 /* The zoom buttons place themselves just inside its bottom corner. */
 .foot {
   position: relative;

@@ -89,6 +89,22 @@ pub view Plot(found: Analysis, is_reordered: Bool, edit selection: Selection, ed
     follow(motion)
   }
 
+  fn pick_by_key(event: KeyEvent) {
+    if event.ctrl or event.alt or event.meta { return }
+    held: Size? = if @selection is :dot(index, _) { index } else { none }
+    picked: Size? = match event.key.lower_ascii() {
+      "n" => @scene.dot_after(found.dots, held, false)
+      "p" => @scene.dot_after(found.dots, held, true)
+      "escape" => none
+      else => return
+    }
+
+    @selection = selection_of(found, picked)
+
+    // A pointer that's resting on a dot would keep its card.
+    @pointer = none
+  }
+
   fn move_by_key(event: KeyEvent) {
     follow(gestures.key(event, @side, @side) else return)
     event.prevent_default()
@@ -99,6 +115,7 @@ pub view Plot(found: Analysis, is_reordered: Bool, edit selection: Selection, ed
     <canvas
       role="img"
       aria-label="Dot plot of {found.dots.size.with_noun("entry", "entries")}"
+      aria-describedby="plot-keys"
       tabindex="0"
       class.zoomed={@is_zoomed}
       on.mount={watch(element)}
@@ -108,7 +125,10 @@ pub view Plot(found: Analysis, is_reordered: Bool, edit selection: Selection, ed
       on.pointerleave={@pointer = none}
       on.pointercancel={@pointers.cancel(event)}
       on.wheel={zoom_by_wheel(event)}
-      on.keydown={move_by_key(event)}
+      on.keydown={
+        move_by_key(event)
+        pick_by_key(event)
+      }
     ></canvas>
     <div class="overlay">
       if @hovered is some(index) {
@@ -125,6 +145,9 @@ pub view Plot(found: Analysis, is_reordered: Bool, edit selection: Selection, ed
         on.zoom={follow(Motion { x: @side / 2.0, y: @side / 2.0, scale: value })}
       />
     </div>
+    <p id="plot-keys" class="keys muted">
+      "N and P pick the next and previous dots in view. The arrows pan, and + and - zoom."
+    </p>
   </div>
 }
 

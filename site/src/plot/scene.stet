@@ -65,6 +65,25 @@ pub fn Scene.dot_near(self, dots: [Dot], x: F64, y: F64) -> Size? {
   nearest
 }
 
+// The next dot in view, going row by row. If `from` isn't in view, it's the first.
+pub fn Scene.dot_after(self, dots: [Dot], from: Size?, is_backward: Bool) -> Size? {
+  sign = if is_backward { -1.0 } else { 1.0 }
+  start = if from is some(index) { @turn_of(dots[index], sign) } else { none }
+  var next: Size? = none, least = (F64.infinity(), F64.infinity())
+  for index, dot in dots {
+    turn = @turn_of(dot, sign) else continue
+    if start is some(passed) and turn <= passed { continue }
+    if turn < least { (next, least) = (index, turn) }
+  }
+
+  next
+}
+
+fn Scene.turn_of(self, dot: Dot, sign: F64) -> (F64, F64)? {
+  (x, y) = (@x_of(dot), @y_of(dot))
+  if @has(x, y) { (sign * y, sign * x) } else { none }
+}
+
 pub data Spot { dot: Size, x: F64, y: F64 }
 
 // The wanted dots that are in view. Of those that fall in one square of `grain` pixels, only the
