@@ -21,6 +21,23 @@ It's written in Stet, whose pages are experimental, and has been tried only in C
     stet test --thorough --scripts    # needs Chromium
     stet release                      # writes the site to site/dist
 
+## Open questions
+
+The spec is silent on these, and each can mislead someone or lose their work.
+
+1. **Should a bare list's size line need a mark?** In `2 2 2`, `1 1 4`, `1 2 3`, the first line is
+   read as the size, so the matrix is singular. As an entry, it would make it nonsingular. The page
+   and the report say which it chose, and writing `2 2 2.0` makes it an entry.
+2. **Should titles decide the order?** Under `col,row,value` the matrix is read transposed, and
+   nothing says so. An empty CSV field is skipped too, so `1,,2` is a pattern's entry.
+3. **Should a size in comments count?** Octave writes `# rows: 3`. That's skipped, so an empty last
+   row and column go unseen, and the page says only that no size is given.
+4. **Is a file with a symmetric header and unpaired entries in both triangles a false claim?** If
+   under half are paired, they're mirrored, with a finding for those above the diagonal and no
+   warning on the verdict. Mirroring can make a singular matrix nonsingular.
+5. **Should the page ask before it drops a pasted or edited matrix?** A click on a sample, another
+   file or a reload ends it, and nothing is saved.
+
 ## The rules that it keeps
 
 The proofs are for calls that return. They start from the entries that were read, and end at the
@@ -55,8 +72,8 @@ empty positions opposite stored ones, with the same, the negated or the conjugat
 The check is proved to pass only if every row and column is in just one block, and no nonzero makes
 a block need a later one or one in another group. Each block's diagonal has to be nonzero, and
 together they have to reach the rank, so a nonsingular matrix's blocks are all square. Looking up a
-block's rows, its columns and the blocks that it needs is proved. That no block or group could be
-split further is only tested.
+block's rows, its columns and the blocks that it needs is proved. That no square block or group could
+be split further is only tested. A block that isn't square is left whole, even if it could be split.
 
 **Duplicates, explicit zeros and false claims of symmetry are flagged.** It's proved that a position
 has a duplicate's or a zero's finding exactly when its entries call for one. In a square matrix,
@@ -67,13 +84,15 @@ that a symmetric matrix isn't square.
 
 **Only tested** are also the reader, that the searches always satisfy the checks, the other words on
 the page, and all of the views. Of the reader it's proved only that each entry is inside the matrix,
-and that they're in the file's order with no line used twice.
+and that they're in the file's order with no line used twice. So it isn't proved that every line
+becomes an entry, or that the size and the symmetry are the ones that the file meant.
 
 - Generated files of every field and symmetry are compared with a dense model, for their values,
-  their findings and their download. Bare lists are generated in every punctuation.
+  their findings and their download. Bare lists are generated in every punctuation, and with
+  miscounted sizes. Headers are generated with clutter around them.
 - The rank and the blocks are compared with brute force up to 7 × 7, and with planted answers on
   shuffled matrices of up to 500 blocks.
-- Page tests read back the figures, the tables and the canvas, and use the wheel and a pinch.
+- Page tests read back the figures, the tables and the canvas, and use the wheel, a pinch and keys.
 - test/largest.mjs drops a million entries on the built site, and files on both sides of 64 MB.
 
 ## What it decides where the spec is silent
@@ -95,9 +114,12 @@ and that they're in the file's order with no line used twice.
 - A bare list's first line is its size if it has the right count of entries and they all fit.
   Otherwise the matrix is the smallest square that fits. The page says which it chose, and warns
   of a first entry that looks like a size with the wrong count.
-- The limits are 64 MB, a million rows or columns, and about a million entries, which take 5 to 15
-  seconds and about half a gigabyte. The tables list up to 5,000 blocks and 2,000 findings of each
-  kind, and the editor opens files of up to 300 KB. Archives and the dense `array` format are refused.
+- The limits are 64 MB, a million rows or columns, and about a million entries, which take about
+  half a gigabyte and 5 to 30 seconds, or a minute if they're symmetric and hard to match. The tables
+  list up to 5,000 blocks and 2,000 findings of each kind. Archives and the dense `array` format are
+  refused.
+- The editor opens files of up to 300 KB, and starts blank for a larger one. What's been entered
+  there is kept, whatever its size, until another file or a sample is opened.
 
 ## The code
 
