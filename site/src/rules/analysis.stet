@@ -16,7 +16,7 @@ import ./verdict { decide, structural_rank }
 pub type Analysis {
   pub readonly field: Field,
   pub readonly declared: Symmetry,  // What the file says.
-  pub readonly claimed: Symmetry,  // What it's read as.
+  pub readonly claimed: Symmetry,   // What it's read as.
   pub readonly first_index: Size,
   pub readonly entries: ProofOnly<List<Entry>>,  // As they were read.
   pub readonly entry_count: Size,
