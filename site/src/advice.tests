@@ -93,3 +93,25 @@ test "there's a warning just when a file isn't read with its own symmetry" (
   expect all.count(it => it.is_warning and it.text.starts_with("It's read as {chosen.word}, "))
     == Int(chosen != draft.symmetry)
 }
+
+test "a verdict that rests on mirroring both triangles has a warning, unless it's read as general" {
+  text = "%%MatrixMarket matrix coordinate real symmetric\n3 3 3\n2 1 5\n1 3 7\n3 3 1"
+  expect warnings(text) == [
+    "The claim that it's symmetric may be false, since nonzeros are stored on both sides of the "
+      + "diagonal. The verdict includes 2 mirrored entries. Read it as general to see it as written.",
+  ]
+  expect notices(analyze(text, :general)).map(notice => notice.text)
+    == ["It's read as general, though the file says symmetric."]
+}
+
+test "one triangle has no warning, even with zeros in the other, and nor do mirrored zeros" {
+  lines = each(
+    "3 3 3/2 1 5/3 1 7/3 3 1",
+    "3 3 3/1 2 5/1 3 7/3 3 1",
+    "3 3 3/2 1 5/1 3 0/3 3 1",
+    "3 3 3/2 1 5/1 3 7/1 3 -7",
+    "3 3 3/2 1 5/1 2 5/3 1 0",
+  )
+
+  expect notice_texts("real symmetric", lines).is_empty()
+}

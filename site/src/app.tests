@@ -98,6 +98,21 @@ test "a file's own claim can be set aside" {
   expect tab.is_visible("Structurally singular")
 }
 
+test "the page and the report warn of a verdict that rests on mirroring both triangles" {
+  tab = open_with("%%MatrixMarket matrix coordinate real symmetric\n3 3 3\n2 1 5\n1 3 7\n3 3 1")
+  expect tab.is_visible("Structurally nonsingular") and tab.texts(css(".figures dd"))[1] == "5"
+  expect tab.is_visible("Findings 1") and tab.has_text(css(".details"), "Above the diagonal")
+  expect tab.has_text(css(".verdict"), "The verdict includes 2 mirrored entries.")
+  expect tab.count(css(".verdict .notice.warning")) == 1
+  tab.click("Copy a report")
+  expect tab.copied() is some(report) and report.contains("includes 2 mirrored entries.")
+
+  tab.type("Read as", "general")
+  wait(100ms)
+  expect tab.is_visible("Structurally singular") and tab.texts(css(".evidence dd")) == ["1, 3", "3"]
+  expect tab.texts(css(".notice")) == ["It's read as general, though the file says symmetric."]
+}
+
 test "the page fits a phone" {
   tab = open_with(singular)
   tab.resize(360, 700)
