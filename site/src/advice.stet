@@ -77,6 +77,16 @@ pub data Notice { key text: Text, is_warning: Bool = true }
 
 // What someone needs to know about how the file was read, before they trust the verdict.
 pub fn notices(found: Analysis) -> List<Notice> {
+  // If nonzeros are stored in both triangles, none is mirrored without a warning that says so.
+  spec nonzeros = found.matrix.cells.filter(cell => cell.is_nonzero())
+  spec has_lower = any cell in nonzeros { not cell.is_mirrored and cell.row > cell.column }
+  spec has_upper = any cell in nonzeros { not cell.is_mirrored and cell.row < cell.column }
+  claim if has_lower and has_upper and any cell in nonzeros { cell.is_mirrored } {
+    any notice in result {
+      notice.is_warning and notice.text.contains("The verdict includes")
+    }
+  }
+
   var all = found.notes.map(note => explain(found, note))
   if found.claimed != found.declared {
     own = if found.declared == :general {

@@ -1,6 +1,6 @@
 import random
 import ./rules/analysis { analyze }
-import ./rules/drafts { Draft, are_alike }
+import ./rules/drafts { Draft, Listed, are_alike }
 import ./rules/helpers { Sketch, file_of, has_nonzero, read_ranges, slow_rank }
 import ./rules/symmetry { Symmetry }
 import ./rules/value { read_number }
@@ -147,4 +147,42 @@ test "a download's comments undo its order where they take several lines, and fr
   expect after("% Original columns: ", download).size > 1
   expect restored(download, height, width, first_index).sorted_by(entry => entry.parts[0])
     == entries
+}
+
+// A long file is nearly sure to have a false pair, whose warning would hide the lack of another.
+type Kept = Int where 0 <= it <= 6
+
+test "a file with nonzeros in both triangles is never mirrored in silence" (
+  drawn: Draft,
+  kept: Kept,
+  is_chosen: Bool,
+) {
+  draft = Draft { ..drawn, lines: drawn.lines.first_items(kept).list() }
+  var has_lower = false, has_upper = false, mirrored = List<Listed>()
+  for row in 0..draft.row_count() {
+    for column in 0..draft.column_count() {
+      if draft.sum(row, column) is some(stored) {
+        if row > column and not stored.is_zero() { has_lower = true }
+        if row < column and not stored.is_zero() { has_upper = true }
+      } else if draft.implied(row, column) is some(image) {
+        mirrored.push(image)
+      }
+    }
+  }
+
+  found = if is_chosen {
+    analyze(Draft { ..draft, symmetry: :general }.text(), draft.symmetry)
+  } else {
+    analyze(draft.text())
+  }
+
+  warnings = advice.notices(found).filter(it => it.is_warning).map(it => it.text)
+  is_in_doubt = has_lower and has_upper and mirrored.any(image => not image.is_zero())
+  is_called_false = warnings.any(text => text.contains(" is false"))
+  expect warnings.count(text => text.contains(" may be false"))
+    == Int(is_in_doubt and not is_called_false)
+  if is_in_doubt {
+    count = "The verdict includes {mirrored.size} mirrored entr"
+    expect warnings.count(text => text.contains(count)) == 1 and report(found).contains(count)
+  }
 }
