@@ -32,10 +32,7 @@ The spec is silent on these, and each can mislead someone or lose their work.
    nothing says so. An empty CSV field is skipped too, so `1,,2` is a pattern's entry.
 3. **Should a size in comments count?** Octave writes `# rows: 3`. That's skipped, so an empty last
    row and column go unseen, and the page says only that no size is given.
-4. **Is a file with a symmetric header and unpaired entries in both triangles a false claim?** If
-   under half are paired, they're mirrored, with a finding for those above the diagonal and no
-   warning on the verdict. Mirroring can make a singular matrix nonsingular.
-5. **Should the page ask before it drops a pasted or edited matrix?** A click on a sample, another
+4. **Should the page ask before it drops a pasted or edited matrix?** A click on a sample, another
    file or a reload ends it, and nothing is saved.
 
 ## The rules that it keeps
@@ -82,6 +79,10 @@ false symmetry, except a nonzero with no partner in a file that stores some othe
 called so then is only tested, as are comparing two NaNs, the other kinds of finding, and the notice
 that a symmetric matrix isn't square.
 
+**If a file stores nonzeros in both triangles, a verdict that includes mirrored nonzeros says so.**
+It's proved that the notices then have a warning with the words "The verdict includes". Its count,
+that the page and the report show it, and that other files don't get it are only tested.
+
 **Only tested** are also the reader, that the searches always satisfy the checks, the other words on
 the page, and all of the views. Of the reader it's proved only that each entry is inside the matrix,
 and that they're in the file's order with no line used twice. So it isn't proved that every line
@@ -103,6 +104,9 @@ becomes an entry, or that the size and the symmetry are the ones that the file m
 - If a symmetric file stores both halves of a pair, both stay as written, and are flagged. If at
   least half of its off-diagonal cells are in pairs, a nonzero with no partner is false symmetry
   too. It's still mirrored, and the verdict says so.
+- Where no false symmetry is found, but nonzeros are stored on both sides of the diagonal and any
+  nonzero is mirrored, a warning says that the claim may be false. Some solvers accept such a file,
+  so it's still mirrored. Both warnings count every mirrored entry, stored zeros included.
 - A matrix that isn't square is singular only if its rank is less than its shorter side.
 - The displayed set of rows is the smallest of up to 32 tries, and may not be the smallest there is.
 - An empty row or column is a block, and an independent group, by itself.

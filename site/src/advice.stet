@@ -104,14 +104,30 @@ pub fn notices(found: Analysis) -> List<Notice> {
   }
 
   places = found.count_of(:false_symmetry)
+  mirrored = found.matrix.cells.count(cell => cell.is_mirrored)
+  added = mirrored.with_noun("mirrored entry", "mirrored entries")
+  effect = if mirrored > 0 { " The verdict includes {added}." } else { "" }
+  prove if mirrored > 0 { effect.contains("The verdict includes") }
+  prove if any cell in nonzeros { cell.is_mirrored } { mirrored > 0 }
   if places > 0 {
-    mirrored = found.matrix.cells.count(cell => cell.is_mirrored)
-    added = mirrored.with_noun("mirrored entry", "mirrored entries")
-    effect = if mirrored > 0 { " The verdict includes {added}." } else { "" }
     all.push(Notice { text: "{claim_is_false} in {places.with_noun("place")}.{effect}" })
+    prove if mirrored > 0 { all[all.size - 1].text.contains("The verdict includes") }
+  } else if is_mirroring_in_doubt(found.matrix.cells) {
+    all.push(Notice {
+      text: "The claim that it's {found.claimed.word} may be false, since nonzeros are stored on "
+        + "both sides of the diagonal.{effect} Read it as general to see it as written.",
+    })
+    prove all[all.size - 1].text.contains("The verdict includes")
   }
 
   all
+}
+
+// A file that has both triangles may be a whole matrix under the wrong header.
+fn is_mirroring_in_doubt(cells: [Cell]) -> Bool {
+  cells.any(cell => cell.is_mirrored and cell.is_nonzero())
+    and cells.any(cell => not cell.is_mirrored and cell.is_nonzero() and cell.row > cell.column)
+    and cells.any(cell => not cell.is_mirrored and cell.is_nonzero() and cell.row < cell.column)
 }
 
 fn explain(found: Analysis, note: Note) -> Notice {
