@@ -117,6 +117,7 @@ pub fn notices(found: Analysis) -> List<Notice> {
       text: "The claim that it's {found.claimed.word} may be false, since nonzeros are stored on "
         + "both sides of the diagonal.{effect} Read it as general to see it as written.",
     })
+
     prove all[all.size - 1].text.contains("The verdict includes")
   }
 

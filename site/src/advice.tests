@@ -115,3 +115,17 @@ test "one triangle has no warning, even with zeros in the other, and nor do mirr
 
   expect notice_texts("real symmetric", lines).is_empty()
 }
+
+test "a size from Octave's comments has a notice, and a wrong count has a warning" {
+  sized = "# type: sparse matrix\n# rows: 3\n# columns: 3\n"
+  expect notices(analyze("{sized}# nnz: 2\n1 1 4\n2 2 5")) == [
+    Notice {
+      text: "The size comes from the “# rows:” and “# columns:” comments. Rows and columns count "
+        + "from 1.",
+      is_warning: false,
+    },
+  ]
+  expect warnings("{sized}# nnz: 3\n1 1 4\n2 2 5")
+    == ["The size line promises 3 entries, but the file has 2. Those are what was analyzed."]
+  expect warnings("{sized}2 2 {each(1, 7)}\n1 1 4").is_empty()
+}

@@ -43,6 +43,20 @@ test "a list that counts from 0 is answered in its own numbers" {
   expect tab.texts(css(".evidence dd")) == ["0, 1", "0"]
 }
 
+test "a matrix that Octave saved is judged at its own size" {
+  tab = open_with("# type: sparse matrix\n# nnz: 2\n# rows: 3\n# columns: 3\n1 1 4\n2 2 5")
+  expect tab.is_visible("Structurally singular") and tab.texts(css(".figures dd"))[0] == "2 of 3"
+  expect tab.texts(css(".evidence dd")) == ["3", "none"]
+  expect tab.has_text(
+    css(".notice"),
+    "The size comes from the “# rows:” and “# columns:” comments.",
+  )
+
+  drop(tab, "tall.txt", "# type: sparse matrix\n# rows: 3\n# columns: 2\n1 1 4\n3 1 1\n2 2 5")
+  expect tab.is_visible("More equations than unknowns") and tab.has_text(css(".summary"), "3 × 2")
+  expect tab.texts(css(".figures dd"))[0] == "2 of 2"
+}
+
 test "a file that can't be read takes the old verdict away, and shows its line" {
   tab = open_with("1 1 2\n2 two 3\n3 3 4")
   expect tab.has_text(role(:alert), "Line 2: “two” isn't a row or column number")

@@ -224,3 +224,52 @@ test "a comment may still speak of a header or a symmetry" {
   expect summary("# A symmetric matrix in coordinate form\n2 1 5") == "2x2 from 1: 1,0=5"
   expect summary("# {general}2 2 1\n2 1 5") == "2x2 from 1: 1,0=5"
 }
+
+// `lines` are separated by slashes, and O stands for the type of Octave's sparse matrices.
+fn slashed(lines: Str) -> Text {
+  lines.replace("/", "\n").replace("O", "# type: sparse matrix")
+}
+
+test "Octave's comments give the size, and no line of numbers does" {
+  expect summary(slashed("O/# nnz: 2/# rows: 3/# columns: 3/1 1 4/2 2 5"))
+    == "3x3 from 1: 0,0=4 1,1=5"
+  expect summary(slashed("O/# rows: 3/# columns: 2/1 1 4/3 1 1/2 2 5"))
+    == "3x2 from 1: 0,0=4 2,0=1 1,1=5"
+  expect summary(slashed("O/# rows: 2/# columns: 2/2 2 1/1 1 4")) == "2x2 from 1: 1,1=1 0,0=4"
+  expect summary(slashed("O/# nnz: 0/# rows: 2/# columns: 3")) == "2x3 from 1: "
+}
+
+test "an Octave file is refused at an entry outside its size, or at a second variable" {
+  expect summary(slashed("O/# rows: 2/# columns: 2/3 1 4"))
+    == "4: (3, 1) is outside the 2 × 2 matrix."
+  several = "This is a second variable, and the page takes one matrix at a time."
+  expect summary(slashed("O/# rows: 2/# columns: 2/1 1 4/O/# rows: 2/# columns: 2/2 2 4"))
+    == "5: {several}"
+  expect summary(slashed("O/# rows: 2/# columns: 2/1 1 4/# type: scalar/7")) == "5: {several}"
+  expect summary(slashed("# type: matrix/# rows: 0/# columns: 0/O/# rows: 1/# columns: 1/1 1 4"))
+    == "4: {several}"
+}
+
+test "an Octave file whose size can't be used is refused at that comment" {
+  limit = "A matrix here can have from 1 to 1,000,000 rows and columns."
+  side = each("0", "-1", "1000001")
+  expect summary(slashed("O/# rows: {side}/# columns: 2/1 1 4")) == "2: {limit}"
+  expect summary(slashed("O/# rows: 2/# columns: {side}/1 1 4")) == "3: {limit}"
+  expect summary(slashed("O/# rows: two/# columns: 2/1 1 4")) == "2: “two” isn't a whole number."
+  expect summary(slashed("O/# nnz: 1.5/# rows: 2/# columns: 2")) == "2: “1.5” isn't a whole number."
+  expect summary(slashed("O/# rows: 2/# columns: 2/# rows: 3/1 1 4"))
+    == "4: This contradicts line 2."
+}
+
+test "anywhere else, Octave's comments are only comments" {
+  text = each(
+    "# type: matrix/# nnz: 2/# rows: 3/# columns: 3/1 1 4/2 2 5",
+    "# rows: 3/# columns: 3/1 1 4/2 2 5",
+    "O/# rows: three/1 1 4/O/2 2 5",
+    "O/# rows: 3/1 1 4/# columns: 3/2 2 5",
+    "# type: matrix/# rows: 3/# columns: 3/1 1 4/O/# rows: 3/# columns: 3/2 2 5",
+    "O/# rows: 3/# columns: 3/{general}2 2 2/1 1 4/O/2 2 5",
+  )
+
+  expect summary(slashed(text)) == "2x2 from 1: 0,0=4 1,1=5"
+}
