@@ -1,3 +1,5 @@
+import random
+
 const general = "%%MatrixMarket matrix coordinate real general\n"
 
 fn summary(text: Str) -> Text {
@@ -272,4 +274,53 @@ test "anywhere else, Octave's comments are only comments" {
   )
 
   expect summary(slashed(text)) == "2x2 from 1: 0,0=4 1,1=5"
+}
+
+// These are few and whole, so that an entry often looks like a size line.
+type Small = Int where 1 <= it <= 4
+type Triples = List<(Small, Small, Small)> where it.size <= 5
+type Statement = under_header | in_comments
+
+test "a file that states its size is read with it, or refused at the first entry outside it" (
+  statement: Statement,
+  height: Small,
+  width: Small,
+  count: Place?,
+  triples: Triples,
+  has_values: Bool,
+  seed: u32,
+) {
+  var lines: List<Text> = match statement {
+    :under_header => [
+      "%%MatrixMarket matrix coordinate {if has_values { "real" } else { "pattern" }} general",
+      "{height} {width} {count else triples.size}",
+    ]
+    :in_comments => {
+      var top: List<Text> = ["# name: A", "", "a b c", "# type: sparse bool matrix"]
+      top.append(["# rows: {height}", " #  columns:{width} "])
+      if count is some(nnz) { top.push("# nnz: {nnz}") }
+      var dice = random.new(seed)
+      dice.shuffle(edit top)
+      top
+    }
+  }
+
+  var expected = List<Entry>()
+  for (row, column, number) in triples {
+    lines.push(if has_values { "{row} {column} {number}" } else { "{row} {column}" })
+    value: Value = if has_values { Value.of(F64(number)) } else { :present }
+    expected.push(Entry { row: row - 1, column: column - 1, value, line: lines.size })
+    lines.push("# rows: 9")
+  }
+
+  outside = expected.first_where(entry => entry.row >= height or entry.column >= width)
+  listing = read_listing(lines.join("\n")) catch error {
+    expect outside is some(entry) and error.line == entry.line
+    return
+  }
+
+  expect (Int(listing.row_count), Int(listing.column_count)) == (Int(height), Int(width))
+  expect listing.entries == expected
+  expect listing.notes.any(note => note is :wrong_count(_))
+    == (count is some(nnz) and nnz != triples.size)
 }
