@@ -5,7 +5,8 @@ shows whether the zeros alone rule out a unique solution, which blocks could be 
 which entries look like mistakes. It has no server, and the file stays on your device.
 
 - **Open** a Matrix Market coordinate file, or a list with a row, a column and a value on each line.
-  CSV and lines such as `(3, 7) -0.5` work too. You can also paste a matrix, edit one, or try a sample.
+  CSV, Octave's text format and lines such as `(3, 7) -0.5` work too. You can also paste a matrix,
+  edit one, or try a sample.
 - **Block order** slides the dots into block lower triangular form. The axes, and any dot that you
   point at, keep the file's own numbers. Drag to pan, and zoom with the wheel, a pinch, or + and -.
   N and P step through the dots in view.
@@ -30,9 +31,7 @@ The spec is silent on these, and each can mislead someone or lose their work.
    and the report say which it chose, and writing `2 2 2.0` makes it an entry.
 2. **Should titles decide the order?** Under `col,row,value` the matrix is read transposed, and
    nothing says so. An empty CSV field is skipped too, so `1,,2` is a pattern's entry.
-3. **Should a size in comments count?** Octave writes `# rows: 3`. That's skipped, so an empty last
-   row and column go unseen, and the page says only that no size is given.
-4. **Should the page ask before it drops a pasted or edited matrix?** A click on a sample, another
+3. **Should the page ask before it drops a pasted or edited matrix?** A click on a sample, another
    file or a reload ends it, and nothing is saved.
 
 ## The rules that it keeps
@@ -115,9 +114,14 @@ becomes an entry, or that the size and the symmetry are the ones that the file m
   its line.
 - A bare list's first line is skipped as titles if it has no digit.
 - A file counts from 0 if it has an index of 0, and otherwise from 1.
-- A bare list's first line is its size if it has the right count of entries and they all fit.
-  Otherwise the matrix is the smallest square that fits. The page says which it chose, and warns
-  of a first entry that looks like a size with the wrong count.
+- If the comments above a bare list's first entry have a `# type:` that begins with `sparse`, and
+  both `# rows:` and `# columns:`, those give its size, and no line of numbers does. A notice says
+  so, and a wrong `# nnz:` has a warning. Such a file may have no entries. It's refused at an entry
+  outside, at a second `# type:`, and at a size or a count that isn't a whole number or contradicts
+  an earlier one. Octave's complex entries are refused, like any four items with no header.
+- Any other bare list's first line is its size if it has the right count of entries and they all
+  fit. Otherwise the matrix is the smallest square that fits. The page says which it chose, and
+  warns of a first entry that looks like a size with the wrong count.
 - The limits are 64 MB, a million rows or columns, and about a million entries, which take about
   half a gigabyte and 5 to 30 seconds, or a minute if they're symmetric and hard to match. The tables
   list up to 5,000 blocks and 2,000 findings of each kind. Archives and the dense `array` format are

@@ -150,6 +150,10 @@ fn explain(found: Analysis, note: Note) -> Notice {
       text: "Line {line} is read as the size, and not as an entry. {counting}",
       is_warning: false,
     }
+    :size_from_comments => Notice {
+      text: "The size comes from the “# rows:” and “# columns:” comments. {counting}",
+      is_warning: false,
+    }
     :entry_like_size(line) => Notice {
       text: "Line {line} is read as an entry, but may be meant as the size. For that, it has to be "
         + "three plain whole numbers that end with the count of the entries below it, which is "

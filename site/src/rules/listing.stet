@@ -1,6 +1,7 @@
 // Reads a Matrix Market file, or a bare list with a row, a column and a value on each line.
 import ./cells { Entry, is_in_file_order }
 import ./header { Field, Header, ReadError, is_header, quoted, read_header, symmetry_named_in }
+import ./octave { OctaveSize, read_octave_size }
 import ./symmetry { Symmetry }
 import ./value { Value, read_number }
 
@@ -16,6 +17,7 @@ pub type Note =
   | header_counts_from_zero
   | size_from_entries
   | size_from_line(line: Size)
+  | size_from_comments
   | entry_like_size(line: Size)
 
 pub data Listing {
@@ -77,7 +79,13 @@ pub fn read_listing(text: Str, entry_limit: Size = max_entries) -> Listing fails
 
   if header is some(found) { return read_market(found, lines) }
   refuse_lost_header(all_lines)
-  read_bare(lines)
+
+  has_titles = lines.first() is some(top) and not top.text.bytes.any(byte => byte.is_digit())
+  body = lines[Int(has_titles)..]
+  match read_octave_size(all_lines, body.first()?.number) {
+    some(stated) => read_octave(stated, body)
+    none => read_bare(body)
+  }
 }
 
 // With anything in front of it, a header would pass for a comment or for titles, and a triangle
@@ -110,16 +118,35 @@ fn read_market(header: Header, lines: [Line]) -> Listing {
   listing
 }
 
-fn read_bare(all_lines: [Line]) -> Listing {
-  proved require are_in_order(all_lines)
+fn read_octave(stated: OctaveSize, lines: [Line]) -> Listing {
+  proved require are_in_order(lines)
+  claim if succeeds { is_sound(result) }
+  claim if succeeds {
+    result.row_count == stated.rows.number
+      and result.column_count == stated.columns.number
+      and result.entries.size == lines.size
+  }
+
+  OctaveSize { rows, columns, .. } = stated
+  entry_count = stated.entry_count else lines.size
+  size = SizeLine { row_count: rows.number, column_count: columns.number, entry_count }
+  field = if lines.first() is some(first) { field_of(first) } else { Field.real }
+  entries = lines.map(line => read_entry(line, field))
+
+  var notes: List<Note> = [:size_from_comments]
+  if entries.size != entry_count { notes.push(:wrong_count(entry_count)) }
+  line_to_blame = if is_side(rows.number) { columns.line } else { rows.line }
+  Listing { ..with_size(entries, size, line_to_blame), field, notes }
+}
+
+fn read_bare(lines: [Line]) -> Listing {
+  proved require are_in_order(lines)
   claim if succeeds { is_sound(result) }
 
-  has_titles = all_lines.first() is some(top) and not top.text.bytes.any(byte => byte.is_digit())
-  lines = all_lines[Int(has_titles)..]
   last = lines.last() else fail ReadError { line: none, message: "There are no entries in it." }
 
   // The first line may be a size, so the second is the first that's sure to be an entry.
-  field = if words_of(lines.get(1) else last).size == 2 { Field.pattern } else { Field.real }
+  field = field_of(lines.get(1) else last)
   var entries = lines[1..].map(line => read_entry(line, field))
   first = lines[0]
   if read_size(first) is some(size) and describes(size, entries) {
@@ -136,6 +163,10 @@ fn read_bare(all_lines: [Line]) -> Listing {
     (entries.map(entry => max(entry.row, entry.column)).max() else 0) + 1 - first_index_of(entries)
   square = SizeLine { row_count: side, column_count: side, entry_count: entries.size }
   Listing { ..with_size(entries, square, none), field, notes }
+}
+
+fn field_of(entry: Line) -> Field {
+  if words_of(entry).size == 2 { :pattern } else { :real }
 }
 
 // Whether a bare list's first line gives the size of the rest, and so isn't an entry itself.
@@ -161,13 +192,18 @@ fn first_index_of(entries: [Entry]) -> Size {
   if entries.any(entry => entry.row == 0 or entry.column == 0) { 0 } else { 1 }
 }
 
+fn is_side(count: Int) -> Bool { 1 <= count <= max_side }
+
 // Checks that the entries fit, and renumbers them from 0.
 fn with_size(take entries: List<Entry>, size: SizeLine, size_line: Size?) -> Listing {
   proved require is_in_file_order(entries)
-  claim if succeeds { is_sound(result) }
+  claim if succeeds { is_sound(result) and result.entries.size == old entries.size }
+  claim if succeeds {
+    result.row_count == size.row_count and result.column_count == size.column_count
+  }
 
   SizeLine { row_count, column_count, .. } = size
-  if not (1 <= row_count <= max_side and 1 <= column_count <= max_side) {
+  if not (is_side(row_count) and is_side(column_count)) {
     message = "A matrix here can have from 1 to {max_side.with_commas()} rows and columns."
     fail ReadError { line: size_line, message }
   }

@@ -1,0 +1,51 @@
+// The comments that Octave writes above a sparse matrix, such as "# rows: 3".
+import ./header { ReadError, quoted }
+
+pub data Stated { number: Int, line: Size }
+pub data OctaveSize { rows: Stated, columns: Stated, entry_count: Int? }
+
+type Comment { line: Size, value: Str }
+
+// `lines` are all of a bare list's, and `first_entry` is the number of its first entry's line.
+pub fn read_octave_size(lines: [Str], first_entry: Size?) -> OctaveSize? fails ReadError {
+  top = if first_entry is some(line) { lines[..line - 1] } else { lines }
+  is_sparse = comments(top, "type").any(comment => comment.value.starts_with("sparse"))
+  (rows, columns) = (comments(top, "rows"), comments(top, "columns"))
+  if not is_sparse or rows.is_empty() or columns.is_empty() { return none }
+
+  if comments(lines, "type").get(1) is some(second) {
+    message = "This is a second variable, and the page takes one matrix at a time."
+    fail ReadError { line: second.line, message }
+  }
+
+  counts = comments(top, "nnz")
+  OctaveSize {
+    rows: read_stated(rows),
+    columns: read_stated(columns),
+    entry_count: if counts.is_empty() { none } else { read_stated(counts).number },
+  }
+}
+
+// Each "# name: value" that has this name.
+fn comments(lines: [Str], name: Str) -> List<Comment> {
+  var found = List<Comment>()
+  for index, line in lines {
+    (label, some(value)) = (line.trim().strip_prefix("#") else continue).cut(':') else continue
+    if label.trim() == name { found.push(Comment { line: index + 1, value: value.trim() }) }
+  }
+
+  found
+}
+
+// A comment may be repeated, so long as it says the same.
+fn read_stated(alike: [Comment]) -> Stated {
+  Comment { line, value } = alike[0]
+  number = value.to_int()
+    else fail ReadError { line, message: "{quoted(value)} isn't a whole number." }
+
+  if alike.first_where(other => other.value.to_int() != number) is some(other) {
+    fail ReadError { line: other.line, message: "This contradicts line {line}." }
+  }
+
+  Stated { number, line }
+}
