@@ -57,6 +57,23 @@ test "a matrix that Octave saved is judged at its own size" {
   expect tab.texts(css(".figures dd"))[0] == "2 of 2"
 }
 
+test "the page and the report give the order that the titles set" {
+  (text, order, evidence) = each(
+    ("\"Value\",\"Row\",\"Col\"\n4,1,1\n3,2,2", "a value, a row and a column", ""),
+    ("col,row,value\n1,1,4\n1,2,3", "a column, a row and a value", "1, 2/1"),
+    ("j,i\n1,1\n1,2", "a column and a row", "1, 2/1"),
+  )
+
+  tab = open_with(text)
+  expect tab.has_text(css(".summary"), "2 × 2")
+  expect tab.texts(css(".evidence dd")).join("/") == evidence
+  expect tab.is_visible("Structurally nonsingular") == evidence.is_empty()
+  notice = "As its titles say, each entry is read as {order}."
+  expect tab.texts(css(".notice")).has(notice) and tab.count(css(".notice.warning")) == 0
+  tab.click("Copy a report")
+  expect tab.copied() is some(report) and report.contains("- {notice}")
+}
+
 test "a file that can't be read takes the old verdict away, and shows its line" {
   tab = open_with("1 1 2\n2 two 3\n3 3 4")
   expect tab.has_text(role(:alert), "Line 2: “two” isn't a row or column number")

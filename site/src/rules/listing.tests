@@ -324,3 +324,35 @@ test "a file that states its size is read with it, or refused at the first entry
   expect listing.notes.any(note => note is :wrong_count(_))
     == (count is some(nnz) and nnz != triples.size)
 }
+
+test "titles give the order of a row, a column and a value" {
+  expect summary(slashed(`"Value","Row","Col"/4,1,1/3,2,2`)) == "2x2 from 1: 0,0=4 1,1=3"
+  expect summary(slashed("col,row,value/1,1,4/1,2,3")) == "2x2 from 1: 0,0=4 1,0=3"
+  expect summary(slashed("j,i/1,1/1,2")) == "2x2 from 1: 0,0=nonzero 1,0=nonzero"
+  expect summary(slashed("O/# rows: 3/# columns: 2/j,i,x/1,3,4")) == "3x2 from 1: 2,0=4"
+}
+
+test "titles are punctuated as entries are, and the value's may have several words" {
+  titles = each(
+    "(J, I)  value",
+    "\u{feff}column; row; value;",
+    "col,row,stiffness (kN per m)",
+    "col\trow\tthe value",
+    `"col" "row" "the value"`,
+    `col,row,"value, rounded"`,
+  )
+
+  expect summary(slashed("{titles}/1,1,4/1,2,3")) == "2x2 from 1: 0,0=4 1,0=3"
+}
+
+test "any other titles are skipped" {
+  titles = each("a,b,c", "col,b,c", "j,i,row", "j,col,i", "j,i,value,unit", "cols,rows,values", "j")
+  expect summary(slashed("{titles}/1,1,4/1,2,3")) == "2x2 from 1: 0,0=4 0,1=3"
+}
+
+test "a size line under titles is still rows, columns and entries" {
+  expect summary(slashed("value,col,row/3,2,1/0.5,2,3")) == "3x2 from 1: 2,1=0.5"
+  expect summary(slashed("j,i/3,2,1/2,3")) == "3x2 from 1: 2,1=nonzero"
+  expect read_listing(slashed("col,row,value/3,2,7/2,3,0.5")).notes.has(:entry_like_size(2))
+  expect not read_listing(slashed("col,row,value/2,3,7/2,3,0.5")).notes.has(:entry_like_size(2))
+}
