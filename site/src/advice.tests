@@ -1,5 +1,7 @@
+import random
 import ./rules/analysis { analyze }
 import ./rules/drafts { Draft }
+import ./rules/listing { read_listing }
 import ./rules/symmetry { Symmetry }
 
 // `lines` are separated by slashes.
@@ -128,4 +130,60 @@ test "a size from Octave's comments has a notice, and a wrong count has a warnin
   expect warnings("{sized}# nnz: 3\n1 1 4\n2 2 5")
     == ["The size line promises 3 entries, but the file has 2. Those are what was analyzed."]
   expect warnings("{sized}2 2 {each(1, 7)}\n1 1 4").is_empty()
+}
+
+type Spelling = lower | upper | in_quotes
+type Gap = comma | semicolon | tab | space
+type Titled { heading: Text, items: List<Int>, noun: Text }
+
+test "a titled list is the same matrix in any order, and an unusual order has a notice" (
+  places: List<(Place, Place)>,
+  has_values: Bool,
+  has_size: Bool,
+  spelling: Spelling,
+  gap: Gap,
+  seed: u32,
+) {
+  // The entry in the corner keeps the first line from fitting the rest as their size.
+  all = [(0, 0)] + places + [(4, 3)]
+  (rows, columns) = (all.map(it => it.0 + 1), all.map(it => it.1 + 1))
+  values = List.filled_by(all.size, i => -1 - i)
+  var dice = random.new(seed)
+  var table_columns: List<Titled> = [
+    Titled { heading: ["row", "i"][dice.below(2)], items: rows, noun: "a row" },
+    Titled { heading: ["col", "column", "j"][dice.below(3)], items: columns, noun: "a column" },
+  ]
+  if has_values {
+    table_columns.push(Titled { heading: "weight", items: values, noun: "a value" })
+  }
+
+  dice.shuffle(edit table_columns)
+
+  between = [",", " ; ", "\t", "  "][Int(gap)]
+  titles = table_columns.map(it => match spelling {
+    :lower => it.heading
+    :upper => it.heading.upper_ascii()
+    :in_quotes => "\"{it.heading}\""
+  })
+
+  var lines: List<Text> = [titles.join(between)]
+  if has_size { lines.push("5 6 {all.size}") }
+  for i in 0..all.size {
+    lines.push(table_columns.map(it => "{it.items[i]}").join(between))
+  }
+
+  text = lines.join("\n")
+  listing = read_listing(text)
+  expect listing.row_count == 5 and listing.column_count == 5 + Int(has_size)
+  expect listing.entries.map(entry => entry.row + 1) == rows
+  expect listing.entries.map(entry => entry.column + 1) == columns
+  expect listing.entries.map(entry => entry.value.written())
+    == values.map(value => if has_values { "{value}" } else { "nonzero" })
+
+  order = table_columns.map(it => it.noun).join(", ")
+  said = notices(analyze(text)).filter_map(notice => {
+    notice.text.cut_text("each entry is read as ").1.map(rest => rest.replace(" and", ","))
+  })
+
+  expect said == if order.starts_with("a row, a column") { [] } else { ["{order}."] }
 }
