@@ -29,8 +29,7 @@ The spec is silent on these, and each can mislead someone or lose their work.
 1. **Should a bare list's size line need a mark?** In `2 2 2`, `1 1 4`, `1 2 3`, the first line is
    read as the size, so the matrix is singular. As an entry, it would make it nonsingular. The page
    and the report say which it chose, and writing `2 2 2.0` makes it an entry.
-2. **Should titles decide the order?** Under `col,row,value` the matrix is read transposed, and
-   nothing says so. An empty CSV field is skipped too, so `1,,2` is a pattern's entry.
+2. **Should an empty CSV field be refused?** It's skipped, so `1,,2` is a pattern's entry.
 3. **Should the page ask before it drops a pasted or edited matrix?** A click on a sample, another
    file or a reload ends it, and nothing is saved.
 
@@ -112,7 +111,13 @@ becomes an entry, or that the size and the symmetry are the ones that the file m
 - Only comments may come before a Matrix Market header. A file is refused if its header comes
   later, if a second names another symmetry, or if its only one names a symmetry but doesn't begin
   its line.
-- A bare list's first line is skipped as titles if it has no digit.
+- A bare list's first line is titles if it has no digit. `row` and `i` name the row, and `col`,
+  `column` and `j` the column, in any case and with or without double quotes. Two or three titles,
+  of which just one names the row and just one the column, give the order, and a third is the value.
+  A notice gives an unusual order, and an entry with more or fewer items than titles is refused. A
+  size line is still rows, columns, entries. Any other titles are skipped.
+- Titles are split at commas, semicolons and tabs, so the value's may have several words. If that
+  gives no order, they're split at spaces and brackets too. A blank title isn't counted.
 - A file counts from 0 if it has an index of 0, and otherwise from 1.
 - If the comments above a bare list's first entry have a `# type:` that begins with `sparse`, and
   both `# rows:` and `# columns:`, those give its size, and no line of numbers does. A notice says

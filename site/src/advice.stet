@@ -159,5 +159,9 @@ fn explain(found: Analysis, note: Note) -> Notice {
         + "three plain whole numbers that end with the count of the entries below it, which is "
         + "{found.entry_count - 1}.",
     }
+    :order_from_titles(layout) => Notice {
+      text: "As its titles say, each entry is read as {layout.shape()}.",
+      is_warning: false,
+    }
   }
 }

@@ -1,6 +1,7 @@
 // Reads a Matrix Market file, or a bare list with a row, a column and a value on each line.
 import ./cells { Entry, is_in_file_order }
 import ./header { Field, Header, ReadError, is_header, quoted, read_header, symmetry_named_in }
+import ./layout { Layout, read_titles }
 import ./octave { OctaveSize, read_octave_size }
 import ./symmetry { Symmetry }
 import ./value { Value, read_number }
@@ -19,6 +20,7 @@ pub type Note =
   | size_from_line(line: Size)
   | size_from_comments
   | entry_like_size(line: Size)
+  | order_from_titles(layout: Layout)
 
 pub data Listing {
   row_count: Size,
@@ -82,10 +84,17 @@ pub fn read_listing(text: Str, entry_limit: Size = max_entries) -> Listing fails
 
   has_titles = lines.first() is some(top) and not top.text.bytes.any(byte => byte.is_digit())
   body = lines[Int(has_titles)..]
-  match read_octave_size(all_lines, body.first()?.number) {
-    some(stated) => read_octave(stated, body)
-    none => read_bare(body)
+  titled = if has_titles { read_titles(lines[0].text) } else { none }
+  var listing = match read_octave_size(all_lines, body.first()?.number) {
+    some(stated) => read_octave(stated, body, titled)
+    none => read_bare(body, titled)
   }
+
+  if titled is some(layout) and not layout.is_usual() {
+    listing.notes.push(:order_from_titles(layout))
+  }
+
+  listing
 }
 
 // With anything in front of it, a header would pass for a comment or for titles, and a triangle
@@ -109,7 +118,7 @@ fn read_market(header: Header, lines: [Line]) -> Listing {
     "Expected the size here: the number of rows, columns and entries.",
   )
 
-  entries = lines[1..].map(line => read_entry(line, header.field))
+  entries = lines[1..].map(line => read_entry(line, Layout { field: header.field }))
   var listing = with_size(entries, size, first.number)
   listing.field = header.field
   listing.symmetry = header.symmetry
@@ -118,7 +127,7 @@ fn read_market(header: Header, lines: [Line]) -> Listing {
   listing
 }
 
-fn read_octave(stated: OctaveSize, lines: [Line]) -> Listing {
+fn read_octave(stated: OctaveSize, lines: [Line], titled: Layout?) -> Listing {
   proved require are_in_order(lines)
   claim if succeeds { is_sound(result) }
   claim if succeeds {
@@ -130,33 +139,34 @@ fn read_octave(stated: OctaveSize, lines: [Line]) -> Listing {
   OctaveSize { rows, columns, .. } = stated
   entry_count = stated.entry_count else lines.size
   size = SizeLine { row_count: rows.number, column_count: columns.number, entry_count }
-  field = if lines.first() is some(first) { field_of(first) } else { Field.real }
-  entries = lines.map(line => read_entry(line, field))
+  layout = titled else lines.first().map(first => layout_like(first)) else Layout { field: :real }
+  entries = lines.map(line => read_entry(line, layout))
 
   var notes: List<Note> = [:size_from_comments]
   if entries.size != entry_count { notes.push(:wrong_count(entry_count)) }
   line_to_blame = if is_side(rows.number) { columns.line } else { rows.line }
-  Listing { ..with_size(entries, size, line_to_blame), field, notes }
+  Listing { ..with_size(entries, size, line_to_blame), field: layout.field, notes }
 }
 
-fn read_bare(lines: [Line]) -> Listing {
+fn read_bare(lines: [Line], titled: Layout?) -> Listing {
   proved require are_in_order(lines)
   claim if succeeds { is_sound(result) }
 
   last = lines.last() else fail ReadError { line: none, message: "There are no entries in it." }
 
   // The first line may be a size, so the second is the first that's sure to be an entry.
-  field = field_of(lines.get(1) else last)
-  var entries = lines[1..].map(line => read_entry(line, field))
+  layout = titled else layout_like(lines.get(1) else last)
+  field = layout.field
+  var entries = lines[1..].map(line => read_entry(line, layout))
   first = lines[0]
   if read_size(first) is some(size) and describes(size, entries) {
     sized = with_size(entries, size, first.number)
     return Listing { ..sized, field, notes: [:size_from_line(first.number)] }
   }
 
-  top_entry = read_entry(first, field)
+  top_entry = read_entry(first, layout)
   var notes: List<Note> = [:size_from_entries]
-  if is_like_size(top_entry, entries) { notes.push(:entry_like_size(first.number)) }
+  if is_like_size(first, entries) { notes.push(:entry_like_size(first.number)) }
 
   entries.insert(0, top_entry)
   side =
@@ -165,8 +175,8 @@ fn read_bare(lines: [Line]) -> Listing {
   Listing { ..with_size(entries, square, none), field, notes }
 }
 
-fn field_of(entry: Line) -> Field {
-  if words_of(entry).size == 2 { :pattern } else { :real }
+fn layout_like(entry: Line) -> Layout {
+  Layout { field: if words_of(entry).size == 2 { :pattern } else { :real } }
 }
 
 // Whether a bare list's first line gives the size of the rest, and so isn't an entry itself.
@@ -178,7 +188,9 @@ fn describes(size: SizeLine, entries: [Entry]) -> Bool {
 }
 
 // It would be the size of the rest, but for its count or the way that it's written.
-fn is_like_size(top: Entry, rest: [Entry]) -> Bool {
+fn is_like_size(line: Line, rest: [Entry]) -> Bool {
+  // Whatever the titles say, a size is in the usual order.
+  top = read_entry(line, Layout { field: :real }) catch _ { return false }
   :number(count, _) = top.value else return false
   size = SizeLine { row_count: top.row, column_count: top.column, entry_count: rest.size }
   count >= 1.0 and count == count.floor() and describes(size, rest)
@@ -240,22 +252,22 @@ fn read_size(line: Line) -> SizeLine? {
   }
 }
 
-fn read_entry(line: Line, field: Field) -> Entry {
+fn read_entry(line: Line, layout: Layout) -> Entry {
   claim if succeeds { result.line == line.number }
 
   words = words_of(line)
-  if words.size != 2 + field.value_count {
+  if words.size != layout.item_count() {
     fail error_at(
       line.number,
-      "Expected {field.shape}, but found {words.size.with_noun("item", "items")}.",
+      "Expected {layout.shape()}, but found {words.size.with_noun("item", "items")}.",
     )
   }
 
-  row = read_index(words[0], line.number)
-  column = read_index(words[1], line.number)
-  value: Value = match field {
+  row = read_index(words[layout.row_at], line.number)
+  column = read_index(words[layout.column_at], line.number)
+  value: Value = match layout.field {
     :pattern => :present
-    :real | :integer => Value.of(read_part(words[2], line.number))
+    :real | :integer => Value.of(read_part(words[layout.value_at()], line.number))
     :complex => :number(read_part(words[2], line.number), read_part(words[3], line.number))
   }
 

@@ -147,7 +147,10 @@ test "a bare list gives an entry for each of its lines, however it's written" (
   if starts_with_count { all[0].eighths = i16(8 * written.size) }
   first_index = 1 - Int(is_from_zero)
   var lines = List<Text>(), expected = List<Entry>()
-  if has_titles { lines.push("row, column, value") }
+  if has_titles {
+    lines.push(if has_values { "row, column, value" } else { "row, column" })
+  }
+
   if has_size { lines.push("12 13 {all.size}") }
   for item in all {
     if item.above != :nothing { lines.push(["", " ", "% 1 1 1", "# 1 1 1"][Int(item.above)]) }
@@ -355,4 +358,11 @@ test "a size line under titles is still rows, columns and entries" {
   expect summary(slashed("j,i/3,2,1/2,3")) == "3x2 from 1: 2,1=nonzero"
   expect read_listing(slashed("col,row,value/3,2,7/2,3,0.5")).notes.has(:entry_like_size(2))
   expect not read_listing(slashed("col,row,value/2,3,7/2,3,0.5")).notes.has(:entry_like_size(2))
+}
+
+test "an entry has as many items as there are titles that give the order" {
+  expect summary(slashed("value,row,col/4,1,1/2,2"))
+    == "3: Expected a value, a row and a column, but found 2 items."
+  expect summary(slashed("j,i/1,1,4")) == "2: Expected a column and a row, but found 3 items."
+  expect summary(slashed(",row,col/0,1,1")) == "2: Expected a row and a column, but found 3 items."
 }
