@@ -366,3 +366,29 @@ test "an entry has as many items as there are titles that give the order" {
   expect summary(slashed("j,i/1,1,4")) == "2: Expected a column and a row, but found 3 items."
   expect summary(slashed(",row,col/0,1,1")) == "2: Expected a row and a column, but found 3 items."
 }
+
+test "an entry with an empty field is refused, at the first such line" {
+  empty = "A field is empty. Each needs a number, even if it's 0."
+  expect summary(slashed("1,,2/2,,1")) == "1: {empty}"
+  expect summary(slashed("1,1,4/2; \t;1/3,3,3/,4,4")) == "2: {empty}"
+  expect summary(slashed(" ,1,2")) == "1: {empty}"
+  expect summary(slashed("1,1,4,,")) == "1: {empty}"
+  expect summary(slashed("1,,1,1/2,,2,1")) == "1: {empty}"
+  expect summary(slashed("{general}2 2 1/1,,1,4")) == "3: {empty}"
+  expect summary(slashed("O/# rows: 2/# columns: 2/1,,2")) == "4: {empty}"
+}
+
+test "under titles, the first entry with a field missing or to spare is refused" {
+  expect summary(slashed("row,col,value/1,1,4/2,2,")).starts_with("3: Expected")
+  expect summary(slashed("row,col,value/1,1,/2,2,")).starts_with("2: Expected")
+  expect summary(slashed("row,col/1,1,1/2,2,1")).starts_with("2: Expected")
+
+  // A size line has three items, however many titles there are.
+  expect summary(slashed("row,col/2,2,2/1,1,7/2,2")).starts_with("3: Expected")
+}
+
+test "a comma after a complete entry isn't an empty field, and only entries are checked for one" {
+  text =
+    each("(1, 1, 4),/(2, 2, 5),", "row,col,value/1,1,4,/2;2;5; ", "a,,b/2,,2,2/1,1,4/#,,/2,2,5")
+  expect summary(slashed(text)) == "2x2 from 1: 0,0=4 1,1=5"
+}
