@@ -392,3 +392,58 @@ test "a comma after a complete entry isn't an empty field, and only entries are 
     each("(1, 1, 4),/(2, 2, 5),", "row,col,value/1,1,4,/2;2;5; ", "a,,b/2,,2,2/1,1,4/#,,/2,2,5")
   expect summary(slashed(text)) == "2x2 from 1: 0,0=4 1,1=5"
 }
+
+type Top = nothing | other_titles | titles | titles_and_size | octave | header
+type Damage = intact | trailing_mark | first_emptied | second_emptied | item_lost | item_added
+type Damages = List<Damage> where 1 <= it.size <= 4
+
+test "a file is refused at its first entry with a field at fault, and is otherwise read whole" (
+  top: Top,
+  damages: Damages,
+  has_values: Bool,
+  has_semicolons: Bool,
+  has_blanks: Bool,
+) {
+  titles = if has_values { "col,row,value" } else { "col,row" }
+  field = if has_values { "real" } else { "pattern" }
+  size = " {damages.size}".repeat(3)
+  var lines: List<Text> = match top {
+    :nothing => []
+    :other_titles => ["a,b,c"]
+    :titles => [titles]
+    :titles_and_size => [titles, size]
+    :octave => [slashed("O"), "# rows: 9", "# columns: 9"]
+    :header => ["%%MatrixMarket matrix coordinate {field} general", size]
+  }
+
+  // With nothing to say how many items there should be, a miscount has no one line to blame.
+  is_counted = top is :titles | :titles_and_size | :header
+  mark = (if has_semicolons { ";" } else { "," }) + (if has_blanks { " \t" } else { "" })
+  var at_fault = List<(Int, Bool)>()
+  for i, damage in damages {
+    var fields: List<Text> = ["{i + 1}", "{i + 1}"]
+    if has_values { fields.push("1") }
+    is_emptied = damage is :first_emptied | :second_emptied
+    is_miscounted = is_counted and damage is :item_lost | :item_added
+    if is_emptied and not has_values { fields.push("1") }
+    match damage {
+      :trailing_mark => fields.push("")
+      :first_emptied => fields[0] = ""
+      :second_emptied => fields[1] = ""
+      :item_lost if is_counted => fields[fields.size - 1] = ""
+      :item_added if is_counted => fields.push("7")
+      else => {}
+    }
+
+    lines.push(fields.join(mark))
+    if is_emptied or is_miscounted { at_fault.push((lines.size, is_emptied)) }
+  }
+
+  listing = read_listing(lines.join("\n")) catch error {
+    (line, is_emptied) = at_fault.first() else panic("a sound file was refused: {error.message}")
+    expect error.line == line and error.message.starts_with("A field is empty") == is_emptied
+    return
+  }
+
+  expect at_fault.is_empty() and listing.entries.size == damages.size
+}
