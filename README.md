@@ -29,8 +29,7 @@ The spec is silent on these, and each can mislead someone or lose their work.
 1. **Should a bare list's size line need a mark?** In `2 2 2`, `1 1 4`, `1 2 3`, the first line is
    read as the size, so the matrix is singular. As an entry, it would make it nonsingular. The page
    and the report say which it chose, and writing `2 2 2.0` makes it an entry.
-2. **Should an empty CSV field be refused?** It's skipped, so `1,,2` is a pattern's entry.
-3. **Should the page ask before it drops a pasted or edited matrix?** A click on a sample, another
+2. **Should the page ask before it drops a pasted or edited matrix?** A click on a sample, another
    file or a reload ends it, and nothing is saved.
 
 ## The rules that it keeps
@@ -118,6 +117,8 @@ becomes an entry, or that the size and the symmetry are the ones that the file m
   size line is still rows, columns, entries. Any other titles are skipped.
 - Titles are split at commas, semicolons and tabs, so the value's may have several words. If that
   gives no order, they're split at spaces and brackets too. A blank title isn't counted.
+- An entry with an empty field is refused, with or without a header. That's nothing but blanks
+  before its first comma or semicolon, or between two. One comma after a complete entry is harmless.
 - A file counts from 0 if it has an index of 0, and otherwise from 1.
 - If the comments above a bare list's first entry have a `# type:` that begins with `sparse`, and
   both `# rows:` and `# columns:`, those give its size, and no line of numbers does. A notice says

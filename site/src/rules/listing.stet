@@ -157,8 +157,14 @@ fn read_bare(lines: [Line], titled: Layout?) -> Listing {
   // The first line may be a size, so the second is the first that's sure to be an entry.
   layout = titled else layout_like(lines.get(1) else last)
   field = layout.field
-  var entries = lines[1..].map(line => read_entry(line, layout))
-  first = lines[0]
+  (first, rest) = (lines[0], lines[1..])
+  var entries = rest.map(line => read_entry(line, layout)) catch error {
+    // Though the first line is read last, it may be the first with a field at fault.
+    refuse_empty_field(first)
+    if titled is not none and not may_be_size(first, rest, layout) { _ = read_entry(first, layout) }
+    fail error
+  }
+
   if read_size(first) is some(size) and describes(size, entries) {
     sized = with_size(entries, size, first.number)
     return Listing { ..sized, field, notes: [:size_from_line(first.number)] }
@@ -185,6 +191,21 @@ fn describes(size: SizeLine, entries: [Entry]) -> Bool {
   size.entry_count == entries.size
     and not entries.is_empty()
     and entries.all(entry => size.holds(entry, first_index))
+}
+
+// The same question, of lines that can't all be read as entries.
+fn may_be_size(first: Line, rest: [Line], layout: Layout) -> Bool {
+  size = read_size(first) else return false
+  size.entry_count == rest.size and rest.all(line => {
+    words = words_of(line)
+    is_outside = exceeds(words.get(layout.row_at), size.row_count)
+      or exceeds(words.get(layout.column_at), size.column_count)
+    has_empty_field(line) or not is_outside
+  })
+}
+
+fn exceeds(word: Str?, count: Int) -> Bool {
+  word is some(text) and text.to_float() is some(index) and index > F64(count)
 }
 
 // It would be the size of the rest, but for its count or the way that it's written.
@@ -255,6 +276,7 @@ fn read_size(line: Line) -> SizeLine? {
 fn read_entry(line: Line, layout: Layout) -> Entry {
   claim if succeeds { result.line == line.number }
 
+  refuse_empty_field(line)
   words = words_of(line)
   if words.size != layout.item_count() {
     fail error_at(
@@ -302,6 +324,24 @@ fn words_of(line: Line) -> List<Str> {
   }
 
   words
+}
+
+fn refuse_empty_field(line: Line) {
+  if has_empty_field(line) {
+    fail error_at(line.number, "A field is empty. Each needs a number, even if it's 0.")
+  }
+}
+
+// Whether there are only blanks before the first comma or semicolon, or between two.
+fn has_empty_field(line: Line) -> Bool {
+  var is_empty = true
+  for byte in line.text.bytes {
+    is_mark = byte is ',' | ';'
+    if is_mark and is_empty { return true }
+    if not byte.is_space() { is_empty = is_mark }
+  }
+
+  false
 }
 
 fn error_at(line: Size, message: Str) -> ReadError { ReadError { line, message } }

@@ -385,6 +385,8 @@ test "under titles, the first entry with a field missing or to spare is refused"
 
   // A size line has three items, however many titles there are.
   expect summary(slashed("row,col/2,2,2/1,1,7/2,2")).starts_with("3: Expected")
+  expect summary(slashed("row,col/2,2,2/1,1,4/2,2,5")).starts_with("3: Expected")
+  expect summary(slashed("row,col/2,3,2/1,1/,3")).starts_with("4: A field is empty")
 }
 
 test "a comma after a complete entry isn't an empty field, and only entries are checked for one" {
