@@ -2,6 +2,7 @@
 import ./header { Field }
 
 pub data Layout { field: Field, row_at: Size = 0, column_at: Size = 1 }
+  where row_at != column_at and max(row_at, column_at) <= (if field == :pattern { 1 } else { 2 })
 
 pub fn Layout.item_count(self) -> Int { 2 + @field.value_count }
 
