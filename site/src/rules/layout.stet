@@ -1,6 +1,8 @@
 // Which items an entry has, and in what order. A bare list's titles may say.
 import ./header { Field }
 
+const max_titles = 3
+
 pub data Layout { field: Field, row_at: Size = 0, column_at: Size = 1 }
   where row_at != column_at and max(row_at, column_at) <= (if field == :pattern { 1 } else { 2 })
 
@@ -27,7 +29,7 @@ pub fn read_titles(line: Str) -> Layout? {
 }
 
 fn layout_of(titles: [Text]) -> Layout? {
-  if titles.size > 3 { return none }
+  if titles.size > max_titles { return none }
   Layout {
     field: if titles.size == 2 { :pattern } else { :real },
     row_at: try only_place(titles, ["row", "i"]),
@@ -40,7 +42,8 @@ fn only_place(titles: [Text], names: [Str]) -> Size? {
   titles.find_where(title => names.has(title))
 }
 
-// The titles in lower case and without their double quotes, inside which nothing breaks one.
+// The titles in lower case and without their double quotes, inside which nothing breaks one. It
+// stops once there are too many to give an order.
 fn split_titles(line: Str, breaks: Str) -> List<Text> {
   var titles = List<Text>(), title = "", is_quoted = false
   for char in line.chars {
@@ -50,6 +53,7 @@ fn split_titles(line: Str, breaks: Str) -> List<Text> {
       title.push_char(char)
     } else if not title.is_blank() {
       titles.push(replace(edit title, ""))
+      if titles.size > max_titles { break }
     }
   }
 

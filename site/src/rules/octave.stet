@@ -9,9 +9,9 @@ type Comment { line: Size, value: Str }
 // `lines` are all of a bare list's, and `first_entry` is the number of its first entry's line.
 pub fn read_octave_size(lines: [Str], first_entry: Size?) -> OctaveSize? fails ReadError {
   top = if first_entry is some(line) { lines[..line - 1] } else { lines }
-  is_sparse = comments(top, "type").any(comment => comment.value.starts_with("sparse"))
+  if not comments(top, "type").any(comment => comment.value.starts_with("sparse")) { return none }
   (rows, columns) = (comments(top, "rows"), comments(top, "columns"))
-  if not is_sparse or rows.is_empty() or columns.is_empty() { return none }
+  if rows.is_empty() or columns.is_empty() { return none }
 
   if comments(lines, "type").get(1) is some(second) {
     message = "This is a second variable, and the page takes one matrix at a time."
