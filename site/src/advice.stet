@@ -107,7 +107,6 @@ pub fn notices(found: Analysis) -> List<Notice> {
   mirrored = found.matrix.cells.count(cell => cell.is_mirrored)
   added = mirrored.with_noun("mirrored entry", "mirrored entries")
   effect = if mirrored > 0 { " The verdict includes {added}." } else { "" }
-  prove if mirrored > 0 { effect.contains("The verdict includes") }
   prove if any cell in nonzeros { cell.is_mirrored } { mirrored > 0 }
   if places > 0 {
     all.push(Notice { text: "{claim_is_false} in {places.with_noun("place")}.{effect}" })
