@@ -22,15 +22,14 @@ It's written in Stet, whose pages are experimental, and has been tried only in C
     stet test --thorough --scripts    # needs Chromium
     stet release                      # writes the site to site/dist
 
-## Open questions
+## Two limits
 
-The spec is silent on these, and each can mislead someone or lose their work.
-
-1. **Should a bare list's size line need a mark?** In `2 2 2`, `1 1 4`, `1 2 3`, the first line is
-   read as the size, so the matrix is singular. As an entry, it would make it nonsingular. The page
-   and the report say which it chose, and writing `2 2 2.0` makes it an entry.
-2. **Should the page ask before it drops a pasted or edited matrix?** A click on a sample, another
-   file or a reload ends it, and nothing is saved.
+- **A bare list's size line has no mark,** so an entry can pass for one. In `2 2 2`, `1 1 4`,
+  `1 2 3`, the first line is read as the size, and the matrix is singular. As an entry, it would make
+  it nonsingular. The text can't settle it, so the page and the report say which it chose. Writing
+  `2 2 2.0` makes it an entry.
+- **A pasted or edited matrix is dropped without asking.** A click on a sample, another file or a
+  reload ends it, and nothing is saved.
 
 ## The rules that it keeps
 
@@ -80,14 +79,21 @@ that a symmetric matrix isn't square.
 It's proved that the notices then have a warning with the words "The verdict includes". Its count,
 that the page and the report show it, and that other files don't get it are only tested.
 
+**The matrix that's analyzed has the size and the order that its file states, or the file is refused
+with a line.** It's proved that the size that was found in Octave's comments becomes the matrix's.
+Finding it, the other ways to state a size, the order of titles and the refusals are only tested. A
+file that can't be opened, has too many entries, or has neither a size nor an entry is refused with
+no line.
+
 **Only tested** are also the reader, that the searches always satisfy the checks, the other words on
-the page, and all of the views. Of the reader it's proved only that each entry is inside the matrix,
-and that they're in the file's order with no line used twice. So it isn't proved that every line
-becomes an entry, or that the size and the symmetry are the ones that the file meant.
+the page, and all of the views. Of the reader it's otherwise proved only that each entry is inside
+the matrix, and that they're in the file's order with no line used twice. So it isn't proved that
+every line becomes an entry, or that the size and the symmetry are the ones that the file meant.
 
 - Generated files of every field and symmetry are compared with a dense model, for their values,
   their findings and their download. Bare lists are generated in every punctuation, and with
-  miscounted sizes. Headers are generated with clutter around them.
+  miscounted sizes, Octave's comments, titles in any order and damaged fields. Headers are generated
+  with clutter around them.
 - The rank and the blocks are compared with brute force up to 7 × 7, and with planted answers on
   shuffled matrices of up to 500 blocks.
 - Page tests read back the figures, the tables and the canvas, and use the wheel, a pinch and keys.
