@@ -80,10 +80,10 @@ It's proved that the notices then have a warning with the words "The verdict inc
 that the page and the report show it, and that other files don't get it are only tested.
 
 **The matrix that's analyzed has the size and the order that its file states, or the file is refused
-with a line.** It's proved that the size that was found in Octave's comments becomes the matrix's.
-Finding it, the other ways to state a size, the order of titles and the refusals are only tested. A
-file that can't be opened, has too many entries, or has neither a size nor an entry is refused with
-no line.
+with a line.** It's proved that the code that's given the size from Octave's comments makes a list
+of that size. Finding that size and passing it on, the other ways to state one, the order of titles
+and the refusals are only tested. A file that can't be opened, has too many entries, or has neither
+a size nor an entry is refused with no line.
 
 **Only tested** are also the reader, that the searches always satisfy the checks, the other words on
 the page, and all of the views. Of the reader it's otherwise proved only that each entry is inside
