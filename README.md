@@ -10,6 +10,9 @@ which entries look like mistakes. It has no server, and the file stays on your d
 - **Block order** slides the dots into block lower triangular form. The axes, and any dot that you
   point at, keep the file's own numbers. Drag to pan, and zoom with the wheel, a pinch, or + and -.
   N and P step through the dots in view.
+- **Causes** lists each set of rows that touches too few columns, and each set of columns that
+  touches too few rows, with the zeros that it stores. Pick one to mark it and zoom in on it, in
+  either order. The verdict counts them, and says whether stored zeros are to blame.
 - **Findings** lists duplicates, explicit zeros, NaNs, infinities and false claims of symmetry. Pick
   one to see its dot and its line. **Read as** tries another symmetry on the same file, and
   warns of it. The choice lasts through an edit, unless that changes the file's own claim.
@@ -21,6 +24,25 @@ It's written in Stet, whose pages are experimental, and has been tried only in C
     stet prove --thorough
     stet test --thorough --scripts    # needs Chromium
     stet release                      # writes the site to site/dist
+
+## Causes
+
+A matrix has causes just when its rank is less than its number of columns. They come from its
+nonzeros, mirrored ones included.
+
+- A row is loose if deleting it would leave the rank the same. Loose rows that share a column,
+  directly or through other loose rows, are the members of one cause, which touches all of their
+  columns. All empty rows together are one cause. Columns make causes in the same way.
+- A cause is short by its number of members less the number that it touches. Those that touch fewer
+  come first, then rows before columns, and then the one with the lowest member.
+- If the first touches fewer than the displayed set of rows does, or no set is displayed, the verdict
+  names it, and the plot marks it in place of the set. What's marked is easy to spot at any zoom.
+- A cause's zeros are those stored in its members, outside what it touches. Canceled duplicates and
+  mirrored zeros count. They're counted, and the first five are given, by row and then column.
+- If a matrix has causes and stores any zero, the verdict gives a second rank, as if every stored
+  zero were a nonzero. If that's the number of columns, other values could mend the matrix. If it's
+  less, the zeros are partly to blame when it's higher than the rank, and otherwise they aren't.
+- The list has the first 5,000 causes, and the report the first ten. Both give the true count.
 
 ## Two limits
 
