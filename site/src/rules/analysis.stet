@@ -1,5 +1,6 @@
 // Everything that the page shows about a file, worked out in one go.
 import ./blocks { Block, Ordering }
+import ./causes { Cause, find_causes }
 import ./cells { Cell, Entry, entries_in, has_no_repeats, listed_at, merge, total }
 import ./contents { are_cells_of }
 import ./dots { Dot, reorder }
@@ -30,6 +31,7 @@ pub type Analysis {
   pub readonly verdict: Verdict,
   pub readonly ordering: Ordering,
   pub readonly dots: List<Dot>,
+  pub readonly causes: List<Cause>,
 }
   // The matrix is the one that the entries describe.
   claim are_cells_of(@matrix.cells, @entries, if @matrix.is_square() { @claimed } else { :general })
@@ -114,6 +116,7 @@ pub fn analyze(text: Str, read_as: Symmetry? = none) -> Analysis fails ReadError
 
   dots = reorder(matrix.cells, ordering.rows, ordering.columns)
   if not check_turns(ordering, dots, rank) { panic("the blocks can't be solved in turn") }
+  causes = find_causes(ordering, rank)
   Analysis {
     field: listing.field,
     declared: listing.symmetry,
@@ -131,6 +134,7 @@ pub fn analyze(text: Str, read_as: Symmetry? = none) -> Analysis fails ReadError
     verdict,
     ordering,
     dots,
+    causes,
   }
 }
 

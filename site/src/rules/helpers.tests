@@ -71,3 +71,26 @@ pub fn file_of(matrix: Matrix, first_index: Int) -> Text {
   "%%MatrixMarket matrix coordinate real general\n"
     + "{matrix.row_count} {matrix.column_count} {lines.size}\n{lines.join("\n")}"
 }
+
+// A Matrix Market file, whose `lines` are separated by slashes.
+pub fn market(symmetry: Str, lines: Str) -> Text {
+  "%%MatrixMarket matrix coordinate real {symmetry}\n{lines.replace("/", "\n")}"
+}
+
+// The 900 × 900 tridiagonal matrix, less the three entries of one column.
+pub fn without_column_418() -> Text {
+  var lines = List<Text>()
+  for row in 1..=900 {
+    for column in max(row - 1, 1)..=min(row + 1, 900) {
+      if column != 418 { lines.push("{row} {column} 1") }
+    }
+  }
+
+  market("general", "900 900 {lines.size}/{lines.join("/")}")
+}
+
+// Each odd column has a 1 on the diagonal and another below it, and the even ones are empty.
+pub fn paired(size: Size) -> Text {
+  lines = List.filled_by(size, i => "{i + 1} {i - i % 2 + 1} 1")
+  market("general", "{size} {size} {size}/{lines.join("/")}")
+}
