@@ -1,6 +1,6 @@
 // Everything that the page shows about a file, worked out in one go.
 import ./blocks { Block, Ordering }
-import ./causes { Cause, find_causes }
+import ./causes { Cause, are_simplest_first, find_causes }
 import ./cells { Cell, Entry, entries_in, has_no_repeats, listed_at, merge, total }
 import ./contents { are_cells_of }
 import ./dots { Dot, reorder }
@@ -10,6 +10,7 @@ import ./header { Field, ReadError }
 import ./listing { Note, read_listing }
 import ./matching { Matching }
 import ./matrix { Matrix }
+import ./shortages { are_causes, check_causes }
 import ./symmetry { Symmetry, expand }
 import ./turns { check_turns, is_solved_in_turn }
 import ./verdict { decide, structural_rank }
@@ -85,6 +86,10 @@ pub type Analysis {
     every block in @ordering.blocks { block.rows.size == block.columns.size }
   }
 
+  // Each cause is a real shortage, none is left out, and the simplest come first.
+  claim @causes.is_empty() == (@rank == @matrix.column_count)
+  claim are_causes(@matrix, @rank, @causes) and are_simplest_first(@causes)
+
 // `read_as` takes the place of the symmetry that the file claims.
 pub fn analyze(text: Str, read_as: Symmetry? = none) -> Analysis fails ReadError {
   claim succeeds == (read_listing(text) succeeds)
@@ -117,6 +122,7 @@ pub fn analyze(text: Str, read_as: Symmetry? = none) -> Analysis fails ReadError
   dots = reorder(matrix.cells, ordering.rows, ordering.columns)
   if not check_turns(ordering, dots, rank) { panic("the blocks can't be solved in turn") }
   causes = find_causes(ordering, rank)
+  if not check_causes(matrix, rank, causes) { panic("the causes don't account for the rank") }
   Analysis {
     field: listing.field,
     declared: listing.symmetry,
