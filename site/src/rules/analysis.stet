@@ -14,6 +14,7 @@ import ./shortages { are_causes, check_causes }
 import ./symmetry { Symmetry, expand }
 import ./turns { check_turns, is_solved_in_turn }
 import ./verdict { decide, structural_rank }
+import ./zeros { filled_rank, is_filled_rank }
 
 pub type Analysis {
   pub readonly field: Field,
@@ -33,6 +34,7 @@ pub type Analysis {
   pub readonly ordering: Ordering,
   pub readonly dots: List<Dot>,
   pub readonly causes: List<Cause>,
+  pub readonly second_rank: Size?,  // As if every stored zero were a nonzero.
 }
   // The matrix is the one that the entries describe.
   claim are_cells_of(@matrix.cells, @entries, if @matrix.is_square() { @claimed } else { :general })
@@ -90,6 +92,11 @@ pub type Analysis {
   claim @causes.is_empty() == (@rank == @matrix.column_count)
   claim are_causes(@matrix, @rank, @causes) and are_simplest_first(@causes)
 
+  // There's a second rank just when stored zeros could be to blame for a cause.
+  claim (@second_rank is not none)
+    == (@rank < @matrix.column_count and any cell in @matrix.cells { not cell.is_nonzero() })
+  claim if @second_rank is some(second) { is_filled_rank(@matrix, second) }
+
 // `read_as` takes the place of the symmetry that the file claims.
 pub fn analyze(text: Str, read_as: Symmetry? = none) -> Analysis fails ReadError {
   claim succeeds == (read_listing(text) succeeds)
@@ -123,6 +130,8 @@ pub fn analyze(text: Str, read_as: Symmetry? = none) -> Analysis fails ReadError
   if not check_turns(ordering, dots, rank) { panic("the blocks can't be solved in turn") }
   causes = find_causes(ordering, rank)
   if not check_causes(matrix, rank, causes) { panic("the causes don't account for the rank") }
+  suspects_zeros = rank < column_count and matrix.cells.any(cell => not cell.is_nonzero())
+  second_rank: Size? = if suspects_zeros { filled_rank(matrix) } else { none }
   Analysis {
     field: listing.field,
     declared: listing.symmetry,
@@ -141,6 +150,7 @@ pub fn analyze(text: Str, read_as: Symmetry? = none) -> Analysis fails ReadError
     ordering,
     dots,
     causes,
+    second_rank,
   }
 }
 
