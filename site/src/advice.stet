@@ -6,9 +6,14 @@ import ./rules/findings { Finding }
 import ./rules/listing { Note }
 
 const max_named = 4
+pub const max_zeros_of_a_cause = 5
 
 pub fn position(found: Analysis, cell: Cell) -> Text {
   "({found.name(cell.row)}, {found.name(cell.column)})"
+}
+
+pub fn line_of(cell: Cell) -> Text {
+  "{if cell.is_mirrored { "mirrored from" } else { "on" }} line {cell.line}"
 }
 
 pub fn describe(found: Analysis, finding: Finding) -> Text {

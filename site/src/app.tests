@@ -1,6 +1,7 @@
 import test_tabs { css, open_tab, role, wait }
 
 import ./pages { drop, open_with, singular }
+import ./rules/helpers { market, without_column_418 }
 
 with test_tabs
 
@@ -23,6 +24,27 @@ test "a singular matrix is shown with its rows and their columns" {
   expect tab.has_text(css(".verdict"), "2 rows touch only 1 column.")
   expect tab.texts(css(".evidence dt, .evidence dd")) == ["2 rows", "2, 4", "1 column", "3"]
   expect tab.texts(css(".figures dd")) == ["4 of 5", "9", "3", "2"]
+}
+
+test "the verdict and the report name an empty column, and still display a set of rows" {
+  tab = open_with(without_column_418())
+  cause = "is short by 1: column 418 touches no rows (1 column, 0 rows)."
+  expect tab.texts(css(".verdict h2")) == ["Structurally singular"]
+  expect tab.texts(css(".evidence dd")) == ["1–900", "1–417, 419–900"]
+  expect tab.texts(css(".verdict .causes")) == ["There are 2 causes. The first {cause}"]
+  expect tab.count(css(".verdict .blame")) == 0
+  tab.click("Copy a report")
+  report = tab.copied() else ""
+  expect report.contains("- The rows: 1–900\n") and report.contains("- Cause 1 {cause}\n")
+}
+
+test "the verdict gives the second rank, and names the cause of a wide matrix" {
+  tab = open_with(market("general", "2 3 4/1 1 1/2 2 1/2 3 1/1 2 0"))
+  expect tab.texts(css(".verdict h2")) == ["More unknowns than equations"]
+  expect tab.has_text(css(".verdict .causes"), "columns 2, 3 touch row 2")
+  expect tab.has_text(css(".verdict .blame"), "the rank would be 2. That's no higher")
+  drop(tab, "tall.mtx", market("general", "2 1 2/1 1 1/2 1 0"))
+  expect tab.count(css(".verdict .causes, .verdict .blame")) == 0
 }
 
 test "the verdict is colored as solvable only if a solution could be unique" {

@@ -1,10 +1,13 @@
 // What can be taken away from the page: a reply to the bug report, and the reordered matrix.
 import ./advice
 import ./rules/analysis { Analysis }
+import ./rules/causes { Cause }
 import ./rules/header { Field }
 import ./rules/value { Value, write_number }
+import ./rules/zeros { zeros_of }
 import ./words
 
+const max_causes = 10
 const max_findings_of_a_kind = 5
 
 // It's Markdown, for an issue tracker.
@@ -22,9 +25,40 @@ pub fn report(found: Analysis) -> Text {
     "- {words.summary(found)}, read as {found.claimed.word}, counting from {found.first_index}"
   )
   lines.push("- Structural rank {found.rank.with_commas()}, with {blocks} in {groups}")
+  if words.blame(found) is some(blame) { lines.push("- {blame}") }
   for notice in advice.notices(found) { lines.push("- {notice.text}") }
 
-  (lines + finding_lines(found)).join("\n")
+  (lines + cause_lines(found) + finding_lines(found)).join("\n")
+}
+
+fn cause_lines(found: Analysis) -> List<Text> {
+  if found.causes.is_empty() { return [] }
+
+  var lines: List<Text> = ["", "**Causes: {found.causes.size.with_commas()}**"]
+  for index, cause in found.causes.first_items(max_causes) {
+    clause = words.cause_clause(cause, found.first_index)
+    lines.push("- Cause {index + 1} is {clause}.{zeros_sentence(found, cause)}")
+  }
+
+  left_out = found.causes.size - max_causes
+  if left_out > 0 {
+    lines.push("- {left_out.with_noun("more cause was", "more causes were")} left out.")
+  }
+
+  lines
+}
+
+fn zeros_sentence(found: Analysis, cause: Cause) -> Text {
+  zeros = zeros_of(cause, found.matrix.cells)
+  if zeros.is_empty() { return "" }
+
+  places = zeros.first_items(advice.max_zeros_of_a_cause).map(index => {
+    cell = found.matrix.cells[index]
+    "{advice.position(found, cell)} {advice.line_of(cell)}"
+  })
+
+  more = if places.size < zeros.size { ", …" } else { "." }
+  " It has {zeros.size.with_noun("stored zero")}: {places.join(", ")}{more}"
 }
 
 fn finding_lines(found: Analysis) -> List<Text> {

@@ -1,7 +1,7 @@
 import random
 import ./rules/analysis { analyze }
 import ./rules/drafts { Draft, Listed, are_alike }
-import ./rules/helpers { Sketch, file_of, has_nonzero, read_ranges, slow_rank }
+import ./rules/helpers { Sketch, file_of, has_nonzero, market, paired, read_ranges, slow_rank }
 import ./rules/symmetry { Symmetry }
 import ./rules/value { read_number }
 import ./samples { Sample }
@@ -73,6 +73,46 @@ test "the rows in a report can be checked against the file" (sketch: Sketch, is_
   expect text.contains(
     if columns.is_empty() { " no columns" } else { " only {columns.size} column" }
   )
+}
+
+test "a report has the first ten causes, and counts the rest" {
+  text = report(analyze(paired(20_000)))
+  listed = after("- Cause ", text)
+  expect text.contains("**Causes: 10,001**") and listed.size == 10
+  expect listed[0]
+    == "1 is short by 10,000: columns 2, 4, 6, 8, 10, 12, 14, 16, 18, 20, 22, 24, … "
+      + "touch no rows (10,000 columns, 0 rows)."
+  expect listed[9] == "10 is short by 1: rows 17, 18 touch column 17 (2 rows, 1 column)."
+  expect text.ends_with("\n- 9,991 more causes were left out.")
+  expect report(analyze(paired(20))).ends_with("\n- 1 more cause was left out.")
+  expect not report(analyze(paired(18))).contains("left out")
+}
+
+test "a report counts a cause's zeros, and gives the first five by row and then column" {
+  text = report(analyze(market("symmetric", "3 3 5/3 3 0/3 1 0/2 1 0/1 1 4/3 2 0")))
+  expect after("- Cause ", text) == [
+    "1 is short by 2: rows 2, 3 touch no columns (2 rows, 0 columns). It has 5 stored zeros: "
+      + "(2, 1) on line 5, (2, 3) mirrored from line 7, (3, 1) on line 4, (3, 2) on line 7, "
+      + "(3, 3) on line 3.",
+    "2 is short by 2: columns 2, 3 touch no rows (2 columns, 0 rows). It has 5 stored zeros: "
+      + "(1, 2) mirrored from line 5, (1, 3) mirrored from line 4, (2, 3) mirrored from line 7, "
+      + "(3, 2) on line 7, (3, 3) on line 3.",
+  ]
+
+  more = after("- Cause ", report(analyze(List.filled_by(6, i => "{i} 0 0\n").join(""))))[0]
+  expect more.contains("rows 0–5 touch no columns") and more.contains("6 stored zeros: (0, 0) on")
+  expect more.ends_with("(4, 0) on line 5, …")
+}
+
+test "the report of a matrix with no causes says nothing of them, even if it stores a zero" {
+  expect report(analyze(market("general", "3 2 4/1 1 1/2 1 1/3 2 1/3 1 0"))).lines()[1..] == [
+    "",
+    "- 3 × 2 · real · 4 entries listed, read as general, counting from 1",
+    "- Structural rank 2, with 2 blocks in 2 independent groups",
+    "",
+    "**Explicit zero: 1**",
+    "- (3, 1): A zero is stored here, and links nothing.",
+  ]
 }
 
 // An entry of a download, with the row and column that the comments say it came from.

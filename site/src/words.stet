@@ -1,9 +1,12 @@
 // How an analysis is put into English.
 import ./rules/analysis { Analysis }
+import ./rules/causes { Cause, Side }
 import ./rules/cells { Cell }
 import ./rules/evidence { Witness }
 
 part proofs/words
+
+const max_runs_in_a_sentence = 12
 
 pub fn headline(found: Analysis) -> Str {
   claim (result == "Structurally singular") == (found.verdict is :singular(_))
@@ -46,6 +49,44 @@ fn shortage(witness: Witness, spare_rows: Int) -> Text {
   }
 
   "{rows} {columns}{shape}. Whatever the nonzero values are, there's no unique solution."
+}
+
+// How many causes there are, and the first of them if it leads.
+pub fn causes(found: Analysis) -> Text? {
+  first = try found.causes.first()
+  is_alone = found.causes.size == 1
+  count = "There {if is_alone { "is" } else { "are" }} {found.causes.size.with_noun("cause")}."
+  if not found.leads_with_cause() { return count }
+  "{count} {if is_alone { "It" } else { "The first" }} is {cause_clause(first, found.first_index)}."
+}
+
+// Such as "short by 1: rows 3, 4 touch column 1 (2 rows, 1 column)".
+pub fn cause_clause(cause: Cause, first_index: Int) -> Text {
+  Cause { side, members, touched } = cause
+  verb = if members.size == 1 { "touches" } else { "touch" }
+  "short by {cause.shortage().with_commas()}: "
+    + "{named(side, members, first_index)} {verb} {named(side.other(), touched, first_index)} "
+    + "({members.size.with_noun(side.noun)}, {touched.size.with_noun(side.other().noun)})"
+}
+
+fn named(side: Side, indexes: [Size], first_index: Int) -> Text {
+  if indexes.is_empty() { return "no {side.name}" }
+  noun = if indexes.size == 1 { side.noun } else { side.name }
+  "{noun} {ranges(indexes, first_index, most_runs: max_runs_in_a_sentence)}"
+}
+
+// The second rank, and what it says about the stored zeros.
+pub fn blame(found: Analysis) -> Text? {
+  second = try found.second_rank
+  meaning = if second == found.matrix.column_count {
+    "That equals the number of columns, so other values at those places could mend it."
+  } else if second > found.rank {
+    "That's higher, but still too low, so the stored zeros are only partly to blame."
+  } else {
+    "That's no higher, so the stored zeros aren't to blame."
+  }
+
+  "If every stored zero were a nonzero, the rank would be {second.with_commas()}. {meaning}"
 }
 
 // The numbers that someone reads in a text such as "1–4, 7, 8".

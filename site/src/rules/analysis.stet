@@ -175,6 +175,13 @@ pub fn Analysis.is_solvable(self) -> Bool {
   @rank == @matrix.column_count
 }
 
+// Whether the first cause is a better place to look than the displayed set of rows.
+pub fn Analysis.leads_with_cause(self) -> Bool {
+  first = @causes.first() else return false
+  :singular(witness) = @verdict else return true
+  first.touched.size < witness.columns.size
+}
+
 pub fn Analysis.is_pivot(self, cell: Cell) -> Bool { @matching.column_of[cell.row] == cell.column }
 
 pub fn Analysis.count_of(self, kind: Kind) -> Int {

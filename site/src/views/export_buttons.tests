@@ -15,6 +15,11 @@ test "the report has the verdict, its evidence and the findings" {
     - These rows also store a zero at (4, 1). A solver that goes by what's stored would count more columns.
     - 5 × 5 · real · 11 entries listed, read as general, counting from 1
     - Structural rank 4, with 3 blocks in 2 independent groups
+    - If every stored zero were a nonzero, the rank would be 5. That equals the number of columns, so other values at those places could mend it.
+
+    **Causes: 2**
+    - Cause 1 is short by 1: rows 2, 4 touch column 3 (2 rows, 1 column). It has 1 stored zero: (4, 1) on line 9.
+    - Cause 2 is short by 1: columns 1, 4 touch row 1 (2 columns, 1 row). It has 1 stored zero: (4, 1) on line 9.
 
     **Duplicate: 1**
     - (3, 5): 7 on line 8 and 0.5 on line 13 are added up to 7.5.

@@ -18,6 +18,8 @@
   font-size: 1.25rem;
 }
 
+.causes { font-weight: 600 }
+
 .notice { display: grid; grid-template-columns: auto 1fr; gap: 0.5rem; font-size: 0.875rem }
 .notice :global(svg) { margin-top: 0.15em }
 .notice:not(.warning) { color: var(--muted-foreground) }

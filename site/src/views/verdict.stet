@@ -19,6 +19,8 @@ pub view Verdict(found: Analysis) {
       <p>{words.explanation(found)}</p>
     </div>
     if found.verdict is :singular(witness) { <Evidence found={found} witness={witness}/> }
+    if words.causes(found) is some(causes) { <p class="causes">{causes}</p> }
+    if words.blame(found) is some(blame) { <p class="blame">{blame}</p> }
     for notice in advice.notices(found) {
       <p class="notice" class.warning={notice.is_warning}>
         <Icon name={if notice.is_warning { icons.triangle_alert } else { icons.info }}/>
