@@ -1,4 +1,5 @@
 import ../rules/analysis { Analysis }
+import ./marks { marks_of }
 
 // It lists only the marks that this matrix has.
 pub view Legend(found: Analysis, shows_shapes: Bool) {
@@ -10,7 +11,8 @@ pub view Legend(found: Analysis, shows_shapes: Bool) {
     if found.matrix.cells.any(cell => cell.is_mirrored) {
       <li><i class="mirrored"></i>"Mirrored"</li>
     }
-    if found.verdict is :singular(_) { <li><i class="crowded"></i>"Too few columns"</li> }
+    marks = marks_of(found)
+    if not marks.is_empty() { <li><i class="crowded"></i>"Too few {marks.side.other().name}"</li> }
     if found.nonzero_count() < found.dots.size { <li><i class="zero"></i>"Stored zero"</li> }
     if not found.findings.is_empty() { <li><i class="flagged"></i>"Flagged"</li> }
   </ul>

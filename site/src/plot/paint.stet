@@ -5,6 +5,7 @@ import math { tau }
 import ../rules/analysis { Analysis }
 import ../rules/blocks { Block }
 import ./inks { Inks }
+import ./marks { marks_of }
 import ./scene { Scene, Spot }
 
 const least_speck = 2.0
@@ -19,16 +20,14 @@ pub fn paint(canvas: HTMLCanvasElement, found: Analysis, scene: Scene, inks: Ink
   painter = Painter { pen, scene, inks }
   painter.sheet(found.matrix.row_count, found.matrix.column_count)
   if scene.progress > 0.0 { painter.blocks(found.ordering.blocks) }
-  if found.verdict is :singular(witness) {
-    painter.bands(found, witness.rows, witness.columns, inks.bad)
-  }
-
+  marks = marks_of(found)
+  painter.bands(found, marks.rows, marks.columns, inks.bad)
   if picked is some(block) {
     (rows, columns) = (found.ordering.rows_in(block), found.ordering.columns_in(block))
     painter.bands(found, rows, columns, inks.of_block(block))
   }
 
-  painter.dots(found)
+  painter.dots(found, marks.of_dots(found))
   painter.flags(found)
 }
 
@@ -95,20 +94,15 @@ fn Painter.bands(self, found: Analysis, rows: [Size], columns: [Size], color: St
   }
 }
 
-fn Painter.dots(self, found: Analysis) {
-  var is_crowded = List.filled(found.matrix.row_count, false)
-  if found.verdict is :singular(witness) {
-    for row in witness.rows { is_crowded[row] = true }
-  }
-
+fn Painter.dots(self, found: Analysis, is_marked: [Bool]) {
   dots = found.dots
-  for spot in @scene.spots(dots, least_speck, i => not is_crowded[dots[i].cell.row]) {
+  for spot in @scene.spots(dots, least_speck, i => not is_marked[i]) {
     block = found.ordering.blocks[found.ordering.block_of_row(dots[spot.dot].cell.row)]
     @dot(found, spot, @inks.of_group(block.group))
   }
 
   // The evidence goes on top, where a crowd of other dots can't hide it.
-  for spot in @scene.spots(dots, least_speck, i => is_crowded[dots[i].cell.row]) {
+  for spot in @scene.spots(dots, least_speck, i => is_marked[i]) {
     @dot(found, spot, @inks.bad)
   }
 }

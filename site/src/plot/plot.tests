@@ -1,6 +1,7 @@
 import test_tabs { BrowserTab, css, wait }
 
 import ../pages { drop, middle, open_with, plotted, singular }
+import ../rules/helpers { market, without_column_418 }
 
 with test_tabs
 
@@ -134,6 +135,38 @@ test "bands lie along the evidence's rows and columns, and boxes on the blocks" 
 }
 
 const canvas = css("canvas")
+
+test "the first cause is marked in place of a set of rows that touches more" {
+  // Rows 1 to 4 touch only three columns, and columns 4 and 5 only row 5.
+  tab = open_with("1 1 1\n2 1 1\n2 2 1\n3 2 1\n3 3 1\n4 3 1\n5 4 1\n5 5 1")
+  expect tab.texts(css(".evidence dd")) == ["1–4", "1–3"]
+  expect plotted(tab, 5) == "b..../bb.../.bb../..b../...rr"
+  expect [1, 2, 3, 4, 5].filter(column => warmth(tab, 5, column) > 0) == [4, 5]
+  expect [1, 2, 3, 4, 5].filter(row => warmth(tab, row, 1) > 0).is_empty()
+  expect tab.texts(css(".legend li")).last() == "Too few rows"
+}
+
+test "the first cause is marked where no set of rows is displayed" {
+  tab = open_with(market("general", "2 4 4/1 1 1/1 2 1/2 3 1/2 4 1"))
+  y = middle(tab, 4, 2)
+  dots = [1, 2].map(column => tab.color_at(canvas, middle(tab, 4, column), y))
+  expect dots.all(color => color.r > 150 and color.b < 100)
+  expect tab.color_at(canvas, middle(tab, 4, 3), middle(tab, 4, 3)).r < 100
+}
+
+// How much redder than green the plot is at a place. The bare sheet gives -1.
+fn redness(tab: BrowserTab, size: Int, row_place: Int, column_place: Int) -> Int {
+  color = tab.color_at(canvas, middle(tab, size, column_place), middle(tab, size, row_place))
+  color.r - color.g
+}
+
+test "an empty column is marked, and the plot isn't red all over" {
+  tab = open_with(without_column_418())
+  expect redness(tab, 900, 100, 418) > 10
+  for (row, column) in [(100, 400), (100, 440), (418, 100), (800, 100), (700, 700)] {
+    expect redness(tab, 900, row, column) <= 0
+  }
+}
 
 // It's diagonal, so the dot under a point of the diagonal tells where the plot has moved to.
 fn open_diagonal() -> BrowserTab {
