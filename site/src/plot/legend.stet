@@ -12,7 +12,9 @@ pub view Legend(found: Analysis, shows_shapes: Bool) {
       <li><i class="mirrored"></i>"Mirrored"</li>
     }
     marks = marks_of(found)
-    if not marks.is_empty() { <li><i class="crowded"></i>"Too few {marks.side.other().name}"</li> }
+    if not marks.is_empty() {
+      <li><i class="crowded"></i>"Too few {marks.side.other().name}"</li>
+    }
     if found.nonzero_count() < found.dots.size { <li><i class="zero"></i>"Stored zero"</li> }
     if not found.findings.is_empty() { <li><i class="flagged"></i>"Flagged"</li> }
   </ul>

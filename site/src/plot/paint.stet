@@ -102,9 +102,7 @@ fn Painter.dots(self, found: Analysis, is_marked: [Bool]) {
   }
 
   // The evidence goes on top, where a crowd of other dots can't hide it.
-  for spot in @scene.spots(dots, least_speck, i => is_marked[i]) {
-    @dot(found, spot, @inks.bad)
-  }
+  for spot in @scene.spots(dots, least_speck, i => is_marked[i]) { @dot(found, spot, @inks.bad) }
 }
 
 fn Painter.dot(self, found: Analysis, spot: Spot, color: Str) {

@@ -4,14 +4,15 @@ import ../rules/analysis { Analysis }
 import ../selection { Selection }
 import ../session
 import ./block_table { BlockTable }
+import ./cause_table { CauseTable }
 import ./excerpt { Excerpt }
 import ./finding_table { FindingTable }
 import ./verdict { Figures }
 
-type Tab = findings | blocks
+type Tab = causes | findings | blocks
 
 pub view Details(found: Analysis, selection: Selection, on.pick: Selection) {
-  var tab: Tab = if found.findings.is_empty() { :blocks } else { :findings }
+  var tab = first_tab(found)
 
   <section class="panel details">
     <Figures found={found}/>
@@ -24,6 +25,9 @@ pub view Details(found: Analysis, selection: Selection, on.pick: Selection) {
     >
       view label(item) {
         match item {
+          :causes => {
+            "Causes " <span class="badge">{found.causes.size.with_commas()}</span>
+          }
           :findings => {
             "Findings " <span class="badge">{found.findings.size.with_commas()}</span>
           }
@@ -35,6 +39,7 @@ pub view Details(found: Analysis, selection: Selection, on.pick: Selection) {
     </tabs.Tabs>
     <tabs.Panel id="details" class="stack">
       match @tab {
+        :causes => <CauseTable found={found} selection={selection} on.pick={on.pick(value)}/>
         :findings => <FindingTable found={found} selection={selection} on.pick={on.pick(value)}/>
         :blocks => <BlockTable found={found} selection={selection} on.pick={on.pick(value)}/>
       }
@@ -43,4 +48,9 @@ pub view Details(found: Analysis, selection: Selection, on.pick: Selection) {
       <Excerpt text={session.source.text} line={line} margin={1}/>
     }
   </section>
+}
+
+fn first_tab(found: Analysis) -> Tab {
+  if not found.causes.is_empty() { return :causes }
+  if found.findings.is_empty() { :blocks } else { :findings }
 }

@@ -8,6 +8,7 @@ with test_tabs
 
 test "each finding is listed with its place and its lines" {
   tab = open_with(singular)
+  tab.click("Findings 2")
   expect tab.texts(css("tbody td")) == [
     "(3, 5)",
     "Duplicate. 7 on line 8 and 0.5 on line 13 are added up to 7.5.",
@@ -33,6 +34,7 @@ test "the findings can be narrowed to one kind, and widened again" {
 
 test "picking a finding shows its dot and its line, even in a large matrix" {
   tab = open_with("1 1 1\n700 20 0\n900 900 1")
+  tab.click("Findings 1")
   tab.click("(700, 20)")
   expect tab.texts(css(".readout strong")) == ["Row 700, column 20"]
   expect tab.texts(css(".row-axis span")).has("702")
@@ -43,6 +45,7 @@ test "picking a finding shows its dot and its line, even in a large matrix" {
 
 test "a long list is cut short, and says so, but its count is exact" {
   tab = open_with(List.filled_by(2_001, i => "{i + 1} 1 0\n").join(""))
+  tab.click("Findings 2,001")
   expect tab.texts(css(".kinds button")) == ["Explicit zero 2,001"]
   expect tab.count(css("tbody button")) == 10
   expect tab.has_text(css(".details"), "the first 2,000 of each kind")
@@ -57,6 +60,7 @@ test "a clean file has a sentence in place of the table" {
 test "picking a finding leaves a small matrix wholly in view" {
   tab = open_with(singular)
   before = plotted(tab, 5)
+  tab.click("Findings 2")
   tab.click("(4, 1)")
   expect tab.texts(css(".column-axis span")) == ["1", "2", "3", "4", "5"]
   expect plotted(tab, 5) == before
@@ -65,6 +69,7 @@ test "picking a finding leaves a small matrix wholly in view" {
 test "a finding that's seen up close stays in view when the order changes" {
   // Row 700 needs only rows 1 and 20, so it moves nearly to the top.
   tab = open_with("1 1 1\n700 20 1\n700 20 1\n20 1 1\n20 20 1\n900 900 1")
+  tab.click("Findings 1")
   tab.click("(700, 20)")
   tab.click("Block order")
   wait(2s)
@@ -74,6 +79,7 @@ test "a finding that's seen up close stays in view when the order changes" {
 test "a NaN among duplicates is shown on its own line" {
   set_time_limit(120s)
   tab = open_with("2 2 0.5\n2 2 2\n2 2 3\n2 2 4\n2 2 5\n2 2 nan\n2 2 7")
+  tab.click("Findings 2")
   tab.click("Not finite 1")
   expect tab.has_text(css(".finding"), "NaN on line 6") and tab.texts(css("tbody td"))[2] == "6"
   tab.click("(2, 2)")
