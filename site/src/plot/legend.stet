@@ -1,8 +1,8 @@
 import ../rules/analysis { Analysis }
-import ./marks { marks_of }
+import ./marks { Marks }
 
 // It lists only the marks that this matrix has.
-pub view Legend(found: Analysis, shows_shapes: Bool) {
+pub view Legend(found: Analysis, marks: Marks, shows_shapes: Bool) {
   <ul class="legend" aria-label="Legend">
     <li>
       <i></i>if found.ordering.group_count > 1 { "Nonzero, by group" } else { "Nonzero" }
@@ -11,7 +11,6 @@ pub view Legend(found: Analysis, shows_shapes: Bool) {
     if found.matrix.cells.any(cell => cell.is_mirrored) {
       <li><i class="mirrored"></i>"Mirrored"</li>
     }
-    marks = marks_of(found)
     if not marks.is_empty() {
       <li><i class="crowded"></i>"Too few {marks.side.other().name}"</li>
     }

@@ -5,7 +5,8 @@ import ../rules/causes { Side }
 // These rows and columns get bands, and the dots of those on `side` are marked too.
 pub data Marks { side: Side, rows: [Size], columns: [Size] }
 
-pub fn marks_of(found: Analysis) -> Marks {
+pub fn marks_of(found: Analysis, picked_cause: Size?) -> Marks {
+  if picked_cause is some(index) { return marks_of_cause(found, index) }
   if found.leads_with_cause() { return marks_of_cause(found, 0) }
   :singular(witness) = found.verdict else return Marks { side: :rows, rows: [], columns: [] }
   Marks { side: :rows, rows: witness.rows, columns: witness.columns }

@@ -5,12 +5,12 @@ import math { tau }
 import ../rules/analysis { Analysis }
 import ../rules/blocks { Block }
 import ./inks { Inks }
-import ./marks { marks_of }
+import ./marks { Marks }
 import ./scene { Scene, Spot }
 
 const least_speck = 2.0
 
-pub fn paint(canvas: HTMLCanvasElement, found: Analysis, scene: Scene, inks: Inks, picked: Block?) {
+pub fn paint(canvas: HTMLCanvasElement, found: Analysis, scene: Scene, inks: Inks, marks: Marks, picked: Block?) {
   pixels = (scene.side * window.device_pixel_ratio).round().to_int_clamped(1, 4096)
   canvas.width = pixels
   canvas.height = pixels
@@ -20,7 +20,6 @@ pub fn paint(canvas: HTMLCanvasElement, found: Analysis, scene: Scene, inks: Ink
   painter = Painter { pen, scene, inks }
   painter.sheet(found.matrix.row_count, found.matrix.column_count)
   if scene.progress > 0.0 { painter.blocks(found.ordering.blocks) }
-  marks = marks_of(found)
   painter.bands(found, marks.rows, marks.columns, inks.bad)
   if picked is some(block) {
     (rows, columns) = (found.ordering.rows_in(block), found.ordering.columns_in(block))

@@ -9,6 +9,7 @@ import ../rules/blocks { Block }
 import ../selection { Selection }
 import ./inks
 import ./legend { Legend }
+import ./marks { marks_of }
 import ./paint { paint }
 import ./readout { Readout }
 import ./scene { Scene, extents, whole_cell_size }
@@ -33,6 +34,7 @@ pub view Plot(found: Analysis, is_reordered: Bool, edit selection: Selection, ed
     none
   }
 
+  live picked_cause: Size? = if @selection is :cause(index) { index } else { none }
   live hovered = if @pointer is some((x, y)) { @scene.dot_near(found.dots, x, y) } else { none }
 
   fn watch(element: HTMLCanvasElement) {
@@ -44,10 +46,11 @@ pub view Plot(found: Analysis, is_reordered: Bool, edit selection: Selection, ed
   }
 
   task repaint {
-    restart on @canvas, @scene, @is_dark, @picked_block
+    restart on @canvas, @scene, @is_dark, @picked_block, @picked_cause
 
     if @canvas is some(canvas) {
-      paint(canvas, found, @scene, if @is_dark { inks.dark } else { inks.light }, @picked_block)
+      colors = if @is_dark { inks.dark } else { inks.light }
+      paint(canvas, found, @scene, colors, marks_of(found, @picked_cause), @picked_block)
     }
   }
 
@@ -138,7 +141,7 @@ pub view Plot(found: Analysis, is_reordered: Bool, edit selection: Selection, ed
       }
     </div>
     <div class="foot">
-      <Legend found={found} shows_shapes={@scene.shows_shapes()}/>
+      <Legend found={found} marks={marks_of(found, @picked_cause)} shows_shapes={@scene.shows_shapes()}/>
       <Buttons
         can_zoom_in={@zoom.scale < @most_zoom}
         can_zoom_out={@is_zoomed}

@@ -7,6 +7,7 @@ import ../rules/causes { Cause, Side }
 import ../rules/zeros { zeros_of }
 import ../selection { Selection }
 import ../words
+import ./members { Members }
 
 const page_size = 10
 const max_rows = 5_000
@@ -44,7 +45,14 @@ pub view CauseTable(found: Analysis, selection: Selection, on.pick: Selection) {
     view cell(row, field) {
       cause = found.causes[row.index]
       match field {
-        "index" => "{row.index + 1}"
+        "index" => <button
+          class="link row-link"
+          aria-label="Show cause {row.index + 1}"
+          aria-current={selection == :cause(row.index)}
+          on.click={on.pick(:cause(row.index))}
+        >
+          "{row.index + 1}"
+        </button>
         "members" => <Indexes found={found} side={cause.side} indexes={cause.members}/>
         "touched" => <Indexes found={found} side={cause.side.other()} indexes={cause.touched}/>
         "shortage" => "{row.shortage.with_commas()}"
@@ -57,6 +65,14 @@ pub view CauseTable(found: Analysis, selection: Selection, on.pick: Selection) {
     <p class="muted">
       "This lists the first {max_rows.with_commas()} of {found.causes.size.with_commas()} causes."
     </p>
+  }
+  if selection is :cause(index) {
+    Cause { side, members, touched } = found.causes[index]
+    <Members
+      rows={if side == :rows { members } else { touched }}
+      columns={if side == :rows { touched } else { members }}
+      first_index={found.first_index}
+    />
   }
 }
 

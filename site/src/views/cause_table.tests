@@ -1,6 +1,6 @@
-import test_tabs { BrowserTab, css }
+import test_tabs { BrowserTab, css, wait }
 
-import ../pages { drop, open_with }
+import ../pages { drop, open_with, plotted, singular }
 import ../rules/helpers { market, paired, without_column_418 }
 
 with test_tabs
@@ -12,6 +12,8 @@ fn listed(tab: BrowserTab) -> List<Text> {
     .map(cells => { cells.map(cell => cell.words().list().join(" ")).join(" | ") })
 }
 
+const rows = css(".row-axis span")
+const columns = css(".column-axis span")
 const open_panel = css("[role=tab][aria-selected=true]")
 
 test "the causes open first, each with its members, what it touches and how short it is" {
@@ -70,4 +72,62 @@ test "the list ends at 5,000 causes, and gives the true count" {
 
   tab.click("Page 500")
   expect listed(tab).last() == "5000 | 2 rows 9997, 9998 | 1 column 9997 | 1 | 0 zeros"
+  tab.click("Show cause 5000")
+  expect tab.texts(rows).has("9998") and tab.texts(columns).has("10000")
+  expect tab.texts(css(".details .members dd")) == ["9997, 9998", "9997"]
+}
+
+test "picking a cause marks it in either order, until it's picked again" {
+  set_time_limit(120s)
+  tab = open_with(singular)
+  tab.set_reduced_motion(true)
+  tab.click("Show cause 2")
+  expect plotted(tab, 5) == "r.br./..b../.g..g/..b../.g..g"
+  expect tab.texts(css(".legend li")).has("Too few rows")
+  expect tab.texts(css(".details .members dd")) == ["1", "1, 4"]
+  tab.click("Block order")
+  wait(200ms)
+  expect plotted(tab, 5) == "b..../b..../brr../...gg/...gg"
+  tab.press_in("Show cause 2", "enter")
+  expect plotted(tab, 5) == "r..../r..../bbb../...gg/...gg"
+  expect tab.texts(css(".legend li")).has("Too few columns")
+  expect tab.count(css("tbody [aria-current=true], .details .members")) == 0
+}
+
+test "picking an empty column zooms in on it in either order, and lasts through the toggle" {
+  set_time_limit(120s)
+  tab = open_with(without_column_418())
+  tab.set_reduced_motion(true)
+  (first, second) = each(("File order", "Block order"), ("Block order", "File order"))
+  tab.click(first)
+  wait(200ms)
+  whole = tab.texts(columns)
+  tab.press_in("Show cause 1", "enter")
+  expect tab.texts(css(".segmented [aria-pressed=true]")) == [first]
+  expect tab.texts(columns) != whole and is_near_418(tab)
+  tab.click(second)
+  wait(200ms)
+  expect is_near_418(tab) and tab.texts(css("tbody [aria-current=true]")) == ["1"]
+  tab.click("Show cause 1")
+  expect tab.is_disabled("Zoom out")
+}
+
+// In block order, the empty column is the last. In file order, every fifth column has a label.
+fn is_near_418(tab: BrowserTab) -> Bool {
+  labels = tab.texts(columns)
+  (labels.has("418") and labels.has("896")) or (labels.has("415") and labels.has("420"))
+}
+
+test "the toggle zooms in on a cause that it brings together, unless the plot was zoomed out" {
+  set_time_limit(120s)
+  middle_rows = List.filled_by(298, i => "{i + 2} {i + 2} 1\n").join("")
+  tab = open_with("1 1 1\n{middle_rows}300 1 1")
+  tab.set_reduced_motion(true)
+  tab.click("Show cause 2")
+  expect tab.is_disabled("Zoom out")
+  tab.click("Block order")
+  expect not tab.is_disabled("Zoom out")
+  tab.click("Show all")
+  tab.click("Block order")
+  expect tab.is_disabled("Zoom out") and tab.texts(css("tbody [aria-current=true]")) == ["2"]
 }

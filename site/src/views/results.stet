@@ -16,10 +16,12 @@ pub view Results(found: Analysis) {
   var zoom = Zoom()
 
   fn set_order(wants_blocks: Bool) {
+    // A cause that's spread all over in one order may be worth a closer look in the other.
+    is_on_cause = @selection is :cause(_) and @zoom == frame(found, @selection, @is_reordered)
     @is_reordered = wants_blocks
 
     // Up close, what's selected would otherwise slide out of view.
-    if @zoom.scale > 1.0 and @selection != :nothing {
+    if is_on_cause or (@zoom.scale > 1.0 and @selection != :nothing) {
       @zoom = frame(found, @selection, wants_blocks)
     }
   }
