@@ -9,8 +9,18 @@ import ./marks { Marks }
 import ./scene { Scene, Spot }
 
 const least_speck = 2.0
+const enlarged_radius = 4.0
+const most_enlarged = 100
+const least_band_length = 24.0
 
-pub fn paint(canvas: HTMLCanvasElement, found: Analysis, scene: Scene, inks: Inks, marks: Marks, picked: Block?) {
+pub fn paint(
+  canvas: HTMLCanvasElement,
+  found: Analysis,
+  scene: Scene,
+  inks: Inks,
+  marks: Marks,
+  picked: Block?,
+) {
   pixels = (scene.side * window.device_pixel_ratio).round().to_int_clamped(1, 4096)
   canvas.width = pixels
   canvas.height = pixels
@@ -20,14 +30,17 @@ pub fn paint(canvas: HTMLCanvasElement, found: Analysis, scene: Scene, inks: Ink
   painter = Painter { pen, scene, inks }
   painter.sheet(found.matrix.row_count, found.matrix.column_count)
   if scene.progress > 0.0 { painter.blocks(found.ordering.blocks) }
-  painter.bands(found, marks.rows, marks.columns, inks.bad)
+  var bands = painter.bands(found, marks.rows, marks.columns, inks.bad)
   if picked is some(block) {
     (rows, columns) = (found.ordering.rows_in(block), found.ordering.columns_in(block))
-    painter.bands(found, rows, columns, inks.of_block(block))
+    bands.append(painter.bands(found, rows, columns, inks.of_block(block)))
   }
 
-  painter.dots(found, marks.of_dots(found))
+  painter.tint(bands)
+  marked = painter.dots(found, marks.of_dots(found))
   painter.flags(found)
+  painter.outline(bands)
+  painter.enlarge(found, marked)
 }
 
 type Painter { pen: CanvasRenderingContext2D, scene: Scene, inks: Inks }
@@ -80,41 +93,74 @@ fn Painter.box(self, first: Block, last: Block, color: Str, strength: F64) {
   @pen.stroke_rect(x, y, right - x, bottom - y)
 }
 
-fn Painter.bands(self, found: Analysis, rows: [Size], columns: [Size], color: Str) {
-  (x, y) = (max(@scene.left, 0.0), max(@scene.top, 0.0))
-  @pen.fill_style = color
-  @pen.global_alpha = 0.09
-  for (start, size) in @scene.bands(rows, found.ordering.rows, @scene.top) {
-    @pen.fill_rect(x, start, @scene.side - 2.0 * x, size)
-  }
+type Band { x: F64, y: F64, width: F64, height: F64, color: Text }
 
-  for (start, size) in @scene.bands(columns, found.ordering.columns, @scene.left) {
-    @pen.fill_rect(start, y, size, @scene.side - 2.0 * y)
+fn Painter.bands(self, found: Analysis, rows: [Size], columns: [Size], color: Str) -> List<Band> {
+  // A band sticks out of a matrix that's itself too thin to show it.
+  most_margin = (@scene.side - least_band_length) / 2.0
+  (left, top) = (max(min(@scene.left, most_margin), 0.0), max(min(@scene.top, most_margin), 0.0))
+  across = @scene.bands(rows, found.ordering.rows, @scene.top)
+  down = @scene.bands(columns, found.ordering.columns, @scene.left)
+  across.map(((y, height)) => Band { x: left, y, width: @scene.side - 2.0 * left, height, color })
+    + down.map(((x, width)) => Band { x, y: top, width, height: @scene.side - 2.0 * top, color })
+}
+
+// The thinner a band is, the stronger its tint.
+fn Painter.tint(self, bands: [Band]) {
+  for band in bands {
+    @pen.fill_style = band.color
+    @pen.global_alpha = (1.5 / min(band.width, band.height)).clamp(0.09, 0.3)
+    @pen.fill_rect(band.x, band.y, band.width, band.height)
   }
 }
 
-fn Painter.dots(self, found: Analysis, is_marked: [Bool]) {
+// The outlines go over everything, since a dense matrix hides a tint. Where there are many, they're
+// lighter, so that they don't hide the dots in turn.
+fn Painter.outline(self, bands: [Band]) {
+  @pen.line_width = 1.5
+  @pen.global_alpha = (12.0 / F64(max(bands.size, 1))).clamp(0.4, 1.0)
+  @pen.stroke_style = @inks.sheet
+  for band in bands {
+    @pen.stroke_rect(band.x - 0.75, band.y - 0.75, band.width + 1.5, band.height + 1.5)
+  }
+
+  for band in bands {
+    @pen.stroke_style = band.color
+    @pen.stroke_rect(band.x + 0.75, band.y + 0.75, band.width - 1.5, band.height - 1.5)
+  }
+}
+
+// Returns where the marked ones are.
+fn Painter.dots(self, found: Analysis, is_marked: [Bool]) -> List<Spot> {
   dots = found.dots
   for spot in @scene.spots(dots, least_speck, i => not is_marked[i]) {
     block = found.ordering.blocks[found.ordering.block_of_row(dots[spot.dot].cell.row)]
-    @dot(found, spot, @inks.of_group(block.group))
+    @dot(found, spot, @radius(), @inks.of_group(block.group))
   }
 
   // The evidence goes on top, where a crowd of other dots can't hide it.
-  for spot in @scene.spots(dots, least_speck, i => is_marked[i]) { @dot(found, spot, @inks.bad) }
+  marked = @scene.spots(dots, least_speck, i => is_marked[i])
+  for spot in marked { @dot(found, spot, @radius(), @inks.bad) }
+  marked
 }
 
-fn Painter.dot(self, found: Analysis, spot: Spot, color: Str) {
+// A few small dots would be lost inside their band's outline.
+fn Painter.enlarge(self, found: Analysis, marked: [Spot]) {
+  if marked.size > most_enlarged or @scene.cell_size > 2.0 * enlarged_radius { return }
+  for spot in marked { @dot(found, spot, enlarged_radius, @inks.bad) }
+}
+
+fn Painter.dot(self, found: Analysis, spot: Spot, radius: F64, color: Str) {
   cell = found.dots[spot.dot].cell
   @pen.global_alpha = if cell.is_mirrored { 0.4 } else { 1.0 }
   @pen.fill_style = color
   if cell.value.is_zero() {
-    @ring(spot, @radius() * 0.85, @inks.doubtful)
+    @ring(spot, radius * 0.85, @inks.doubtful)
   } else if not @scene.shows_shapes() or found.is_pivot(cell) {
-    @pen.fill_rect(spot.x - @radius(), spot.y - @radius(), 2.0 * @radius(), 2.0 * @radius())
+    @pen.fill_rect(spot.x - radius, spot.y - radius, 2.0 * radius, 2.0 * radius)
   } else {
     @pen.begin_path()
-    @pen.arc(spot.x, spot.y, @radius(), 0, tau)
+    @pen.arc(spot.x, spot.y, radius, 0, tau)
     @pen.fill()
   }
 }

@@ -141,7 +141,11 @@ pub view Plot(found: Analysis, is_reordered: Bool, edit selection: Selection, ed
       }
     </div>
     <div class="foot">
-      <Legend found={found} marks={marks_of(found, @picked_cause)} shows_shapes={@scene.shows_shapes()}/>
+      <Legend
+        found={found}
+        marks={marks_of(found, @picked_cause)}
+        shows_shapes={@scene.shows_shapes()}
+      />
       <Buttons
         can_zoom_in={@zoom.scale < @most_zoom}
         can_zoom_out={@is_zoomed}

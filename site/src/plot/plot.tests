@@ -154,6 +154,42 @@ test "the first cause is marked where no set of rows is displayed" {
   expect tab.color_at(canvas, middle(tab, 4, 3), middle(tab, 4, 3)).r < 100
 }
 
+// Whether there's a strong red within two pixels of a point.
+fn is_vivid_near(tab: BrowserTab, x: F64, y: F64) -> Bool {
+  [-2.0, -1.0, 0.0, 1.0, 2.0].any(step => {
+    color = tab.color_at(canvas, x + step, y + step)
+    color.r - color.g > 120
+  })
+}
+
+test "two rows among 900 are easy to spot, and so are their dots" {
+  set_time_limit(120s)
+  lines = List.filled_by(900, i => "{i + 1} {if i == 600 { 301 } else { i + 1 }} 1")
+  tab = open_with((lines + ["1 601 1"]).join("\n"))
+  expect tab.texts(css(".evidence dd")) == ["301, 601", "301"]
+  x = middle(tab, 900, 800)
+  expect [301, 450, 601].map(row => is_vivid_near(tab, x, middle(tab, 900, row)))
+    == [true, false, true]
+
+  // A dot's corner is outside both of the bands that cross there.
+  corner = tab.color_at(canvas, middle(tab, 900, 301) + 3.0, middle(tab, 900, 301) - 3.0)
+  expect corner.r - corner.g > 60
+}
+
+test "a marked column shows in a matrix that's thinner than a pixel, and among dense dots" {
+  set_time_limit(120s)
+  (height, width) = each((1, 2_000), (24, 500))
+  var lines = List<Text>()
+  for i in 0..height * width {
+    if i % width != 99 { lines.push("{i / width + 1} {i % width + 1} 1") }
+  }
+
+  tab = open_with("{height} {width} {lines.size}\n{lines.join("\n")}")
+  y = middle(tab, 1, 1) + 8.0
+  expect [100, 200].map(column => is_vivid_near(tab, middle(tab, width, column), y))
+    == [true, false]
+}
+
 // How much redder than green the plot is at a place. The bare sheet gives -1.
 fn redness(tab: BrowserTab, size: Int, row_place: Int, column_place: Int) -> Int {
   color = tab.color_at(canvas, middle(tab, size, column_place), middle(tab, size, row_place))

@@ -114,14 +114,18 @@ pub fn Scene.places_in_view(self, edge: F64, count: Size) -> (Int, Int) {
   (first, ((@side - edge) / @cell_size).ceil().to_int_clamped(0, count))
 }
 
+const least_band = 5
+
 // The start and the size of each run of pixels that these rows or columns cover. Even the
-// thinnest covers one pixel.
+// thinnest covers enough to be seen, and none of that is lost beyond the frame's edge.
 pub fn Scene.bands(self, indexes: [Size], order: Permutation, edge: F64) -> List<(F64, F64)> {
-  var is_covered = List.filled(square_at(@side, 1.0) + 1, false)
+  var is_covered = List.filled(square_at(@side, 1.0), false)
+  reach = max(@cell_size, F64(least_band)) / 2.0
   for index in indexes {
-    near = edge + @offset(index, order.place_of[index]) - @cell_size / 2.0
-    start = square_at(near, 1.0)
-    end = max(square_at(near + @cell_size + 0.001, 1.0), start + 1)
+    middle = edge + @offset(index, order.place_of[index])
+    if middle + @cell_size / 2.0 <= 0.0 or middle - @cell_size / 2.0 >= @side { continue }
+    start = min(square_at(middle - reach + 0.5, 1.0), is_covered.size - least_band)
+    end = max(square_at(middle + reach + 0.501, 1.0), least_band)
     for pixel in max(start, 0)..min(end, is_covered.size) { is_covered[pixel] = true }
   }
 

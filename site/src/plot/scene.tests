@@ -33,10 +33,28 @@ test "an axis has round numbers, and then whichever rows have moved to those pla
     == [Tick { original: 5, pixel: 45.0 }, Tick { original: 0, pixel: 95.0 }]
 }
 
-test "neighboring rows share a band, and a very thin row still has one" {
+test "neighboring rows share a band, and a very thin row's is five pixels wide" {
   scene = Scene { side: 100.0, left: 0.0, top: 0.0, cell_size: 10.0, progress: 1.0 }
   expect scene.bands([0, 1, 7], backward(10), 0.0) == [(20.0, 10.0), (80.0, 20.0)]
-  expect Scene { ..scene, cell_size: 0.1 }.bands([495], backward(1000), 0.0) == [(50.0, 1.0)]
+  expect Scene { ..scene, cell_size: 0.1 }.bands([495], backward(1000), 0.0) == [(48.0, 5.0)]
+}
+
+test "one row among a million has a whole band in the frame, even at its edge" {
+  matrix = Matrix { row_count: 1_000_000, column_count: 1_000_000, cells: [] }
+  order = backward(matrix.row_count)
+  for side in [280.0, 333.3, 619.0, 619.984375] {
+    scene = Scene(matrix, side, Zoom(), 0.0)
+    for row in [0, 417, 500_000, 999_999] {
+      [(start, size)] = scene.bands([Size(row)], order, scene.top) else panic("no band")
+      pixel = scene.top + scene.offset(row, row)
+      expect size >= 5.0 and 0.0 <= start <= pixel < start + size + 1.0 and start + size <= side
+    }
+  }
+}
+
+test "a row that's out of view has no band" {
+  scene = Scene { side: 100.0, left: 0.0, top: -50.0, cell_size: 1.0, progress: 0.0 }
+  expect scene.bands([0, 49, 150, 199], backward(200), scene.top).is_empty()
 }
 
 test "the pointer finds the nearest of some tiny dots, if it's close to one" {
