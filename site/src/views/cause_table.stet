@@ -41,7 +41,7 @@ pub view CauseTable(found: Analysis, selection: Selection, on.pick: Selection) {
   <p class="muted">
     "Each is some rows that touch too few columns, or columns that touch too few rows."
   </p>
-  <data_table.Table table={@table} label="Causes" cards={false}>
+  <data_table.Table table={@table} label="Causes">
     view cell(row, field) {
       cause = found.causes[row.index]
       match field {

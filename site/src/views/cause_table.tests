@@ -131,3 +131,13 @@ test "the toggle zooms in on a cause that it brings together, unless the plot wa
   tab.click("Block order")
   expect tab.is_disabled("Zoom out") and tab.texts(css("tbody [aria-current=true]")) == ["2"]
 }
+
+test "on a phone, the whole of a cause fits, and its zero can still be picked" {
+  tab = open_with(singular)
+  tab.resize(360, 700)
+  zero = css("tbody tr:first-child .zero button")
+  box = tab.bounding_box(zero)
+  expect box.x + box.width <= 360.0
+  tab.click(zero)
+  expect tab.texts(css(".readout strong")) == ["Row 4, column 1"]
+}
