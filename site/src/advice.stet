@@ -6,7 +6,6 @@ import ./rules/findings { Finding }
 import ./rules/listing { Note }
 
 const max_named = 4
-pub const max_zeros_of_a_cause = 5
 
 pub fn position(found: Analysis, cell: Cell) -> Text {
   "({found.name(cell.row)}, {found.name(cell.column)})"

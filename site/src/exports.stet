@@ -49,16 +49,16 @@ fn cause_lines(found: Analysis) -> List<Text> {
 }
 
 fn zeros_sentence(found: Analysis, cause: Cause) -> Text {
-  zeros = zeros_of(cause, found.matrix.cells)
-  if zeros.is_empty() { return "" }
+  zeros = zeros_of(cause, found.matrix)
+  if zeros.count == 0 { return "" }
 
-  places = zeros.first_items(advice.max_zeros_of_a_cause).map(index => {
+  places = zeros.first.map(index => {
     cell = found.matrix.cells[index]
     "{advice.position(found, cell)} {advice.line_of(cell)}"
   })
 
-  more = if places.size < zeros.size { ", …" } else { "." }
-  " It has {zeros.size.with_noun("stored zero")}: {places.join(", ")}{more}"
+  more = if places.size < zeros.count { ", …" } else { "." }
+  " It has {zeros.count.with_noun("stored zero")}: {places.join(", ")}{more}"
 }
 
 fn finding_lines(found: Analysis) -> List<Text> {

@@ -47,10 +47,10 @@ fn around(found: Analysis, cause: Cause, is_reordered: Bool) -> (Span, Span) {
   along =
     covering(cause.members.map(index => if is_reordered { order.place_of[index] } else { index }))
 
-  members = Set.of(cause.members)
+  is_member = cause.side.mask(found.matrix, cause.members)
   var places = List<Size>()
   for dot in found.dots {
-    if not members.has(cause.side.index_of(dot.cell)) { continue }
+    if not is_member[cause.side.index_of(dot.cell)] { continue }
     (row, column) = place_of(dot, is_reordered)
     places.push(if is_of_rows { column } else { row })
   }

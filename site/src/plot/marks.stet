@@ -24,7 +24,6 @@ pub fn Marks.is_empty(self) -> Bool { @rows.is_empty() and @columns.is_empty() }
 
 // Whether each dot is marked.
 pub fn Marks.of_dots(self, found: Analysis) -> List<Bool> {
-  var is_member = List.filled(@side.count_in(found.matrix), false)
-  for index in if @side == :rows { @rows } else { @columns } { is_member[index] = true }
+  is_member = @side.mask(found.matrix, if @side == :rows { @rows } else { @columns })
   found.dots.map(dot => is_member[@side.index_of(dot.cell)])
 }

@@ -24,6 +24,15 @@ pub fn Side.count_in(self, matrix: Matrix) -> Size {
   if self == :rows { matrix.row_count } else { matrix.column_count }
 }
 
+// Whether each row or column of this side is one of `indexes`.
+pub fn Side.mask(self, matrix: Matrix, indexes: [Size]) -> List<Bool> {
+  claim every index, is_in in result { is_in == indexes.has(index) }
+
+  var mask = List.filled(@count_in(matrix), false)
+  for index in indexes { mask[index] = true }
+  mask
+}
+
 // The members are on `side`, and what they touch is on the other.
 pub data Cause { side: Side, members: List<Size>, touched: List<Size> }
 

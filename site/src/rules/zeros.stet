@@ -13,24 +13,49 @@ pub spec fn is_zero_of(cell: Cell, cause: Cause) -> Bool {
     and not cause.touched.has(if cause.side == :rows { cell.column } else { cell.row })
 }
 
-// The indexes of a cause's zeros among `cells`, by row and then column.
-pub fn zeros_of(cause: Cause, cells: [Cell]) -> List<Size> {
-  claim result.all_distinct(index => index) and every index in result { index < cells.size }
-  claim every index, cell in cells { result.has(index) == is_zero_of(cell, cause) }
-  claim every later in 0..result.size {
-    every earlier in 0..later {
-      not cells[result[later]].is_before(cells[result[earlier]].row, cells[result[earlier]].column)
-    }
-  }
+const max_listed = 5
 
-  (members, touched) = (Set.of(cause.members), Set.of(cause.touched))
-  var zeros = List<Size>()
+// `first` has indexes among the matrix's cells.
+pub data Zeros { count: Size, first: List<Size> }
+
+// There may be millions, so only the first few are ever kept in order.
+pub fn zeros_of(cause: Cause, matrix: Matrix) -> Zeros {
+  claim result.count == matrix.cells.count(cell => is_zero_of(cell, cause))
+  claim result.first.size == min(result.count, 5)
+  claim are_first_zeros(result.first, cause, matrix.cells)
+
+  (side, cells) = (cause.side, matrix.cells[..])
+  is_member = side.mask(matrix, cause.members)
+  is_touched = side.other().mask(matrix, cause.touched)
+  var count = 0, first = List<Size>()
   for index, cell in cells {
-    if cell.is_nonzero() or not members.has(cause.side.index_of(cell)) { continue }
-    if not touched.has(cause.side.across(cell)) { zeros.push(index) }
+    if not is_member[side.index_of(cell)] or is_touched[side.across(cell)] { continue }
+    if cell.is_nonzero() { continue }
+    count += 1
+    place = first.partition_point(other => cells[other].is_before(cell.row, cell.column))
+    first.insert(place, index)
+    first.truncate(max_listed)
   }
 
-  zeros.sorted_by(index => (cells[index].row, cells[index].column))
+  Zeros { count, first }
+}
+
+// These are different zeros of the cause, by row and then column, and no other comes before one.
+pub spec fn are_first_zeros(first: [Size], cause: Cause, cells: [Cell]) -> Bool {
+  first.all_distinct(index => index)
+    and (every index in first { index < cells.size and is_zero_of(cells[index], cause) })
+    and (every later in 0..first.size {
+      every earlier in 0..later { not precedes(cells[first[later]], cells[first[earlier]]) }
+    })
+    and every other, cell in cells {
+      if is_zero_of(cell, cause) and not first.has(other) {
+        every index in first { not precedes(cell, cells[index]) }
+      }
+    }
+}
+
+pub spec fn precedes(one: Cell, other: Cell) -> Bool {
+  one.row < other.row or (one.row == other.row and one.column < other.column)
 }
 
 // The rank that the matrix would have if every stored zero were a nonzero.

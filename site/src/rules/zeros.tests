@@ -7,7 +7,7 @@ import ./value { Value }
 fn zeros_in(found: Analysis) -> List<List<(Int, Int, Int)>> {
   cells = found.matrix.cells
   found.causes.map(cause => {
-    zeros_of(cause, cells)
+    zeros_of(cause, found.matrix).first
       .map(i => (found.name(cells[i].row), found.name(cells[i].column), Int(cells[i].line)))
   })
 }
@@ -46,8 +46,14 @@ test "there's a second rank only with both a cause and a stored zero" {
 test "a cause's zeros are those that a dense reader finds, row by row" (
   sketch: Sketch,
   symmetry: Symmetry,
+  is_mostly_zeros: Bool,
 ) {
-  found = analyze(file_of(sketch.matrix(), 1), symmetry)
+  var matrix = sketch.matrix()
+  for i, edit cell in matrix.cells {
+    if is_mostly_zeros and i % 4 != 0 { cell.value = Value.of(0.0) }
+  }
+
+  found = analyze(file_of(matrix, 1), symmetry)
   for cause in found.causes {
     var expected = List<Size>()
     for row in 0..found.matrix.row_count {
@@ -59,7 +65,8 @@ test "a cause's zeros are those that a dense reader finds, row by row" (
       }
     }
 
-    expect zeros_of(cause, found.matrix.cells) == expected
+    expect zeros_of(cause, found.matrix)
+      == Zeros { count: expected.size, first: expected.first_items(5).list() }
   }
 }
 

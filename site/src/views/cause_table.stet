@@ -84,11 +84,11 @@ view Indexes(found: Analysis, side: Side, indexes: [Size]) {
 }
 
 view Zeros(found: Analysis, cause: Cause, selection: Selection, on.pick: Selection) {
-  live zeros = zeros_of(cause, found.matrix.cells)
-  live first = @zeros.first_items(advice.max_zeros_of_a_cause).list()
+  live zeros = zeros_of(cause, found.matrix)
+  live left_out = @zeros.count - @zeros.first.size
 
-  <p>{@zeros.size.with_noun("zero")}</p>
-  for index in @first {
+  <p>{@zeros.count.with_noun("zero")}</p>
+  for index in @zeros.first {
     cell = found.matrix.cells[index]
     <p class="zero">
       <button
@@ -101,7 +101,7 @@ view Zeros(found: Analysis, cause: Cause, selection: Selection, on.pick: Selecti
       " " <small>{advice.line_of(cell)}</small>
     </p>
   }
-  if @first.size < @zeros.size {
-    <p class="muted">"and {(@zeros.size - @first.size).with_commas()} more"</p>
+  if @left_out > 0 {
+    <p class="muted">"and {@left_out.with_commas()} more"</p>
   }
 }
