@@ -131,7 +131,7 @@ pub fn analyze(text: Str, read_as: Symmetry? = none) -> Analysis fails ReadError
   causes = find_causes(ordering, rank)
   if not check_causes(matrix, rank, causes) { panic("the causes don't account for the rank") }
   suspects_zeros = rank < column_count and matrix.cells.any(cell => not cell.is_nonzero())
-  second_rank: Size? = if suspects_zeros { filled_rank(matrix) } else { none }
+  second_rank: Size? = if suspects_zeros { filled_rank(matrix, matching) } else { none }
   Analysis {
     field: listing.field,
     declared: listing.symmetry,

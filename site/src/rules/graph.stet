@@ -27,3 +27,5 @@ pub fn Graph.new(size: Size, edges: Edges) -> Graph {
 }
 
 pub fn Graph.neighbors(self, node: Int) -> [Size] { @targets[@starts[node]..@starts[node + 1]] }
+
+pub fn Graph.edge_count(self) -> Size { @targets.size }

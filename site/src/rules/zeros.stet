@@ -2,6 +2,7 @@
 import ./causes { Cause }
 import ./cells { Cell }
 import ./evidence { is_rank }
+import ./growth { grow }
 import ./matching { Matching }
 import ./matrix { Matrix }
 import ./verdict { structural_rank }
@@ -72,7 +73,8 @@ pub spec fn is_filled(full: Matrix, matrix: Matrix) -> Bool {
     }
 }
 
-pub fn filled_rank(matrix: Matrix) -> Size {
+// `matching` is one of the nonzeros alone.
+pub fn filled_rank(matrix: Matrix, matching: Matching) -> Size {
   claim is_filled_rank(matrix, result)
 
   full = Matrix {
@@ -82,5 +84,5 @@ pub fn filled_rank(matrix: Matrix) -> Size {
   }
 
   pattern = full.pattern()
-  structural_rank(full, pattern, Matching(pattern))
+  structural_rank(full, pattern, grow(matching, pattern))
 }
