@@ -19,7 +19,10 @@ const cases = [
     name: "a million rows, nearly all empty",
     size: 1_000_000,
     make: () => ["1 1 1"],
-    expected: ["Structurally singular", "1 of 1,000,000", "1", "1,999,999", "1,999,999"],
+    expected: [
+      "Structurally singular", "There are 2 causes.",
+      "1 of 1,000,000", "1", "1,999,999", "1,999,999",
+    ],
   },
   {
     name: "a chain in which every entry is listed twice",
@@ -28,7 +31,27 @@ const cases = [
       const column = Math.floor(i / 4) + 1
       return `${column + i % 2} ${column} 1`
     }),
-    expected: ["Structurally singular", "249,999 of 250,000", "499,998", "2", "2"],
+    expected: [
+      "Structurally singular",
+      "There are 2 causes. The first is short by 1: column 250000 touches no rows (1 column, 0 rows).",
+      "249,999 of 250,000", "499,998", "2", "2",
+    ],
+  },
+  {
+    name: "a third of a million causes, which as many stored zeros could mend",
+    size: 666_666,
+    make: size => Array.from({ length: size / 2 }, (_, i) => {
+      const [odd, even] = [2 * i + 1, 2 * i + 2]
+      return [`${odd} ${odd} 1`, `${even} ${odd} 1`, `${even} ${even} 0`]
+    }).flat(),
+    expected: [
+      "Structurally singular",
+      "There are 333,334 causes. The first is short by 333,333: columns 2, 4, 6, 8, 10, 12, 14, 16, "
+        + "18, 20, 22, 24, … touch no rows (333,333 columns, 0 rows).",
+      "If every stored zero were a nonzero, the rank would be 666,666. That equals the number of "
+        + "columns, so other values at those places could mend it.",
+      "333,333 of 666,666", "666,666", "666,666", "666,666",
+    ],
   },
 ]
 
@@ -61,7 +84,9 @@ async function dropAndRead(name, text) {
     await new Promise(requestAnimationFrame)
   }
 
-  const shown = document.querySelectorAll(".verdict h2, .figures dd, .refusal [role=alert] p")
+  const shown = document.querySelectorAll(
+    ".verdict :is(h2, .causes, .blame), .figures dd, .refusal [role=alert] p",
+  )
   return [...shown].map(it => it.textContent)
 }
 
