@@ -123,13 +123,13 @@ pub fn Ordering.block_of_column(self, column: Int) -> Size {
 }
 
 pub fn Ordering.rows_in(self, block: Block) -> List<Size> {
-  claim are_members(result, block.rows, @rows)
+  claim are_members(result, block.rows, @rows) and result.is_sorted()
 
   members(block.rows, @rows)
 }
 
 pub fn Ordering.columns_in(self, block: Block) -> List<Size> {
-  claim are_members(result, block.columns, @columns)
+  claim are_members(result, block.columns, @columns) and result.is_sorted()
 
   members(block.columns, @columns)
 }
@@ -142,7 +142,7 @@ pub spec fn are_members(indexes: [Size], span: Span, order: Permutation) -> Bool
 }
 
 fn members(span: Span, order: Permutation) -> List<Size> {
-  claim are_members(result, span, order)
+  claim are_members(result, span, order) and result.is_sorted()
 
   order.original_at[span.start..span.end()].sorted()
 }

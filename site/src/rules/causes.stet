@@ -61,6 +61,8 @@ pub fn find_causes(ordering: Ordering, rank: Size) -> List<Cause> {
 
   var causes = List<Cause>(), empty_rows = List<Size>(), empty_columns = List<Size>()
   for block in ordering.blocks {
+    invariant every cause in causes { cause.members.is_sorted() and cause.touched.is_sorted() }
+
     if block.columns.size == 0 {
       empty_rows.push(ordering.rows.original_at[block.rows.start])
     } else if block.rows.size == 0 {

@@ -30,6 +30,19 @@ pub fn zeros_of(cause: Cause, matrix: Matrix) -> Zeros {
   is_touched = side.other().mask(matrix, cause.touched)
   var count = 0, first = List<Size>()
   for index, cell in cells {
+    invariant first.size == min(count, max_listed)
+    invariant first.all_distinct(kept => kept)
+    invariant every kept in first { kept < index and is_zero_of(cells[kept], cause) }
+    invariant every later in 0..first.size {
+      every earlier in 0..later { not precedes(cells[first[later]], cells[first[earlier]]) }
+    }
+
+    invariant every other in 0..index {
+      if is_zero_of(cells[other], cause) and not first.has(other) {
+        first.size == max_listed and not precedes(cells[other], cells[first[max_listed - 1]])
+      }
+    }
+
     if not is_member[side.index_of(cell)] or is_touched[side.across(cell)] { continue }
     if cell.is_nonzero() { continue }
     count += 1
