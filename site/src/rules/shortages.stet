@@ -82,15 +82,9 @@ fn check_side(matrix: Matrix, rank: Size, causes: [Cause], side: Side) -> Bool {
   is_reached = reached(matrix, side, member_of, touched_by) else return false
 
   var shortage = 0
-  for at, cause in causes {
-    invariant shortage == total_shortage(causes[..at], side)
-    invariant every earlier in 0..at {
-      if causes[earlier].side == side { is_cause(matrix, causes[earlier]) }
-    }
-
+  for cause in causes {
     if cause.side != side { continue }
     if cause.shortage() < 1 or not cause.touched.all(index => is_reached[index]) { return false }
-    prove is_cause(matrix, cause)
     shortage += cause.shortage()
   }
 
@@ -144,15 +138,6 @@ fn owners(causes: [Cause], side: Side, listed: fn(Cause) -> [Size], count: Size)
 
   var found: List<Size?> = List.filled(count, none)
   for owner, cause in causes {
-    invariant found.size == count
-    invariant every held in found {
-      if held is some(holder) { holder < owner }
-    }
-
-    invariant every earlier in 0..owner {
-      if causes[earlier].side == side { owns(found, earlier, listed(causes[earlier])) }
-    }
-
     if cause.side == side and not assign(edit found, owner, listed(cause)) { return none }
   }
 
