@@ -1,6 +1,12 @@
-.numbers { font-family: var(--mono); white-space: normal }
-.zero { white-space: normal }
-.zero small { color: var(--muted-foreground); white-space: nowrap }
+.part { white-space: normal }
+b { color: var(--bad); font-weight: 600 }
+.numbers { font-family: var(--mono) }
+.zeros { color: var(--muted-foreground) }
 
 /* It's positioned, so that it's above the link that covers its row. */
-.zero button { position: relative; color: var(--primary-text); font-family: var(--mono); white-space: nowrap }
+.zeros button {
+  position: relative;
+  color: var(--primary-text);
+  font-family: var(--mono);
+  white-space: nowrap;
+}

@@ -13,22 +13,16 @@ const page_size = 10
 const max_rows = 5_000
 const max_runs = 6
 
-data CauseRow { index: Size, shortage: Int }
+data CauseRow { index: Size }
 CauseRow is fields.Fields
 
 pub view CauseTable(found: Analysis, selection: Selection, on.pick: Selection) {
   var query = data_table.Query { page_size }
 
-  live rows = List.filled_by(min(found.causes.size, max_rows), index => {
-    CauseRow { index, shortage: found.causes[index].shortage() }
-  })
-
+  live rows = List.filled_by(min(found.causes.size, max_rows), index => CauseRow { index })
   live columns = [
-    data_table.column("index", "Cause"),
-    data_table.column("members", "Members", sortable: false, has_data: false),
-    data_table.column("touched", "Touches", sortable: false, has_data: false),
-    data_table.column("shortage", "Short by"),
-    data_table.column("zeros", "Stored zeros", sortable: false, has_data: false),
+    data_table.column("index", "Cause", sortable: false),
+    data_table.column("shortage", "Shortage", sortable: false, has_data: false),
   ]
   live table =
     data_table.table(@rows, row => "{row.index}", @columns, @query, on.query: @query = value)
@@ -41,11 +35,10 @@ pub view CauseTable(found: Analysis, selection: Selection, on.pick: Selection) {
   <p class="muted">
     "Each is some rows that touch too few columns, or columns that touch too few rows."
   </p>
-  <data_table.Table table={@table} label="Causes">
+  <data_table.Table table={@table} label="Causes" cards={false}>
     view cell(row, field) {
-      cause = found.causes[row.index]
-      match field {
-        "index" => <button
+      if field == "index" {
+        <button
           class="link row-link"
           aria-label="Show cause {row.index + 1}"
           aria-current={selection == :cause(row.index)}
@@ -53,10 +46,10 @@ pub view CauseTable(found: Analysis, selection: Selection, on.pick: Selection) {
         >
           "{row.index + 1}"
         </button>
-        "members" => <Indexes found={found} side={cause.side} indexes={cause.members}/>
-        "touched" => <Indexes found={found} side={cause.side.other()} indexes={cause.touched}/>
-        "shortage" => "{row.shortage.with_commas()}"
-        else => <Zeros found={found} cause={cause} selection={selection} on.pick={on.pick(value)}/>
+      } else {
+        cause = found.causes[row.index]
+        <Shortage found={found} cause={cause}/>
+        <Zeros found={found} cause={cause} selection={selection} on.pick={on.pick(value)}/>
       }
     }
   </data_table.Table>
@@ -76,10 +69,21 @@ pub view CauseTable(found: Analysis, selection: Selection, on.pick: Selection) {
   }
 }
 
+view Shortage(found: Analysis, cause: Cause) {
+  <p class="part">
+    <b>"Short by {cause.shortage().with_commas()}. "</b>
+    <Indexes found={found} side={cause.side} indexes={cause.members}/>
+  </p>
+  <p class="part">
+    "Touches " <Indexes found={found} side={cause.side.other()} indexes={cause.touched}/>
+  </p>
+}
+
 view Indexes(found: Analysis, side: Side, indexes: [Size]) {
-  <p>{indexes.size.with_noun(side.noun)}</p>
+  {indexes.size.with_noun(side.noun)}
   if not indexes.is_empty() {
-    <p class="numbers">{words.ranges(indexes, found.first_index, most_runs: max_runs)}</p>
+    ": "
+    <span class="numbers">{words.ranges(indexes, found.first_index, most_runs: max_runs)}</span>
   }
 }
 
@@ -87,10 +91,11 @@ view Zeros(found: Analysis, cause: Cause, selection: Selection, on.pick: Selecti
   live zeros = zeros_of(cause, found.matrix)
   live left_out = @zeros.count - @zeros.first.size
 
-  <p>{@zeros.count.with_noun("zero")}</p>
-  for index in @zeros.first {
-    cell = found.matrix.cells[index]
-    <p class="zero">
+  <p class="part zeros">
+    {@zeros.count.with_noun("stored zero")}
+    for place, index in @zeros.first key index {
+      cell = found.matrix.cells[index]
+      if place == 0 { ": " } else { ", " }
       <button
         class="link"
         aria-current={selection == :dot(index, cell.line)}
@@ -98,10 +103,8 @@ view Zeros(found: Analysis, cause: Cause, selection: Selection, on.pick: Selecti
       >
         {advice.position(found, cell)}
       </button>
-      " " <small>{advice.line_of(cell)}</small>
-    </p>
-  }
-  if @left_out > 0 {
-    <p class="muted">"and {@left_out.with_commas()} more"</p>
-  }
+      " {advice.line_of(cell)}"
+    }
+    if @left_out > 0 { ", and {@left_out.with_commas()} more" }
+  </p>
 }

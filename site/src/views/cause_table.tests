@@ -6,10 +6,7 @@ import ../rules/helpers { market, paired, without_column_418 }
 with test_tabs
 
 fn listed(tab: BrowserTab) -> List<Text> {
-  tab.texts(css("tbody td"))
-    .chunks(5)
-    .list()
-    .map(cells => { cells.map(cell => cell.words().list().join(" ")).join(" | ") })
+  tab.texts(css("tbody :is(.row-link, .part)")).chunks(4).list().map(parts => parts.join(" | "))
 }
 
 const rows = css(".row-axis span")
@@ -20,14 +17,16 @@ test "the causes open first, each with its members, what it touches and how shor
   tab = open_with(without_column_418())
   expect tab.texts(open_panel) == ["Causes 2"]
   expect listed(tab) == [
-    "1 | 1 column 418 | 0 rows | 1 | 0 zeros",
-    "2 | 900 rows 1–900 | 899 columns 1–417, 419–900 | 1 | 0 zeros",
+    "1 | Short by 1. 1 column: 418 | Touches 0 rows | 0 stored zeros",
+    "2 | Short by 1. 900 rows: 1–900 | Touches 899 columns: 1–417, 419–900 | 0 stored zeros",
   ]
 
   drop(tab, "from-zero.txt", "(0, 0) 1\n(2, 2) 1\n(4, 4) 1")
   expect tab.is_visible("Blocks 7")
-    and listed(tab)
-      == ["1 | 2 rows 1, 3 | 0 columns | 2 | 0 zeros", "2 | 2 columns 1, 3 | 0 rows | 2 | 0 zeros"]
+    and listed(tab) == [
+      "1 | Short by 2. 2 rows: 1, 3 | Touches 0 columns | 0 stored zeros",
+      "2 | Short by 2. 2 columns: 1, 3 | Touches 0 rows | 0 stored zeros",
+    ]
 }
 
 test "with no causes, the findings or the blocks open first, and a sentence replaces the table" {
@@ -42,8 +41,8 @@ test "with no causes, the findings or the blocks open first, and a sentence repl
 test "picking a cause's zero shows its dot and its line, even if it's mirrored" {
   tab = open_with(market("symmetric", "2 2 2/1 1 4/2 1 0"))
   expect listed(tab) == [
-    "1 | 1 row 2 | 0 columns | 1 | 1 zero (2, 1) on line 4",
-    "2 | 1 column 2 | 0 rows | 1 | 1 zero (1, 2) mirrored from line 4",
+    "1 | Short by 1. 1 row: 2 | Touches 0 columns | 1 stored zero: (2, 1) on line 4",
+    "2 | Short by 1. 1 column: 2 | Touches 0 rows | 1 stored zero: (1, 2) mirrored from line 4",
   ]
 
   tab.click("(1, 2)")
@@ -56,8 +55,8 @@ test "picking a cause's zero shows its dot and its line, even if it's mirrored" 
 test "a cause's zeros are all counted, and the first five are listed" {
   tab = open_with(market("general", "1 7 7/1 7 0/1 6 0/1 5 0/1 4 0/1 3 0/1 2 0/1 1 0"))
   expect listed(tab)[0]
-    == "1 | 1 row 1 | 0 columns | 1 | 7 zeros (1, 1) on line 9 (1, 2) on line 8 "
-      + "(1, 3) on line 7 (1, 4) on line 6 (1, 5) on line 5 and 2 more"
+    == "1 | Short by 1. 1 row: 1 | Touches 0 columns | 7 stored zeros: (1, 1) on line 9, (1, 2) on line 8, "
+      + "(1, 3) on line 7, (1, 4) on line 6, (1, 5) on line 5, and 2 more"
 }
 
 test "the list ends at 5,000 causes, and gives the true count" {
@@ -66,12 +65,13 @@ test "the list ends at 5,000 causes, and gives the true count" {
   expect tab.texts(open_panel) == ["Causes 10,001"]
   expect tab.is_visible("This lists the first 5,000 of 10,001 causes.")
   expect listed(tab)[..2] == [
-    "1 | 10,000 columns 2, 4, 6, 8, 10, 12, … | 0 rows | 10,000 | 0 zeros",
-    "2 | 2 rows 1, 2 | 1 column 1 | 1 | 0 zeros",
+    "1 | Short by 10,000. 10,000 columns: 2, 4, 6, 8, 10, 12, … | Touches 0 rows | 0 stored zeros",
+    "2 | Short by 1. 2 rows: 1, 2 | Touches 1 column: 1 | 0 stored zeros",
   ]
 
   tab.click("Page 500")
-  expect listed(tab).last() == "5000 | 2 rows 9997, 9998 | 1 column 9997 | 1 | 0 zeros"
+  expect listed(tab).last()
+    == "5000 | Short by 1. 2 rows: 9997, 9998 | Touches 1 column: 9997 | 0 stored zeros"
   tab.click("Show cause 5000")
   expect tab.texts(rows).has("9998") and tab.texts(columns).has("10000")
   expect tab.texts(css(".details .members dd")) == ["9997, 9998", "9997"]
@@ -132,12 +132,13 @@ test "the toggle zooms in on a cause that it brings together, unless the plot wa
   expect tab.is_disabled("Zoom out") and tab.texts(css("tbody [aria-current=true]")) == ["2"]
 }
 
-test "on a phone, the whole of a cause fits, and its zero can still be picked" {
+test "in a narrow window, the whole of a cause fits, and its zero can still be picked" {
   tab = open_with(singular)
-  tab.resize(360, 700)
-  zero = css("tbody tr:first-child .zero button")
+  width = each(360, 1_024)
+  tab.resize(width, 700)
+  zero = css("tbody tr:first-child .zeros button")
   box = tab.bounding_box(zero)
-  expect box.x + box.width <= 360.0
+  expect box.x + box.width <= F64(width) - 30.0
   tab.click(zero)
   expect tab.texts(css(".readout strong")) == ["Row 4, column 1"]
 }
