@@ -25,6 +25,12 @@ It's written in Stet, whose pages are experimental, and has been tried only in C
     stet test --thorough --scripts    # needs Chromium
     stet release                      # writes the site to site/dist
 
+## An open question
+
+Should the older sentence, "These rows also store zeros at …", go? It's true, and the ticket on causes
+didn't ask to remove it, so it stays under the displayed set of rows. But it can name zeros that
+wouldn't help, and it's the second rank, below it, that says whether any would.
+
 ## Causes
 
 A matrix has causes just when its rank is less than its number of columns. They come from its
@@ -57,8 +63,9 @@ nonzeros, mirrored ones included.
 
 The proofs are for calls that return. They start from the entries that were read, and end at the
 analysis that the views are given, whose claims are in site/src/rules/analysis.stet. A few go on to
-the words on the page. The verdict, the rank and the blocks come from searches that aren't proved,
-so they're **checked on every call** by code that is. If a check refuses, the file gets no analysis.
+the words on the page. The verdict, both ranks, the blocks and the causes come from searches that
+aren't proved, so they're **checked on every call** by code that is. If a check refuses, the file
+gets no analysis.
 
 **A matrix is called structurally singular only with a displayed set of rows that touch fewer
 columns than there are rows in the set.** This is checked on every call. The check is proved to pass
@@ -71,6 +78,20 @@ just the rows that it was written from. That the page and the report show that l
 every call. It's proved that the rank is short exactly when the verdict is singular, and that a
 matrix counts as solvable just when it's neither singular nor wide. Coloring the verdict by that is
 only tested.
+
+**Where there are causes, none is left out.** Together, those of rows are short by the number of rows
+less the rank, and those of columns by the number of columns less the rank. **Every cause is short by
+at least 1, touches exactly what's listed, and shares no member with another.** Both are checked on
+every call. The check is proved to pass only such causes, and only when the rank is less than the
+number of columns. Their order is proved. That every member is loose, that no cause could be split,
+that the empty rows or columns are together, and which cause the verdict names are only tested.
+
+**A cause's zeros are those stored in its members, outside what it touches.** Their count is proved,
+and so is that those found are the first five, by row and then column. Showing them is only tested.
+
+**The second rank is the rank with every stored zero made a nonzero.** This is checked on every call.
+It's proved that there is one just when there's both a cause and a stored zero. Its sentence is only
+tested.
 
 **Reordering never adds or loses an entry.** It's proved that the matrix has one cell for each
 position that's listed or mirrored, and no other. A listed cell's value is the sum of its entries,
@@ -118,8 +139,11 @@ every line becomes an entry, or that the size and the symmetry are the ones that
   with clutter around them.
 - The rank and the blocks are compared with brute force up to 7 × 7, and with planted answers on
   shuffled matrices of up to 500 blocks.
+- The causes are compared with deleting each row and column in turn, up to 7 × 7, and their zeros
+  and the second rank with a dense model. Generated causes are checked to be wholly in view.
 - Page tests read back the figures, the tables and the canvas, and use the wheel, a pinch and keys.
-- test/largest.mjs drops a million entries on the built site, and files on both sides of 64 MB.
+- test/largest.mjs drops a million entries on the built site, a third of a million causes, and files
+  on both sides of 64 MB.
 
 ## What it decides where the spec is silent
 
@@ -134,6 +158,14 @@ every line becomes an entry, or that the size and the symmetry are the ones that
   so it's still mirrored. Both warnings count every mirrored entry, stored zeros included.
 - A matrix that isn't square is singular only if its rank is less than its shorter side.
 - The displayed set of rows is the smallest of up to 32 tries, and may not be the smallest there is.
+- A marked cause has bands on its members, and not on what they touch. Its dots include its stored
+  zeros, so a distant zero widens the view. Members with no dots are shown at the diagonal. Picking
+  a dot, a zero or a block lets go of a cause, and the toggle leaves a plot that was zoomed out alone.
+- A band is at least five pixels wide, so close ones merge until you zoom in. The zoom ends at 1,000
+  times, which leaves a thousand of a million columns in view.
+- A cause's numbers are cut short after 6 runs in the list, and 12 in the verdict and the report.
+  Picking it shows them all. A canceled duplicate's line is its first, and a zero among duplicates
+  that add up to something else isn't a stored zero.
 - An empty row or column is a block, and an independent group, by itself.
 - Only comments may come before a Matrix Market header. A file is refused if its header comes
   later, if a second names another symmetry, or if its only one names a symmetry but doesn't begin
@@ -167,8 +199,8 @@ every line becomes an entry, or that the size and the symmetry are the ones that
 
 In site/src/, rules/ goes from text to an analysis, and analysis.stet is the place to start. plot/
 is the canvas, views/ is the rest of the page, and session.stet holds the open file. The proved
-checks are in rules/evidence.stet and rules/turns.stet, and the longer lemmas are in folders named
-proofs/.
+checks are in rules/evidence.stet, rules/turns.stet and rules/shortages.stet, and the longer lemmas
+are in folders named proofs/.
 
 It uses Stet's look, uploads, icons, data_table, code_view, tabs, dialog and toasts. Of
 extra/zoomable it uses the zoom rules and the buttons, with extra/gestures, but not the `Zoomable`
