@@ -27,9 +27,26 @@ It's written in Stet, whose pages are experimental, and has been tried only in C
 
 ## An open question
 
-Should the older sentence, "These rows also store zeros at …", go? It's true, and the ticket on causes
-didn't ask to remove it, so it stays under the displayed set of rows. But it can name zeros that
-wouldn't help, and it's the second rank, below it, that says whether any would.
+Should a symmetric matrix give up block order to keep its short form? Block order moves rows and
+columns separately, to put nonzeros on the diagonal. So where the diagonal has a gap, as in a saddle
+point, a singular matrix or a skew-symmetric one, the reordered matrix usually has no symmetry, and
+one triangle of it would be another matrix. Reordering must never add or lose an entry, and the
+button promises block order, so such a download is still general, at its full size. Giving the rows
+and the columns one order would keep it short, but it wouldn't have the blocks that the plot shows.
+
+## The download
+
+It's a Matrix Market file in block order, with duplicates added up and stored zeros listed. Its
+comments give the original rows and columns, and its size line counts the entries that follow.
+
+- A matrix that's read with a symmetry keeps its short form. The header names that symmetry, which
+  follows **Read as**, and only the diagonal and what's below it are listed.
+- The exception is where that would add, lose or change an entry: the matrix isn't square, a stored
+  pair contradicts the symmetry, or block order doesn't keep it. Then the download is general, with
+  every entry, and a comment says why. Block order keeps it if the diagonal is all nonzeros.
+- A diagonal that contradicts the symmetry is listed as it is, in the short form, since nothing is
+  lost. A pair of 0 and -0, or of two NaNs, counts as agreeing.
+- A matrix that's read as general downloads as general, even if it happens to be symmetric.
 
 ## Causes
 
@@ -44,7 +61,8 @@ nonzeros, mirrored ones included.
 - If the first touches fewer than the displayed set of rows does, or no set is displayed, the verdict
   names it, and the plot marks it in place of the set. What's marked is easy to spot at any zoom.
 - A cause's zeros are those stored in its members, outside what it touches. Canceled duplicates and
-  mirrored zeros count. They're counted, and the first five are given, by row and then column.
+  mirrored zeros count. They're counted, and the first five are given, by row and then column. A
+  cause that has none says nothing of zeros.
 - If a matrix has causes and stores any zero, the verdict gives a second rank, as if every stored
   zero were a nonzero. If that's the number of columns, other values could mend the matrix. If it's
   less, the zeros are partly to blame when it's higher than the rank, and otherwise they aren't.
