@@ -1,7 +1,6 @@
 // What the page says about each thing that's wrong with a file.
 import ./rules/analysis { Analysis }
 import ./rules/cells { Cell, Entry }
-import ./rules/evidence { Witness }
 import ./rules/findings { Finding }
 import ./rules/listing { Note }
 
@@ -37,12 +36,8 @@ pub fn describe(found: Analysis, finding: Finding) -> Text {
 fn name_entries(finding: Finding) -> Text {
   var entries = copy finding.entries
   if finding.culprit() is some(index) and index >= max_named { entries.swap(index, max_named - 1) }
-  name_some(entries, name_entry)
-}
-
-fn name_some<T>(items: [T], name: fn(T) -> Text) -> Text {
-  var parts = items.first_items(max_named).map(name)
-  if items.size > parts.size { parts.push("{items.size - parts.size} more") }
+  var parts = entries.first_items(max_named).map(name_entry)
+  if entries.size > parts.size { parts.push("{entries.size - parts.size} more") }
   last = parts.pop() else return ""
   if parts.is_empty() { last } else { "{parts.join(", ")} and {last}" }
 }
@@ -64,17 +59,6 @@ fn contradiction(found: Analysis, cell: Cell, partner: Size?) -> Text {
 
   other = found.matrix.cells[index]
   "It's {value}, but {position(found, other)} is {other.value.written()} on line {other.line}."
-}
-
-// Stored zeros are the likeliest reason that a solver disagrees with the verdict.
-pub fn lost_links(found: Analysis, witness: Witness) -> Text? {
-  touched = Set.of(witness.columns)
-  zeros = found.cells_in(witness.rows).filter(cell => not touched.has(cell.column))
-  if zeros.is_empty() { return none }
-
-  places = name_some(zeros, cell => position(found, cell))
-  "These rows also store {if zeros.size == 1 { "a zero" } else { "zeros" }} at {places}. "
-    + "A solver that goes by what's stored would count more columns."
 }
 
 pub data Notice { key text: Text, is_warning: Bool = true }

@@ -16,7 +16,6 @@ pub fn report(found: Analysis) -> Text {
   if found.verdict is :singular(witness) {
     lines.push("- The rows: {words.ranges(witness.rows, found.first_index)}")
     lines.push("- Their columns: {words.ranges(witness.columns, found.first_index)}")
-    if advice.lost_links(found, witness) is some(hint) { lines.push("- {hint}") }
   }
 
   blocks = found.ordering.blocks.size.with_noun("block")

@@ -5,8 +5,6 @@
   align-items: center;
 }
 
-.hint { font-size: 0.875rem }
-
 svg { max-width: 100% }
 line { stroke: var(--bad); stroke-width: 1.25; opacity: 0.4 }
 line.matched { stroke-width: 2.5; opacity: 1 }

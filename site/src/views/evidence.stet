@@ -1,5 +1,4 @@
 // The rows that make a matrix singular, shown so that someone can check them against the file.
-import ../advice
 import ../rules/analysis { Analysis }
 import ../rules/evidence { Witness }
 import ./members { Members }
@@ -13,7 +12,6 @@ pub view Evidence(found: Analysis, witness: Witness) {
     <Members rows={witness.rows} columns={witness.columns} first_index={found.first_index}/>
     if 1 < witness.rows.size <= max_rows_drawn { <Diagram found={found} witness={witness}/> }
   </div>
-  if advice.lost_links(found, witness) is some(hint) { <p class="hint">{hint}</p> }
 }
 
 // The rows above their columns, with a line for each nonzero. A row that got no column is hollow.

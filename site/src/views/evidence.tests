@@ -1,7 +1,7 @@
 import test_tabs { css }
 
 import ../pages { open_with, singular }
-import ../rules/helpers { read_ranges }
+import ../rules/helpers { market, read_ranges }
 
 with test_tabs
 
@@ -14,14 +14,20 @@ test "the diagram has a line from each row to each column that it touches" {
     to = tab.attribute(css(".unknown text", text: column), "x") else ""
     expect tab.count(css(".evidence line[x1='{from}'][x2='{to}']")) == 1
   }
-
-  expect tab.count(css(".hint")) == 0
 }
 
-test "a stored zero that would have given the rows another column is pointed out" {
+test "a stored zero that would have given the rows another column has no line in the diagram" {
   tab = open_with(singular)
   expect tab.count(css(".evidence line")) == 2
-  expect tab.texts(css(".hint"))[0].starts_with("These rows also store a zero at (4, 1).")
+}
+
+test "of the zeros that the rows store, the verdict and the report say only if they're to blame" {
+  tab = open_with(market("general", "4 4 6/1 1 1/2 1 1/2 2 0/3 2 1/4 3 1/4 4 1"))
+  tab.click("Copy a report")
+  for text in [tab.texts(css(".verdict"))[0], tab.copied() else ""] {
+    expect text.contains("the stored zeros aren't to blame")
+    expect not text.contains("also store") and not text.contains("A solver")
+  }
 }
 
 test "a long set of rows is named in full, on the page and in the report" {

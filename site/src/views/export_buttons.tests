@@ -12,7 +12,6 @@ test "the report has the verdict, its evidence and the findings" {
 
     - The rows: 2, 4
     - Their columns: 3
-    - These rows also store a zero at (4, 1). A solver that goes by what's stored would count more columns.
     - 5 × 5 · real · 11 entries listed, read as general, counting from 1
     - Structural rank 4, with 3 blocks in 2 independent groups
     - If every stored zero were a nonzero, the rank would be 5. That equals the number of columns, so other values at those places could mend it.
