@@ -91,6 +91,7 @@ view Zeros(found: Analysis, cause: Cause, selection: Selection, on.pick: Selecti
   live zeros = zeros_of(cause, found.matrix)
   live left_out = @zeros.count - @zeros.first.size
 
+  if @zeros.count == 0 { return }
   <p class="part zeros">
     {@zeros.count.with_noun("stored zero")}
     for place, index in @zeros.first key index {

@@ -6,7 +6,14 @@ import ../rules/helpers { market, paired, without_column_418 }
 with test_tabs
 
 fn listed(tab: BrowserTab) -> List<Text> {
-  tab.texts(css("tbody :is(.row-link, .part)")).chunks(4).list().map(parts => parts.join(" | "))
+  var causes = List<List<Text>>()
+  for part in tab.texts(css("tbody :is(.row-link, .part)")) {
+    // Each cause begins with its number.
+    if part.to_int() is not none { causes.push([]) }
+    causes[causes.size - 1].push(part)
+  }
+
+  causes.map(parts => parts.join(" | "))
 }
 
 const rows = css(".row-axis span")
@@ -17,15 +24,15 @@ test "the causes open first, each with its members, what it touches and how shor
   tab = open_with(without_column_418())
   expect tab.texts(open_panel) == ["Causes 2"]
   expect listed(tab) == [
-    "1 | Short by 1. 1 column: 418 | Touches 0 rows | 0 stored zeros",
-    "2 | Short by 1. 900 rows: 1–900 | Touches 899 columns: 1–417, 419–900 | 0 stored zeros",
+    "1 | Short by 1. 1 column: 418 | Touches 0 rows",
+    "2 | Short by 1. 900 rows: 1–900 | Touches 899 columns: 1–417, 419–900",
   ]
 
   drop(tab, "from-zero.txt", "(0, 0) 1\n(2, 2) 1\n(4, 4) 1")
   expect tab.is_visible("Blocks 7")
     and listed(tab) == [
-      "1 | Short by 2. 2 rows: 1, 3 | Touches 0 columns | 0 stored zeros",
-      "2 | Short by 2. 2 columns: 1, 3 | Touches 0 rows | 0 stored zeros",
+      "1 | Short by 2. 2 rows: 1, 3 | Touches 0 columns",
+      "2 | Short by 2. 2 columns: 1, 3 | Touches 0 rows",
     ]
 }
 
@@ -59,19 +66,26 @@ test "a cause's zeros are all counted, and the first five are listed" {
       + "(1, 3) on line 7, (1, 4) on line 6, (1, 5) on line 5, and 2 more"
 }
 
+test "only a cause that stores a zero has a line about zeros" {
+  tab = open_with(market("general", "4 4 6/1 1 1/2 1 1/2 2 0/3 2 1/4 3 1/4 4 1"))
+  expect listed(tab) == [
+    "1 | Short by 1. 2 rows: 1, 2 | Touches 1 column: 1 | 1 stored zero: (2, 2) on line 5",
+    "2 | Short by 1. 2 columns: 3, 4 | Touches 1 row: 4",
+  ]
+}
+
 test "the list ends at 5,000 causes, and gives the true count" {
   set_time_limit(120s)
   tab = open_with(paired(20_000))
   expect tab.texts(open_panel) == ["Causes 10,001"]
   expect tab.is_visible("This lists the first 5,000 of 10,001 causes.")
   expect listed(tab)[..2] == [
-    "1 | Short by 10,000. 10,000 columns: 2, 4, 6, 8, 10, 12, … | Touches 0 rows | 0 stored zeros",
-    "2 | Short by 1. 2 rows: 1, 2 | Touches 1 column: 1 | 0 stored zeros",
+    "1 | Short by 10,000. 10,000 columns: 2, 4, 6, 8, 10, 12, … | Touches 0 rows",
+    "2 | Short by 1. 2 rows: 1, 2 | Touches 1 column: 1",
   ]
 
   tab.click("Page 500")
-  expect listed(tab).last()
-    == "5000 | Short by 1. 2 rows: 9997, 9998 | Touches 1 column: 9997 | 0 stored zeros"
+  expect listed(tab).last() == "5000 | Short by 1. 2 rows: 9997, 9998 | Touches 1 column: 9997"
   tab.click("Show cause 5000")
   expect tab.texts(rows).has("9998") and tab.texts(columns).has("10000")
   expect tab.texts(css(".details .members dd")) == ["9997, 9998", "9997"]
