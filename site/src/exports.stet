@@ -3,6 +3,8 @@ import ./advice
 import ./rules/analysis { Analysis }
 import ./rules/causes { Cause }
 import ./rules/header { Field }
+import ./rules/storage { Storage, storage_of }
+import ./rules/symmetry { Symmetry }
 import ./rules/value { Value, write_number }
 import ./rules/zeros { zeros_of }
 import ./words
@@ -76,19 +78,27 @@ fn finding_lines(found: Analysis) -> List<Text> {
   lines
 }
 
-// A Matrix Market file with a line for each dot. Its comments say where each row and column was.
+// A Matrix Market file of the dots. Its comments say where each row and column was.
 pub fn reordered_file(found: Analysis) -> Text {
   field = if found.field == :integer { Field.real } else { found.field }
-  var text = "%%MatrixMarket matrix coordinate {field.name} general\n"
-  text.add("% In block order, with duplicates added up and any symmetry expanded.\n")
+  Storage { symmetry, listed } = storage_of(found)
+  var text = "%%MatrixMarket matrix coordinate {field.name} {symmetry.word}\n"
+  text.add(form_comment(symmetry, found.claimed))
   text.add(order_comment("rows", found.ordering.rows.original_at, found.first_index))
   text.add(order_comment("columns", found.ordering.columns.original_at, found.first_index))
-  text.add("{found.matrix.row_count} {found.matrix.column_count} {found.dots.size}\n")
-  for dot in found.dots {
+  text.add("{found.matrix.row_count} {found.matrix.column_count} {listed.size}\n")
+  for dot in listed {
     text.add("{dot.row_place + 1} {dot.column_place + 1}{value_words(dot.cell.value, field)}\n")
   }
 
   text
+}
+
+fn form_comment(written: Symmetry, claimed: Symmetry) -> Text {
+  if written != :general { return "% In block order, with duplicates added up.\n" }
+  comment = "% In block order, with duplicates added up and any symmetry expanded.\n"
+  if claimed == :general { return comment }
+  "{comment}% It's written as general, since it isn't {claimed.word} in this order.\n"
 }
 
 // The format limits the length of a line, so a long order takes several.

@@ -1,6 +1,6 @@
 import random
 import ./rules/analysis { analyze }
-import ./rules/drafts { Draft, Listed, are_alike }
+import ./rules/drafts { Draft, DraftLine, Listed, are_alike }
 import ./rules/helpers { Sketch, file_of, has_nonzero, market, paired, read_ranges, slow_rank }
 import ./rules/symmetry { Symmetry }
 import ./rules/value { read_number }
@@ -122,7 +122,10 @@ fn whole_numbers(line: Str) -> List<Int> {
   line.words().list().map(word => word.to_int() else panic("{word} isn't a whole number"))
 }
 
-// Undoes the reordering from the download's text alone, as whoever is sent it would.
+// The last word of a download's header.
+fn symmetry_of(download: Str) -> Text { download.lines()[0].words().list()[4] }
+
+// Undoes the short form and the reordering from the text alone, as whoever is sent it would.
 fn restored(download: Str, row_count: Int, column_count: Int, first_index: Int) -> List<Restored> {
   rows = after("% Original rows: ", download).flat_map(line => whole_numbers(line))
   columns = after("% Original columns: ", download).flat_map(line => whole_numbers(line))
@@ -133,21 +136,92 @@ fn restored(download: Str, row_count: Int, column_count: Int, first_index: Int) 
   expect download.lines().all(line => line.size <= 1_024)
   lines = download.lines().filter(line => not line.starts_with("%"))
   expect whole_numbers(lines[0]) == [row_count, column_count, lines.size - 1]
-  lines[1..].map(line => {
+  symmetry = symmetry_of(download)
+  var entries = List<Restored>()
+  for line in lines[1..] {
     words = line.words().list()
     places = whole_numbers(words[..2].join(" "))
-    Restored {
-      row: rows[places[0] - 1],
-      column: columns[places[1] - 1],
-      parts: words[2..].map(word => read_number(word) else panic("{word} isn't a number")),
-    }
+    (row, column) = (places[0] - 1, places[1] - 1)
+    parts = words[2..].map(word => read_number(word) else panic("{word} isn't a number"))
+    entries.push(Restored { row: rows[row], column: columns[column], parts })
+    if symmetry == "general" or row == column { continue }
+    expect row > column
+    entries.push(Restored {
+      row: rows[column],
+      column: columns[row],
+      parts: image(parts, symmetry),
+    })
+  }
+
+  entries
+}
+
+fn image(parts: [F64], symmetry: Str) -> List<F64> {
+  List.filled_by(parts.size, i => {
+    is_negated = symmetry == "skew-symmetric" or (symmetry == "hermitian" and i == 1)
+    if is_negated { -parts[i] } else { parts[i] }
   })
 }
 
+fn parts_at(draft: Draft, row: Int, column: Int) -> List<F64>? {
+  value = try (draft.sum(row, column) else draft.implied(row, column))
+  [value.real, value.imaginary][..draft.field.value_count].list()
+}
+
+// Whether the dense matrix has the draft's symmetry once its rows and columns are in these orders.
+fn keeps_symmetry(draft: Draft, rows: [Size], columns: [Size]) -> Bool {
+  if not draft.is_mirrored() { return false }
+  for down, row in rows {
+    for along, column in columns {
+      if down == along and row == column { continue }
+      here = parts_at(draft, row, column) else continue
+      across = parts_at(draft, rows[along], columns[down]) else return false
+      for i, part in image(across, draft.symmetry.word) {
+        if not are_alike(part, here[i]) { return false }
+      }
+
+      is_zero = not here.is_empty() and here.all(part => part == 0.0)
+      if down == along and draft.symmetry == :skew and not is_zero { return false }
+    }
+  }
+
+  true
+}
+
 test "a download of any kind of file gives back each of its values, once" (draft: Draft) {
-  download = reordered_file(analyze(draft.text()))
+  check_download(draft)
+}
+
+// A long file is nearly sure to have a false pair, which would hide what the order does.
+test "so does that of a short file, or of one with no false pair" (
+  drawn: Draft,
+  kept: Kept,
+  has_full_diagonal: Bool,
+) {
+  var lines = drawn.lines.first_items(kept).list()
+  if has_full_diagonal {
+    lines.retain(line => line.row > line.column)
+    for i in 0..=3 {
+      lines.push(DraftLine { row: i, column: i, real: :one, imaginary: :zero })
+    }
+  }
+
+  draft = Draft { ..drawn, form: :square, lines }
+  check_download(draft)
+  if has_full_diagonal {
+    expect symmetry_of(reordered_file(analyze(draft.text()))) == draft.symmetry.word
+  }
+}
+
+fn check_download(draft: Draft) {
+  found = analyze(draft.text())
+  download = reordered_file(found)
   field = if draft.field == :integer { "real" } else { draft.field.name }
-  expect download.starts_with("%%MatrixMarket matrix coordinate {field} general\n")
+  (rows, columns) = (found.ordering.rows.original_at, found.ordering.columns.original_at)
+  symmetry = if keeps_symmetry(draft, rows, columns) { draft.symmetry.word } else { "general" }
+  expect download.starts_with("%%MatrixMarket matrix coordinate {field} {symmetry}\n")
+  expect download.contains("expanded") == (symmetry == "general")
+  expect download.contains("written as general") == (symmetry != draft.symmetry.word)
 
   first_index = draft.first_index()
   entries = restored(download, draft.row_count(), draft.column_count(), first_index)
@@ -165,6 +239,78 @@ test "a download of any kind of file gives back each of its values, once" (draft
       }
     }
   }
+}
+
+// A slash separates lines, and the header is cut to its last two words.
+fn download_of(file: Str, read_as: Symmetry? = none) -> Text {
+  reordered_file(analyze("%%MatrixMarket matrix coordinate {file.replace(" / ", "\n")}", read_as))
+}
+
+// The download in that notation, without its comments, and with its entries in order.
+fn brief(file: Str, read_as: Symmetry? = none) -> Text {
+  download = download_of(file, read_as)
+  lines = download.lines().filter(line => not line.starts_with("%"))
+  header = after("%%MatrixMarket matrix coordinate ", download)[0]
+  "{header} / {lines[0]} / {lines[1..].sorted().join(" / ")}"
+}
+
+const chain = "real symmetric / 3 3 5 / 1 1 4 / 2 1 -1 / 2 2 4 / 3 2 -1 / 3 3 4"
+
+test "a symmetric matrix downloads in its short form, in block order" {
+  expect brief(chain) == chain
+  pattern = "pattern symmetric / 2 2 3 / 1 1 / 2 1 / 2 2"
+  expect brief(pattern) == pattern
+
+  woven = "real symmetric / 4 4 6 / 1 1 4 / 2 2 5 / 3 1 1 / 3 3 6 / 4 2 2 / 4 4 7"
+  expect brief(woven) == "real symmetric / 4 4 6 / 1 1 4 / 2 1 1 / 2 2 6 / 3 3 5 / 4 3 2 / 4 4 7"
+  expect after("% ", download_of(woven)) == [
+    "In block order, with duplicates added up.",
+    "Original rows: 1 3 2 4",
+    "Original columns: 1 3 2 4",
+  ]
+}
+
+test "the short form is the lower triangle, with its zeros, and with duplicates added up" {
+  expect brief("complex hermitian / 2 2 3 / 1 1 2 0 / 1 2 1 3 / 2 2 5 0")
+    == "complex hermitian / 2 2 3 / 1 1 2 0 / 2 1 1 -3 / 2 2 5 0"
+  expect brief("integer symmetric / 3 3 6 / 1 1 4 / 2 1 1 / 2 1 2 / 2 2 5 / 3 2 0 / 3 3 6")
+    == "real symmetric / 3 3 5 / 1 1 4 / 2 1 3 / 2 2 5 / 3 2 0 / 3 3 6"
+}
+
+test "a download's symmetry is the one that the matrix is read with" {
+  whole = "real general / 2 2 4 / 1 1 4 / 1 2 1 / 2 1 1 / 2 2 5"
+  expect brief(whole) == whole
+  expect after("% ", download_of(whole))[0]
+    == "In block order, with duplicates added up and any symmetry expanded."
+  expect brief(whole, :symmetric) == "real symmetric / 2 2 3 / 1 1 4 / 2 1 1 / 2 2 5"
+  expect brief(chain, :general) == chain.replace("symmetric", "general")
+  expect brief(chain, :skew) == chain.replace("symmetric", "skew-symmetric")
+}
+
+test "a download is general if a stored pair is false, or the matrix isn't square" {
+  entries = each(
+    "2 2 4 / 1 1 4 / 1 2 7 / 2 1 1 / 2 2 5",
+    "2 2 4 / 1 1 4 / 1 2 0 / 2 1 1 / 2 2 5",
+    "3 2 3 / 1 1 4 / 2 1 1 / 2 2 5",
+  )
+
+  expect brief("real symmetric / {entries}") == "real general / {entries}"
+}
+
+test "a download is general if block order takes the symmetry away, and says so" {
+  saddle = "real symmetric / 2 2 2 / 1 1 4 / 2 1 1"
+  expect brief(saddle) == "real general / 2 2 3 / 1 1 1 / 2 1 4 / 2 2 1"
+  expect after("% ", download_of(saddle))[1]
+    == "It's written as general, since it isn't symmetric in this order."
+
+  // Nothing is above the diagonal in these, but what's been moved onto it would belie the header.
+  expect brief("real skew-symmetric / 2 2 1 / 2 1 5") == "real general / 2 2 2 / 1 1 -5 / 2 2 5"
+  expect brief("pattern skew-symmetric / 2 2 1 / 2 1") == "pattern general / 2 2 2 / 1 1 / 2 2"
+  expect brief("complex hermitian / 2 2 1 / 2 1 1 3")
+    == "complex general / 2 2 2 / 1 1 1 -3 / 2 2 1 3"
+
+  // Its rows and columns are in different orders too, but it's still symmetric.
+  expect brief("real symmetric / 2 2 1 / 2 1 5") == "real symmetric / 2 2 2 / 1 1 5 / 2 2 5"
 }
 
 test "a download's comments undo its order where they take several lines, and from 0" {

@@ -1,6 +1,7 @@
-import test_tabs
+import test_tabs { wait }
 
 import ../pages { open_with, singular }
+import ../rules/helpers { market }
 
 with test_tabs
 
@@ -35,4 +36,14 @@ test "the download is the matrix in block order, with its original numbering" {
   expect tab.downloads()[0].text().lines()[2..].join("/")
     == "% Original rows: 2 4 1 3 5/% Original columns: 3 1 4 2 5/5 5 10/"
       + "3 2 2/3 1 3/3 3 4/1 1 5/4 4 6/4 5 7.5/2 2 0/2 1 8/5 4 9/5 5 10"
+}
+
+test "the download has the symmetry that's chosen under Read as" {
+  tab = open_with(market("general", "2 2 4/1 1 4/1 2 1/2 1 1/2 2 5"))
+  tab.type("Read as", "symmetric")
+  wait(100ms)
+  tab.click("Download in block order")
+  expect tab.downloads().map(file => file.name) == ["bug-blocks.mtx"]
+  expect tab.downloads()[0].text().lines().filter(line => not line.starts_with("% ")).join("\n")
+    == market("symmetric", "2 2 3/1 1 4/2 1 1/2 2 5")
 }
