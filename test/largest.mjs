@@ -71,8 +71,15 @@ const limitCases = [
   },
 ]
 
-function marketFile(size, lines) {
-  const head = `%%MatrixMarket matrix coordinate real general\n${size} ${size} ${lines.length}\n`
+// The lower triangle of the five-point matrix of a square grid.
+const grid = side => Array.from({ length: side * side }, (_, i) => [
+  `${i + 1} ${i + 1} 4`,
+  ...i % side > 0 ? [`${i + 1} ${i} -1`] : [],
+  ...i >= side ? [`${i + 1} ${i + 1 - side} -1`] : [],
+]).flat()
+
+function marketFile(size, lines, symmetry = "general") {
+  const head = `%%MatrixMarket matrix coordinate real ${symmetry}\n${size} ${size} ${lines.length}\n`
   return head + lines.join("\n")
 }
 
@@ -88,6 +95,23 @@ async function dropAndRead(name, text) {
     ".verdict :is(h2, .causes, .blame), .figures dd, .refusal [role=alert] p",
   )
   return [...shown].map(it => it.textContent)
+}
+
+// Keeps the download's text in `window.downloaded`, and returns an outline of it.
+async function download() {
+  const blob = await new Promise(resolve => {
+    URL.createObjectURL = blob => (resolve(blob), "#")
+    HTMLAnchorElement.prototype.click = () => {}
+    const buttons = [...document.querySelectorAll("button")]
+    buttons.find(it => it.textContent.includes("Download in block order")).click()
+  })
+
+  window.downloaded = await blob.text()
+  const lines = window.downloaded.trimEnd().split("\n")
+  const [sizeLine, ...entries] = lines.filter(line => !line.startsWith("%"))
+  const places = entries.map(line => line.split(" ").map(Number))
+  const above = places.filter(([row, column]) => row < column).length
+  return { header: lines[0], sizeLine, listed: entries.length, above }
 }
 
 const site = await openSite(process.env.SITE)
@@ -107,6 +131,16 @@ try {
   for (const { name, bytes, expected } of limitCases) {
     await check(name, `(${padded})(${bytes})`, expected)
   }
+
+  const figures = ["Structurally nonsingular", "250,000 of 250,000", "1,248,000", "1", "1"]
+  await check("a symmetric grid", `(${marketFile})(250_000, (${grid})(500), "symmetric")`, figures)
+  assert.deepEqual(await site.run(`(${download})()`), {
+    header: "%%MatrixMarket matrix coordinate real symmetric",
+    sizeLine: "250000 250000 749000",
+    listed: 749_000,
+    above: 0,
+  })
+  await check("its own download", "window.downloaded", figures)
 } finally {
   await site.close()
 }
