@@ -3,7 +3,7 @@ import ./advice
 import ./rules/analysis { Analysis }
 import ./rules/causes { Cause }
 import ./rules/header { Field }
-import ./rules/storage { Storage, storage_of }
+import ./rules/storage { storage_of }
 import ./rules/symmetry { Symmetry }
 import ./rules/value { Value, write_number }
 import ./rules/zeros { zeros_of }
@@ -81,13 +81,13 @@ fn finding_lines(found: Analysis) -> List<Text> {
 // A Matrix Market file of the dots. Its comments say where each row and column was.
 pub fn reordered_file(found: Analysis) -> Text {
   field = if found.field == :integer { Field.real } else { found.field }
-  Storage { symmetry, listed } = storage_of(found)
-  var text = "%%MatrixMarket matrix coordinate {field.name} {symmetry.word}\n"
-  text.add(form_comment(symmetry, found.claimed))
+  storage = storage_of(found)
+  var text = "%%MatrixMarket matrix coordinate {field.name} {storage.symmetry.word}\n"
+  text.add(form_comment(storage.symmetry, found.claimed))
   text.add(order_comment("rows", found.ordering.rows.original_at, found.first_index))
   text.add(order_comment("columns", found.ordering.columns.original_at, found.first_index))
-  text.add("{found.matrix.row_count} {found.matrix.column_count} {listed.size}\n")
-  for dot in listed {
+  text.add("{found.matrix.row_count} {found.matrix.column_count} {storage.listed.size}\n")
+  for dot in storage.listed {
     text.add("{dot.row_place + 1} {dot.column_place + 1}{value_words(dot.cell.value, field)}\n")
   }
 
