@@ -2,7 +2,9 @@
 import ./advice
 import ./rules/analysis { Analysis }
 import ./rules/causes { Cause }
+import ./rules/dots { Dot }
 import ./rules/header { Field }
+import ./rules/matrix { Matrix }
 import ./rules/storage { storage_of }
 import ./rules/symmetry { Symmetry }
 import ./rules/value { Value, write_number }
@@ -86,8 +88,18 @@ pub fn reordered_file(found: Analysis) -> Text {
   text.add(form_comment(storage.symmetry, found.claimed))
   text.add(order_comment("rows", found.ordering.rows.original_at, found.first_index))
   text.add(order_comment("columns", found.ordering.columns.original_at, found.first_index))
-  text.add("{found.matrix.row_count} {found.matrix.column_count} {storage.listed.size}\n")
-  for dot in storage.listed {
+  text + data_lines(found.matrix, storage.listed, field)
+}
+
+// The size line, and the entries below it.
+fn data_lines(matrix: Matrix, listed: [Dot], field: Field) -> Text {
+  claim result.starts_with("{matrix.row_count} {matrix.column_count} {listed.size}\n")
+  claim result.bytes.count_of('\n') == 1 + listed.size
+
+  var text = "{matrix.row_count} {matrix.column_count} {listed.size}\n"
+  for at, dot in listed {
+    invariant text.bytes.count_of('\n') == 1 + at
+
     text.add("{dot.row_place + 1} {dot.column_place + 1}{value_words(dot.cell.value, field)}\n")
   }
 
@@ -112,6 +124,8 @@ fn order_comment(side: Str, originals: [Size], first_index: Int) -> Text {
 }
 
 fn value_words(value: Value, field: Field) -> Text {
+  claim not result.has('\n')
+
   :number(real, imaginary) = value else return ""
   if field == :complex {
     " {write_number(real)} {write_number(imaginary)}"
