@@ -31,8 +31,9 @@ Should a symmetric matrix give up block order to keep its short form? Block orde
 columns separately, to put nonzeros on the diagonal. So where the diagonal has a gap, as in a saddle
 point, a singular matrix or a skew-symmetric one, the reordered matrix usually has no symmetry, and
 one triangle of it would be another matrix. Reordering must never add or lose an entry, and the
-button promises block order, so such a download is still general, at its full size. Giving the rows
-and the columns one order would keep it short, but it wouldn't have the blocks that the plot shows.
+button promises block order, so such a download is still general, at its full size, which may be too
+large for the page to open. Giving the rows and the columns one order would keep it short, but it
+wouldn't have the blocks that the plot shows.
 
 ## The download
 
@@ -43,9 +44,10 @@ comments give the original rows and columns, and its size line counts the entrie
   follows **Read as**, and only the diagonal and what's below it are listed.
 - The exception is where that would add, lose or change an entry: the matrix isn't square, a stored
   pair contradicts the symmetry, or block order doesn't keep it. Then the download is general, with
-  every entry, and a comment says why. Block order keeps it if the diagonal is all nonzeros.
-- A diagonal that contradicts the symmetry is listed as it is, in the short form, since nothing is
-  lost. A pair of 0 and -0, or of two NaNs, counts as agreeing.
+  every entry, and a comment says so. Block order keeps it if the diagonal is all nonzeros.
+- If the file's own diagonal contradicts the symmetry, it's listed as it is, in the short form, since
+  nothing is lost. If block order would move such a value onto the diagonal, the download is general.
+  A pair of 0 and -0, or of two NaNs, counts as agreeing.
 - A matrix that's read as general downloads as general, even if it happens to be symmetric.
 
 ## Causes
@@ -115,8 +117,18 @@ tested.
 position that's listed or mirrored, and no other. A listed cell's value is the sum of its entries,
 in the file's order. Each cell, stored zeros included, becomes exactly one dot with the same value
 and coordinates. No two dots land in one place, and the ordering maps each place back to its dot's
-row and column. Painting the dots and writing the download are only tested. Dots that fall in the
-same two pixels are painted as one until you zoom in.
+row and column. It's proved that the dots chosen for a download are all of them, or a triangle whose
+mirror image is just the rest. Painting the dots and writing their places and values are only tested.
+Dots that fall in the same two pixels are painted as one until you zoom in.
+
+**A download whose header names a symmetry has no entry above the diagonal.** It's proved of the
+symmetry and the dots that are chosen for it. So is that the short form is chosen just when the
+matrix is square and, in block order, has the symmetry that it's read with, apart from any fault in
+the file's own diagonal. Comparing two NaNs, and writing the header and the comments, are only tested.
+
+**A download's size line gives exactly the number of entries that follow it.** It's proved of the
+text from the size line on, where that many lines follow. That each is an entry, and that this text
+ends the file, are only tested.
 
 **Expanding symmetric storage never doubles the diagonal.** It's proved that a dot on the diagonal
 has the sum of what was listed there and nothing more. In a square matrix, expanding fills just the
@@ -161,7 +173,7 @@ every line becomes an entry, or that the size and the symmetry are the ones that
   and the second rank with a dense model. Generated causes are checked to be wholly in view.
 - Page tests read back the figures, the tables and the canvas, and use the wheel, a pinch and keys.
 - test/largest.mjs drops a million entries on the built site, a third of a million causes, and files
-  on both sides of 64 MB.
+  on both sides of 64 MB. It downloads a symmetric 500 × 500 grid, and opens that again.
 
 ## What it decides where the spec is silent
 
