@@ -81,87 +81,89 @@ nonzeros, mirrored ones included.
 
 ## The rules that it keeps
 
-The proofs are for calls that return. They start from the entries that were read, and end at the
-analysis that the views are given, whose claims are in site/src/rules/analysis.stet. A few go on to
-the words on the page. The verdict, both ranks, the blocks and the causes come from searches that
-aren't proved, so they're **checked on every call** by code that is. If a check refuses, the file
-gets no analysis.
+Some rules are **proved** for every input. The verdict, both ranks, the blocks and the causes come
+from searches that aren't proved, so their rules are **checked on every call**, by code that is. If
+a check fails, the file gets no analysis. The main claims are in site/src/rules/analysis.stet.
+
+All of the rules share these gaps, which are **only tested**:
+
+- **Reading the file.** The proofs start from the entries that were read. It's proved that those are
+  inside the matrix and in the file's order, with no line used twice. It isn't proved that each line
+  becomes the right entry, or that the size and the symmetry are the ones that the file meant.
+- **Showing the answer,** in the page, the plot, the report and the download's text, except where a
+  rule below says otherwise.
+- **Getting an answer at all.** No proof says that a search ends, or that it passes its check.
+- **Comparing two NaNs,** when deciding whether a pair is symmetric.
 
 **A matrix is called structurally singular only with a displayed set of rows that touch fewer
-columns than there are rows in the set.** This is checked on every call. The check is proved to pass
-only distinct rows, with exactly the columns that their nonzeros touch, and too few of those. Any
-other verdict passes a proved check of a full matching, and no matrix has both kinds of evidence.
-It's proved that the headline follows the verdict, and that a list such as "1–4, 7" reads back as
-just the rows that it was written from. That the page and the report show that list is only tested.
+columns than there are rows in the set.** The set and its columns are checked on every call. For any
+other verdict, it's checked that every row has a column of its own, or the reverse in a tall matrix.
+It's proved that no matrix could pass both checks, that the headlines "Structurally singular" and
+"Structurally nonsingular" are each chosen just when they're true, and that a list such as "1–4, 7"
+names just the rows that it was made from.
 
 **The rank is the most rows that can each be matched to a column of their own.** This is checked on
-every call. It's proved that the rank is short exactly when the verdict is singular, and that a
-matrix counts as solvable just when it's neither singular nor wide. Coloring the verdict by that is
-only tested.
+every call. It's proved that a matrix is singular just when its rank is less than its shorter side.
 
 **Where there are causes, none is left out.** Together, those of rows are short by the number of rows
 less the rank, and those of columns by the number of columns less the rank. **Every cause is short by
 at least 1, touches exactly what's listed, and shares no member with another.** Both are checked on
-every call. The check is proved to pass only such causes, and only when the rank is less than the
-number of columns. Their order is proved. That every member is loose, that no cause could be split,
-that the empty rows or columns are together, and which cause the verdict names are only tested.
+every call, and the causes' order is proved. It's only tested that every member is loose, that no
+cause could be split, that the empty rows or columns are together, and which cause the verdict names.
 
 **A cause's zeros are those stored in its members, outside what it touches.** Their count is proved,
-and so is that those found are the first five, by row and then column. Showing them is only tested.
+and so is the choice of the first five.
 
 **The second rank is the rank with every stored zero made a nonzero.** This is checked on every call.
-It's proved that there is one just when there's both a cause and a stored zero. Its sentence is only
-tested.
+It's proved that there is one just when there's both a cause and a stored zero. What the verdict
+concludes from it is only tested.
 
-**Reordering never adds or loses an entry.** It's proved that the matrix has one cell for each
-position that's listed or mirrored, and no other. A listed cell's value is the sum of its entries,
-in the file's order. Each cell, stored zeros included, becomes exactly one dot with the same value
-and coordinates. No two dots land in one place, and the ordering maps each place back to its dot's
-row and column. It's proved that the dots chosen for a download are all of them, or a triangle whose
-mirror image is just the rest. Painting the dots and writing their places and values are only tested.
-Dots that fall in the same two pixels are painted as one until you zoom in.
+**Reordering never adds or loses an entry.** It's proved that each position that's listed or mirrored
+has exactly one dot, stored zeros included, and that there are no others. A listed position's value
+is the sum of its entries, in the file's order. In block order, each dot keeps its value and its
+original coordinates, and has a place of its own.
 
-**A download whose header names a symmetry has no entry above the diagonal.** It's proved of the
-symmetry and the dots that are chosen for it. So is that the short form is chosen just when the
-matrix is square and, in block order, has the symmetry that it's read with, apart from any fault in
-the file's own diagonal. Comparing two NaNs, and writing the header and the comments, are only tested.
+**A download whose header names a symmetry has no entry above the diagonal.** Choosing its symmetry
+and its entries is proved, and writing them to the file is only tested. The entries are all of the
+dots, or else the diagonal and those below it, which give back just the rest when they're mirrored.
+That short form is chosen just when the matrix is square, and in block order still has the symmetry
+that it's read with, apart from any fault in the file's own diagonal.
 
-**A download's size line gives exactly the number of entries that follow it.** It's proved of the
-text from the size line on, where that many lines follow. That each is an entry, and that this text
-ends the file, are only tested.
+**A download's size line gives exactly the number of entries that follow it.** It's proved that the
+size line is written with that many lines after it. It's only tested that each is an entry, and that
+nothing more is added.
 
 **Expanding symmetric storage never doubles the diagonal.** It's proved that a dot on the diagonal
 has the sum of what was listed there and nothing more. In a square matrix, expanding fills just the
 empty positions opposite stored ones, with the same, the negated or the conjugate value.
 
-**The blocks can be solved in turn, and the groups are independent.** This is checked on every call.
-The check is proved to pass only if every row and column is in just one block, and no nonzero makes
-a block need a later one or one in another group. Each block's diagonal has to be nonzero, and
-together they have to reach the rank, so a nonsingular matrix's blocks are all square. Looking up a
-block's rows, its columns and the blocks that it needs is proved. That no square block or group could
-be split further is only tested. A block that isn't square is left whole, even if it could be split.
+**The blocks can be solved in turn, and the groups are independent.** It's checked on every call that
+each row and column is in just one block, that each block's diagonal is all nonzeros, and that no
+block needs a later one or one in another group. It's proved that a nonsingular matrix's blocks are
+all square, and that a block's rows, its columns and the blocks that it needs are looked up
+correctly. It's only tested that no square block or group could be split further. A block that isn't
+square is left whole, even if it could be split.
 
-**Duplicates, explicit zeros and false claims of symmetry are flagged.** It's proved that a position
-has a duplicate's or a zero's finding exactly when its entries call for one. In a square matrix,
-every stored pair or diagonal value that contradicts the symmetry is found. Nothing else is called
-false symmetry, except a nonzero with no partner in a file that stores some other pair. Whether it's
-called so then is only tested, as are comparing two NaNs, the other kinds of finding, and the notice
-that a symmetric matrix isn't square.
+**Duplicates, explicit zeros and false claims of symmetry are flagged.** It's proved that every
+duplicate and explicit zero is found, and that nothing else is called one. In a square matrix, it's
+proved that every stored pair or diagonal value that contradicts the symmetry is found. The only
+other thing that can be called false symmetry is a nonzero with nothing opposite it, in a file that
+stores both halves of some other pair. When that's done is only tested, as are the other kinds of
+finding, and the warning that a symmetric matrix isn't square.
 
 **If a file stores nonzeros in both triangles, a verdict that includes mirrored nonzeros says so.**
-It's proved that the notices then have a warning with the words "The verdict includes". Its count,
-that the page and the report show it, and that other files don't get it are only tested.
+It's proved that such a verdict gets a warning with the words "The verdict includes". Its count of
+mirrored entries is only tested, and so is that other files don't get it.
 
 **The matrix that's analyzed has the size and the order that its file states, or the file is refused
-with a line.** It's proved that the code that's given the size from Octave's comments makes a list
-of that size. Finding that size and passing it on, the other ways to state one, the order of titles
-and the refusals are only tested. A file that can't be opened, has too many entries, or has neither
-a size nor an entry is refused with no line.
+with a line.** This is only tested, apart from one step: once a size has been found in Octave's
+comments, it's proved that the entries are read at that size. The page knows only the ways of
+stating a size or an order that are listed under "What it decides where the spec is silent". Any
+other, such as titles in a comment, is skipped with no warning, and the verdict may then be about
+another matrix (see REVIEWS.md). A file that can't be opened, has too many entries, or has neither a
+size nor an entry is refused with no line.
 
-**Only tested** are also the reader, that the searches always satisfy the checks, the other words on
-the page, and all of the views. Of the reader it's otherwise proved only that each entry is inside
-the matrix, and that they're in the file's order with no line used twice. So it isn't proved that
-every line becomes an entry, or that the size and the symmetry are the ones that the file meant.
+### The tests
 
 - Generated files of every field and symmetry are compared with a dense model, for their values,
   their findings and their download. Bare lists are generated in every punctuation, and with
@@ -191,6 +193,7 @@ every line becomes an entry, or that the size and the symmetry are the ones that
 - A marked cause has bands on its members, and not on what they touch. Its dots include its stored
   zeros, so a distant zero widens the view. Members with no dots are shown at the diagonal. Picking
   a dot, a zero or a block lets go of a cause, and the toggle leaves a plot that was zoomed out alone.
+- Dots that fall in the same two pixels are painted as one, until the zoom parts them.
 - A band is at least five pixels wide, so close ones merge until you zoom in. The zoom ends at 1,000
   times, which leaves a thousand of a million columns in view.
 - A cause's numbers are cut short after 6 runs in the list, and 12 in the verdict and the report.
