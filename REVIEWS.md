@@ -87,3 +87,67 @@ These follow README.md, but could hurt a user.
    says only "No size is given", though a size line with the wrong count gets a warning.
 5. **Should the page always open its own download?** A 49 MB complex diagonal matrix with a million
    rows downloads as 65 MB, with its comments, and is then refused.
+
+## 2027-01-08, a second review, at 7f91332
+
+The code hasn't changed since the review above, so its bugs and questions are still open. This one
+looked mostly at the tables, the plot and the controls, again on the built site in Chromium. G stands
+for `%%MatrixMarket matrix coordinate real general`.
+
+### What was tried
+
+- 500 random files against a separate model of each cause's members and zeros, the report's zeros,
+  the duplicates and explicit zeros with their lines, the groups, and what each block needs. Every
+  dot was stepped through in both orders, and its card, axis labels and ink were read. All agreed.
+- 5,670 random clicks, drags, pinches, keys and resizes, with no panic. Screenshots of a phone, dark
+  mode and a very thin matrix.
+- 16 kinds of matrix with stored zeros, of up to 300,000 entries, to slow down the second rank. None
+  took over 4 seconds. Of 10 shuffled symmetric ones with a million entries, the slowest took 64.
+- Using the tables at a million entries, pasting 100,000 lines, dropping a folder, and about 50 more
+  odd files. Opening the 500 × 500 grid 14 times over didn't go on adding memory.
+
+### Bugs, worst first
+
+Both are small, and in both the page warns of the symmetry that it used.
+
+**1. Read as jumps back during an analysis, so a second choice goes wrong.** Open a symmetric
+100,000 × 100,000 file with a 4 at (k, k) and a 1 at (k + 1, k) for each odd k, which takes a second
+or two. Focus **Read as**, press Down for skew-symmetric, and press Up while it says "Analyzing…".
+
+- Right: symmetric again, and "Structurally nonsingular", as the same keys give on a 2 × 2 file.
+- Seen: after Down, the box still says "symmetric". Up then picks general, and the verdict is
+  "Structurally singular". Opening the list and picking "symmetric" doesn't take the choice back
+  either: the file ends up read as skew-symmetric.
+
+**2. A new matrix gets the last one's Read as, if the editor was closed after Clear.** In the editor,
+press **Clear**, analyze `1 1 4 / 2 1 1`, and read it as symmetric. Open the editor, and press
+**Clear** and **Close**. Open it again, and analyze `1 1 9 / 3 1 2 / 2 2 1`.
+
+- Right: general, and singular, as it is without the **Close**. The choice was for another matrix,
+  and closing the editor shouldn't change a verdict.
+- Seen: it's read as symmetric, and called "Structurally nonsingular".
+
+Bug 3 above also has a form under Octave's comments, where it's the first entry that lacks its value.
+`# type: sparse matrix / # nnz: 3 / # rows: 3 / # columns: 3 / 1 1 / 2 2 4 / 3 3 1` is refused at its
+sound line 6.
+
+### For the owner to decide
+
+1. **Should a first line of `0,1,2` get a warning?** Those are the titles that pandas gives unnamed
+   columns. They have digits, so they become an entry. `0,0,4 / 1,0,1` is singular, but below `0,1,2`
+   it's called "Structurally nonsingular", with no warning. Above a list that counts from 1, they add
+   a row 0 and a column 0, so the nonsingular `1,1,4 / 2,2,5` is called singular.
+2. **Should a tall matrix's verdict name an empty column before an empty row?** In
+   `G / 4 2 3 / 1 1 1 / 2 1 1 / 3 1 1`, the fault is that column 2 is empty. The verdict names only
+   row 4, since rows come first on a tie. But a tall matrix can spare a row, and with `4 1 1` added
+   it's still singular. Only then does the verdict name column 2.
+3. **Should an empty field between tabs be refused, as one between commas is?** `1,,2 / 2,,1` is
+   refused, but with tabs for its commas it's called a nonsingular pattern, with no warning.
+4. **Should Clear be undoable?** It's next to **Close**, and Ctrl+Z doesn't bring the text back. Nor
+   does opening the editor again, though the page still shows that matrix. Pasted text is then gone.
+5. **Should the report cut its set of rows short, as it does its causes?** With 50,001 scattered rows
+   in the set, it's 689,000 characters, which is a lot to paste as a reply.
+6. **Should the second rank fill a skew-symmetric diagonal?** With that header, `3 3 2 / 2 1 1 / 3 3 0`
+   gets "other values at those places could mend it", but any other value at (3, 3) breaks the claim.
+7. **Should README.md give a higher figure for memory?** It says about half a gigabyte. The symmetric
+   file with a million rows and an entry at each (k, k + 1), half of them zeros, kept 1.2 GB in use.
