@@ -79,6 +79,18 @@ test "a matrix that Octave saved is judged at its own size" {
   expect tab.texts(css(".figures dd"))[0] == "2 of 2"
 }
 
+test "a mesh's triangles aren't taken for entries of the matrix that's saved after them" {
+  triangles = "# name: T\n# type: matrix\n# rows: 2\n# columns: 3\n1 2 3\n2 4 3\n"
+  matrix = "# name: A\n# type: sparse matrix\n# nnz: 4\n# rows: 4\n# columns: 4\n"
+    + "2 1 5\n2 2 5\n3 3 5\n4 4 5"
+
+  tab = open_with(matrix)
+  expect tab.is_visible("Structurally singular") and tab.texts(css(".figures dd"))[0] == "3 of 4"
+  drop(tab, "both.txt", triangles + matrix)
+  expect tab.count(css(".verdict")) == 0
+  expect tab.has_text(role(:alert), "Line 8: This is a second variable")
+}
+
 test "the page and the report give the order that the titles set" {
   (text, order, evidence) = each(
     ("\"Value\",\"Row\",\"Col\"\n4,1,1\n3,2,2", "a value, a row and a column", ""),

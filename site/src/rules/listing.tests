@@ -255,6 +255,28 @@ test "an Octave file is refused at an entry outside its size, or at a second var
     == "4: {several}"
 }
 
+const triangles = "# name: T/# type: matrix/# rows: 2/# columns: 3/1 2 3/2 4 3"
+const stiffness = "# name: A/O/# nnz: 4/# rows: 4/# columns: 4/2 1 5/2 2 5/3 3 5/4 4 5"
+
+test "a second variable is refused, whatever the first one's type" {
+  (text, line) = each(
+    ("{triangles}/{stiffness}", 8),
+    ("{triangles}/{triangles}", 8),
+    ("# type: range/# base, limit, increment/1 4 1/{stiffness}", 5),
+    ("{stiffness}/{triangles}", 11),
+    ("O/# rows: three/1 1 4/O/2 2 5", 4),
+    ("# type: matrix/# rows: 3/# columns: 3/1 1 4/O/# rows: 3/# columns: 3/2 2 5", 5),
+  )
+
+  expect summary(slashed(text))
+    == "{line}: This is a second variable, and the page takes one matrix at a time."
+}
+
+test "two variables are refused as such, even if together they have too many entries" {
+  text = slashed("{triangles}/{stiffness}")
+  expect read_listing(text, entry_limit: 4) fails ReadError { line: some(8), .. }
+}
+
 test "an Octave file whose size can't be used is refused at that comment" {
   limit = "A matrix here can have from 1 to 1,000,000 rows and columns."
   side = each("0", "-1", "1000001")
@@ -270,9 +292,11 @@ test "anywhere else, Octave's comments are only comments" {
   text = each(
     "# type: matrix/# nnz: 2/# rows: 3/# columns: 3/1 1 4/2 2 5",
     "# rows: 3/# columns: 3/1 1 4/2 2 5",
-    "O/# rows: three/1 1 4/O/2 2 5",
+    "O/# rows: three/1 1 4/2 2 5",
     "O/# rows: 3/1 1 4/# columns: 3/2 2 5",
-    "# type: matrix/# rows: 3/# columns: 3/1 1 4/O/# rows: 3/# columns: 3/2 2 5",
+    "# type: matrix/# rows: 2/# columns: 3/1 1 4/2 2 5",
+    "1 1 4/O/# rows: 3/# columns: 3/2 2 5",
+    "{general}# type: a/# type: b/2 2 2/1 1 4/2 2 5",
     "O/# rows: 3/# columns: 3/{general}2 2 2/1 1 4/O/2 2 5",
   )
 
