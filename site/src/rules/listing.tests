@@ -352,6 +352,39 @@ test "a file that states its size is read with it, or refused at the first entry
     == (count is some(nnz) and nnz != triples.size)
 }
 
+table Saved      | comments: Str {
+  sparse         | "O/# rows: 4/# columns: 4"
+  sparse_unsized | "O"
+  global_sparse  | "# type: global sparse matrix/# rows: 4/# columns: 4"
+  dense          | "# type: matrix/# rows: 2/# columns: 3"
+  range          | " #type :range/# base, limit, increment"
+  untyped        | "# type:"
+}
+
+data Variable { saved: Saved, has_name: Bool, triples: Triples }
+type Variables = List<Variable> where 1 <= it.size <= 3
+
+test "a file is refused at its second variable, and one alone is read" (
+  variables: Variables,
+  has_titles: Bool,
+) {
+  var lines = List<Text>(), type_lines = List<Int>()
+  if has_titles { lines.push("row,col,value") }
+  for variable in variables {
+    if variable.has_name { lines.append(["", "# name: type"]) }
+    type_lines.push(lines.size + 1)
+    for comment in slashed(variable.saved.comments).lines() { lines.push(comment) }
+    for (row, column, number) in variable.triples { lines.push("{row} {column} {number}") }
+  }
+
+  said = summary(lines.join("\n"))
+  if type_lines.get(1) is some(second) {
+    expect said.starts_with("{second}: This is a second variable")
+  } else if not variables[0].triples.is_empty() {
+    expect said.contains(" from 1: ")
+  }
+}
+
 test "titles give the order of a row, a column and a value" {
   expect summary(slashed(`"Value","Row","Col"/4,1,1/3,2,2`)) == "2x2 from 1: 0,0=4 1,1=3"
   expect summary(slashed("col,row,value/1,1,4/1,2,3")) == "2x2 from 1: 0,0=4 1,0=3"
