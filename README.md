@@ -163,6 +163,9 @@ other, such as titles in a comment, is skipped with no warning, and the verdict 
 another matrix (see REVIEWS.md). A file that can't be opened, has too many entries, or has neither a
 size nor an entry is refused with no line.
 
+**No verdict is about entries from two Octave variables.** This is only tested. A variable is known
+by its `# type:` comment, so one that has lost that line isn't noticed.
+
 ### The tests
 
 - Generated files of every field and symmetry are compared with a dense model, for their values,
@@ -216,8 +219,11 @@ size nor an entry is refused with no line.
 - If the comments above a bare list's first entry have a `# type:` that begins with `sparse`, and
   both `# rows:` and `# columns:`, those give its size, and no line of numbers does. A notice says
   so, and a wrong `# nnz:` has a warning. Such a file may have no entries. It's refused at an entry
-  outside, at a second `# type:`, and at a size or a count that isn't a whole number or contradicts
-  an earlier one. Octave's complex entries are refused, like any four items with no header.
+  outside, and at a size or a count that isn't a whole number or contradicts an earlier one.
+  Octave's complex entries are refused, like any four items with no header.
+- A bare list is refused at its second `# type:` comment, whatever the types are. A lone variable of
+  any type is read, so a dense matrix of three columns is a list of entries. In a file with a header,
+  these are only comments.
 - Any other bare list's first line is its size if it has the right count of entries and they all
   fit. Otherwise the matrix is the smallest square that fits. The page says which it chose, and
   warns of a first entry that looks like a size with the wrong count.

@@ -2,7 +2,7 @@
 import ./cells { Entry, is_in_file_order }
 import ./header { Field, Header, ReadError, is_header, quoted, read_header, symmetry_named_in }
 import ./layout { Layout, read_titles }
-import ./octave { OctaveSize, read_octave_size }
+import ./octave { OctaveSize, read_octave_size, refuse_second_variable }
 import ./symmetry { Symmetry }
 import ./value { Value, read_number }
 
@@ -52,6 +52,8 @@ pub fn read_listing(text: Str, entry_limit: Size = max_entries) -> Listing fails
   claim if succeeds { is_sound(result) }
 
   all_lines = text.lines()
+  refuse_second_variable(all_lines)
+
   var header: Header? = none, lines = List<Line>()
   for index, whole in all_lines {
     line = whole.trim()

@@ -1,10 +1,19 @@
-// The comments that Octave writes above a sparse matrix, such as "# rows: 3".
-import ./header { ReadError, quoted }
+// The comments that Octave writes above a variable, such as "# rows: 3".
+import ./header { ReadError, is_header, quoted }
 
 pub data Stated { number: Int, line: Size }
 pub data OctaveSize { rows: Stated, columns: Stated, entry_count: Int? }
 
 type Comment { line: Size, value: Str }
+
+// Each variable has a "# type:", and the numbers of any type could pass for entries. In a file with
+// a header, those are only comments.
+pub fn refuse_second_variable(lines: [Str]) fails ReadError {
+  second = comments(lines, "type").get(1) else return
+  if lines.any(line => is_header(line)) { return }
+  message = "This is a second variable, and the page takes one matrix at a time."
+  fail ReadError { line: second.line, message }
+}
 
 // `lines` are all of a bare list's, and `first_entry` is the number of its first entry's line.
 pub fn read_octave_size(lines: [Str], first_entry: Size?) -> OctaveSize? fails ReadError {
@@ -12,11 +21,6 @@ pub fn read_octave_size(lines: [Str], first_entry: Size?) -> OctaveSize? fails R
   if not comments(top, "type").any(comment => comment.value.starts_with("sparse")) { return none }
   (rows, columns) = (comments(top, "rows"), comments(top, "columns"))
   if rows.is_empty() or columns.is_empty() { return none }
-
-  if comments(lines, "type").get(1) is some(second) {
-    message = "This is a second variable, and the page takes one matrix at a time."
-    fail ReadError { line: second.line, message }
-  }
 
   counts = comments(top, "nnz")
   OctaveSize {
