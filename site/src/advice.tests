@@ -62,6 +62,38 @@ test "a bare list that was cut short isn't quietly mended by its size line" {
   expect warnings("3 3 0.5\n1 1 1\n2 2 1").is_empty()
 }
 
+test "a size line isn't quietly made an entry by an index that's off by one" {
+  (lines, outside) = each(
+    ("3 3 3/1 1 1/2 2 1/4 4 1", "(4, 4), on line 4"),
+    ("3 3 3/0 0 1/3 1 1/1 3 1", "(3, 1), on line 3"),
+    ("2 1 2/1 1 1/1 2 1", "(1, 2), on line 3"),
+  )
+
+  expect warnings(lines.replace("/", "\n")) == [
+    "Line 1 is read as an entry, but may be meant as the size. If so, {outside}, is outside it.",
+  ]
+}
+
+test "a first line that fits as the size, or couldn't be one, has no warning" {
+  lines = each(
+    "3 3 3.0/1 1 1/2 2 1/4 4 1",
+    "3 3 3/1 1 1/2 2 1/3 3 1",
+    "1 1 2/1 2 -1/2 2 2",
+    "0 0 2/0 1 -1/1 1 2",
+    "# type: sparse matrix/# rows: 4/# columns: 4/3 3 3/1 1 1/2 2 1/4 4 1",
+    "3 3 0",
+  )
+
+  expect warnings(lines.replace("/", "\n")).is_empty()
+}
+
+test "a first value may be as large as a whole number can be, and still pass for a count of rows" {
+  expect warnings("value,row,col\n{Int.max_value()},2,1\n1,3,3") == [
+    "Line 2 is read as an entry, but may be meant as the size. If so, (3, 3), on line 3, is outside "
+      + "it.",
+  ]
+}
+
 type Place = Int where 0 <= it <= 4
 type Count = Int where 1 <= it <= 12
 

@@ -65,6 +65,16 @@ test "a list that counts from 0 is answered in its own numbers" {
   expect tab.texts(css(".evidence dd")) == ["0, 1", "0"]
 }
 
+test "the page and the report warn of a size line that an entry is outside" {
+  tab = open_with("3 3 3\n1 1 1\n2 2 1\n4 4 1")
+  expect tab.is_visible("Structurally nonsingular") and tab.texts(css(".figures dd"))[0] == "4 of 4"
+  warning =
+    "Line 1 is read as an entry, but may be meant as the size. If so, (4, 4), on line 4, is outside it."
+  expect tab.texts(css(".notice.warning")) == [warning]
+  tab.click("Copy a report")
+  expect tab.copied() is some(report) and report.contains("- {warning}")
+}
+
 test "a matrix that Octave saved is judged at its own size" {
   tab = open_with("# type: sparse matrix\n# nnz: 2\n# rows: 3\n# columns: 3\n1 1 4\n2 2 5")
   expect tab.is_visible("Structurally singular") and tab.texts(css(".figures dd"))[0] == "2 of 3"
