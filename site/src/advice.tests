@@ -118,6 +118,36 @@ test "a list that begins with its size is read without it as an entry, or has a 
     == Int(not is_read_as_meant)
 }
 
+type Places = List<(Place, Place)> where 1 <= it.size <= 6
+
+test "a size with the right count is used, or has a warning that gives the first entry outside it" (
+  places: Places,
+  height: Place,
+  width: Place,
+  is_transposed: Bool,
+) {
+  titles = if is_transposed { "col,row,value" } else { "% A comment" }
+  lines = places.map(((row, column)) => {
+    if is_transposed { "{column} {row} 0.5" } else { "{row} {column} 0.5" }
+  })
+
+  text = "{titles}\n{height} {width} {places.size}\n\n{lines.join("\n")}"
+  first_index = if places.any(place => place.0 == 0 or place.1 == 0) { 0 } else { 1 }
+  (last_row, last_column) = (first_index + height - 1, first_index + width - 1)
+  outside = places.find_where(((row, column)) => row > last_row or column > last_column)
+  expect analyze(text).entry_count == places.size + Int(outside is not none)
+
+  // A matrix that has no room for that many entries is unlikely to be what was meant.
+  if outside is some(at) and places.size <= height * width {
+    expect warnings(text) == [
+      "Line 2 is read as an entry, but may be meant as the size. If so, "
+        + "({places[at].0}, {places[at].1}), on line {at + 4}, is outside it.",
+    ]
+  } else {
+    expect warnings(text).is_empty()
+  }
+}
+
 test "there's a warning just when a file isn't read with its own symmetry" (
   draft: Draft,
   read_as: Symmetry?,
