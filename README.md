@@ -70,12 +70,16 @@ nonzeros, mirrored ones included.
   less, the zeros are partly to blame when it's higher than the rank, and otherwise they aren't.
 - The list has the first 5,000 causes, and the report the first ten. Both give the true count.
 
-## Two limits
+## Limits
 
 - **A bare list's size line has no mark,** so an entry can pass for one. In `2 2 2`, `1 1 4`,
   `1 2 3`, the first line is read as the size, and the matrix is singular. As an entry, it would make
   it nonsingular. The text can't settle it, so the page and the report say which it chose. Writing
   `2 2 2.0` makes it an entry.
+- **The warning of a size that's too small is a guess.** In `3 3 3`, `1 1 1`, `2 2 1`, `4 4 1`, the
+  first line is still read as an entry, and the verdict includes it. A sound list such as `1 1 1`,
+  `2 2 1` gets the warning too, unless it's written `1 1 1.0`. A size with an entry outside it gets
+  none if its count is also wrong, is more than its rows times its columns, or is written as `3.0`.
 - **A pasted or edited matrix is dropped without asking.** A click on a sample, another file or a
   reload ends it, and nothing is saved.
 
@@ -227,6 +231,10 @@ by its `# type:` comment, so one that has lost that line isn't noticed.
 - Any other bare list's first line is its size if it has the right count of entries and they all
   fit. Otherwise the matrix is the smallest square that fits. The page says which it chose, and
   warns of a first entry that looks like a size with the wrong count.
+- It also warns of a first entry of three plain whole numbers, if the last is the count of the
+  entries below it and no more than the product of the other two. The warning gives the first entry
+  that's outside that size. A line with nothing below it, such as `3 3 0`, has none to give, and gets
+  no warning.
 - The limits are 64 MB, a million rows or columns, and about a million entries, which take about
   half a gigabyte and 5 to 30 seconds, or a minute if they're symmetric and hard to match. The tables
   list up to 5,000 blocks and 2,000 findings of each kind. Archives and the dense `array` format are

@@ -146,6 +146,10 @@ fn explain(found: Analysis, note: Note) -> Notice {
         + "three plain whole numbers that end with the count of the entries below it, which is "
         + "{found.entry_count - 1}.",
     }
+    :entry_like_small_size(line, outside) => Notice {
+      text: "Line {line} is read as an entry, but may be meant as the size. If so, "
+        + "({outside.row}, {outside.column}), on line {outside.line}, is outside it.",
+    }
     :order_from_titles(layout) => Notice {
       text: "As its titles say, each entry is read as {layout.shape()}.",
       is_warning: false,

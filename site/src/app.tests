@@ -68,8 +68,7 @@ test "a list that counts from 0 is answered in its own numbers" {
 test "the page and the report warn of a size line that an entry is outside" {
   tab = open_with("3 3 3\n1 1 1\n2 2 1\n4 4 1")
   expect tab.is_visible("Structurally nonsingular") and tab.texts(css(".figures dd"))[0] == "4 of 4"
-  warning =
-    "Line 1 is read as an entry, but may be meant as the size. If so, (4, 4), on line 4, is outside it."
+  warning = "Line 1 is read as an entry, but may be meant as the size. If so, (4, 4), on line 4, is outside it."
   expect tab.texts(css(".notice.warning")) == [warning]
   tab.click("Copy a report")
   expect tab.copied() is some(report) and report.contains("- {warning}")
@@ -113,7 +112,11 @@ test "the page and the report give the order that the titles set" {
   expect tab.texts(css(".evidence dd")).join("/") == evidence
   expect tab.is_visible("Structurally nonsingular") == evidence.is_empty()
   notice = "As its titles say, each entry is read as {order}."
-  expect tab.texts(css(".notice")).has(notice) and tab.count(css(".notice.warning")) == 0
+  expect tab.texts(css(".notice")).has(notice)
+
+  // The order needs no warning, but "4,1,1" could also be a 4 × 1 size above its one entry.
+  doubt = "Line 2 is read as an entry, but may be meant as the size. If so, (2, 2), on line 3, is outside it."
+  expect tab.texts(css(".notice.warning")) == if text.contains("4,1,1") { [doubt] } else { [] }
   tab.click("Copy a report")
   expect tab.copied() is some(report) and report.contains("- {notice}")
 }

@@ -20,6 +20,7 @@ pub type Note =
   | size_from_line(line: Size)
   | size_from_comments
   | entry_like_size(line: Size)
+  | entry_like_small_size(line: Size, outside: Entry)  // `outside` keeps the file's own numbers.
   | order_from_titles(layout: Layout)
 
 pub data Listing {
@@ -175,6 +176,9 @@ fn read_bare(lines: [Line], titled: Layout?) -> Listing {
   top_entry = read_entry(first, layout)
   var notes: List<Note> = [:size_from_entries]
   if is_like_size(first, entries) { notes.push(:entry_like_size(first.number)) }
+  if first_outside(first, entries) is some(outside) {
+    notes.push(:entry_like_small_size(first.number, outside))
+  }
 
   entries.insert(0, top_entry)
   side =
@@ -217,6 +221,16 @@ fn is_like_size(line: Line, rest: [Entry]) -> Bool {
   :number(count, _) = top.value else return false
   size = SizeLine { row_count: top.row, column_count: top.column, entry_count: rest.size }
   count >= 1.0 and count == count.floor() and describes(size, rest)
+}
+
+// The first entry that keeps a line from being the size of the rest, if it has their count and room
+// for that many. Without the room, it's an ordinary entry such as "1 1 2".
+fn first_outside(line: Line, rest: [Entry]) -> Entry? {
+  size = try read_size(line)
+  room = i128(size.row_count) * i128(size.column_count)
+  if size.entry_count != rest.size or size.entry_count > room { return none }
+  first_index = first_index_of(rest)
+  rest.first_where(entry => not size.holds(entry, first_index))
 }
 
 fn SizeLine.holds(self, entry: Entry, first_index: Size) -> Bool {
