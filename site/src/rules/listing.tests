@@ -452,6 +452,34 @@ test "a comma after a complete entry isn't an empty field, and only entries are 
   expect summary(slashed(text)) == "2x2 from 1: 0,0=4 1,1=5"
 }
 
+test "where entries of two and three items are mixed, the first of the rarer sort is refused" {
+  (text, line, found) = each(
+    ("1 1 4/2 2/3 3 1/4 4 1", 2, 2),
+    ("1,1,4/2,2,", 2, 2),
+    ("3 3 3/1 1/2 2 5/3 3 1", 2, 2),
+    ("O/# rows: 3/# columns: 3/1 1/2 2 4/3 3 1", 4, 2),
+    ("1 1 4/2 2/3 3/4 4/5 5 1", 1, 3),
+    ("3 3 3/1 1/2 2/3 3 1", 4, 3),
+    ("3 3 3/0 0/1 1/3 3 1", 2, 2),  // Counting from 0, (3, 3) is outside, so line 1 is an entry.
+  )
+
+  shape = if found == 2 { "a row, a column and a value" } else { "a row and a column" }
+  expect summary(slashed(text)) == "{line}: Expected {shape}, but found {found} items."
+}
+
+test "titles that give the order, or a header, outweigh the entries, and a size line isn't one" {
+  expect summary(slashed("row,col/1,1/2,2,5/3,3,1")).starts_with("3: Expected a row and a column")
+  expect summary(slashed("{general}3 3 3/1 1 4/2 2/3 3")).starts_with("4: Expected a row, a column")
+  expect summary(slashed("3 3 3/1 1/2 2/3 3")) == "3x3 from 1: 0,0=nonzero 1,1=nonzero 2,2=nonzero"
+}
+
+test "prose and empty fields don't outnumber a sound entry, and an earlier fault still comes first" {
+  expect summary(slashed("1 1 4/The end/Many thanks")).starts_with("2: “The” isn't")
+  expect summary(slashed("1,1,4/2,,5/3,,1")).starts_with("2: A field is empty")
+  expect summary(slashed("1 1 4/2 x 5/3 3/4 4 1")).starts_with("2: “x” isn't")
+  expect summary(slashed("1 1 4/2 2 5/3 3/4 x 1")).starts_with("3: Expected")
+}
+
 type Top = nothing | other_titles | titles | titles_and_size | octave | header
 type Damage = intact | trailing_mark | first_emptied | second_emptied | item_lost | item_added
 type Damages = List<Damage> where 1 <= it.size <= 4
