@@ -480,6 +480,38 @@ test "prose and empty fields don't outnumber a sound entry, and an earlier fault
   expect summary(slashed("1 1 4/2 2 5/3 3/4 x 1")).starts_with("3: Expected")
 }
 
+type Above = nothing | other_titles | size | octave
+type Sorts = List<Bool> where 1 <= it.size <= 7
+
+test "a list is refused at its first entry of the rarer sort, and is read if it has only one sort" (
+  above: Above,
+  has_value: Sorts,
+  is_from_zero: Bool,
+  has_commas: Bool,
+) {
+  var lines: List<Text> = match above {
+    :nothing => []
+    :other_titles => ["a,b,c"]
+    :size => [" {has_value.size}".repeat(3)]
+    :octave => [slashed("O"), "# rows: 9", "# columns: 9"]
+  }
+
+  var pairs = List<Int>(), triples = List<Int>()
+  for i, is_triple in has_value {
+    index = i + 1 - Int(is_from_zero)
+    value = if is_triple { "0.5" } else { "" }
+    lines.append(["% 1 1", ["{index}", "{index}", value].join(if has_commas { "," } else { " " })])
+    if is_triple { triples.push(lines.size) } else { pairs.push(lines.size) }
+  }
+
+  rarer = if triples.size < pairs.size { triples } else { pairs }
+  text = lines.join("\n")
+  match rarer.first() {
+    some(line) => expect summary(text).starts_with("{line}: Expected")
+    none => expect read_listing(text).entries.size == has_value.size
+  }
+}
+
 type Top = nothing | other_titles | titles | titles_and_size | octave | header
 type Damage = intact | trailing_mark | first_emptied | second_emptied | item_lost | item_added
 type Damages = List<Damage> where 1 <= it.size <= 4
@@ -503,7 +535,7 @@ test "a file is refused at its first entry with a field at fault, and is otherwi
     :header => ["%%MatrixMarket matrix coordinate {field} general", size]
   }
 
-  // With nothing to say how many items there should be, a miscount has no one line to blame.
+  // With nothing to say how many items there should be, a miscount is left to the test above.
   is_counted = top is :titles | :titles_and_size | :header
   mark = (if has_semicolons { ";" } else { "," }) + (if has_blanks { " \t" } else { "" })
   var at_fault = List<(Int, Bool)>()
