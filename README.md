@@ -80,6 +80,9 @@ nonzeros, mirrored ones included.
   first line is still read as an entry, and the verdict includes it. A sound list such as `1 1 1`,
   `2 2 1` gets the warning too, unless it's written `1 1 1.0`. A size with an entry outside it gets
   none if its count is also wrong, is more than its rows times its columns, or is written as `3.0`.
+- **The line that's blamed in a mixed list is a guess.** If most entries have lost their values, as
+  in `1 1 4`, `2 2`, `3 3`, it's the one that kept its own. A size line with the wrong count, or with
+  an entry outside it, counts as an entry of three items. The file is refused either way.
 - **A pasted or edited matrix is dropped without asking.** A click on a sample, another file or a
   reload ends it, and nothing is saved.
 
@@ -219,6 +222,10 @@ by its `# type:` comment, so one that has lost that line isn't noticed.
   gives no order, they're split at spaces and brackets too. A blank title isn't counted.
 - An entry with an empty field is refused, with or without a header. That's nothing but blanks
   before its first comma or semicolon, or between two. One comma after a complete entry is harmless.
+- A bare list that mixes entries of two and three items is refused at the first of the rarer sort, or
+  at the first with two if they tie, unless an earlier entry has another fault. A size line isn't
+  counted, and nor is a line with an empty field or no digit. Titles that give the order decide the
+  number of items instead, as a header does.
 - A file counts from 0 if it has an index of 0, and otherwise from 1.
 - If the comments above a bare list's first entry have a `# type:` that begins with `sparse`, and
   both `# rows:` and `# columns:`, those give its size, and no line of numbers does. A notice says

@@ -85,12 +85,19 @@ pub fn read_listing(text: Str, entry_limit: Size = max_entries) -> Listing fails
   if header is some(found) { return read_market(found, lines) }
   refuse_lost_header(all_lines)
 
-  has_titles = lines.first() is some(top) and not top.text.bytes.any(byte => byte.is_digit())
+  has_titles = lines.first() is some(top) and not has_digit(top)
   body = lines[Int(has_titles)..]
   titled = if has_titles { read_titles(lines[0].text) } else { none }
-  var listing = match read_octave_size(all_lines, body.first()?.number) {
-    some(stated) => read_octave(stated, body, titled)
-    none => read_bare(body, titled)
+  stated = read_octave_size(all_lines, body.first()?.number)
+  var listing = {
+    if stated is some(size) { read_octave(size, body, titled) } else { read_bare(body, titled) }
+  } catch error {
+    // Without titles, one entry set the layout for all, and it may have been the odd one out.
+    if titled is none {
+      refuse_mixture(if stated is none { without_size(body) } else { body })
+    }
+
+    fail error
   }
 
   if titled is some(layout) and not layout.is_usual() {
@@ -191,6 +198,35 @@ fn layout_like(entry: Line) -> Layout {
   Layout { field: if words_of(entry).size == 2 { :pattern } else { :real } }
 }
 
+// If there are entries of both two and three items, the commoner sort is taken to be right. Prose
+// has no say in that, and nor does an entry whose empty field hides an item.
+fn refuse_mixture(entries: [Line]) {
+  counts = entries
+    .filter(line => has_digit(line) and not has_empty_field(line))
+    .map(line => words_of(line).size)
+
+  (pairs, triples) = (counts.count(count => count == 2), counts.count(count => count == 3))
+  if pairs == 0 or triples == 0 { return }
+  layout = Layout { field: if pairs > triples { :pattern } else { :real } }
+  for line in entries { _ = read_entry(line, layout) }
+}
+
+// The entries of a list that has no titles to give their order, and can't be read as it is.
+fn without_size(lines: [Line]) -> [Line] {
+  first = lines.first() else return lines
+  rest = lines[1..]
+  first_index = if rest.any(line => has_index_of_zero(line)) { 0 } else { 1 }
+  if may_be_size(first, rest, Layout { field: :real }, first_index: first_index) {
+    rest
+  } else {
+    lines
+  }
+}
+
+fn has_index_of_zero(line: Line) -> Bool {
+  not has_empty_field(line) and words_of(line).first_items(2).any(word => word.to_float() == 0.0)
+}
+
 // Whether a bare list's first line gives the size of the rest, and so isn't an entry itself.
 fn describes(size: SizeLine, entries: [Entry]) -> Bool {
   first_index = first_index_of(entries)
@@ -200,18 +236,20 @@ fn describes(size: SizeLine, entries: [Entry]) -> Bool {
 }
 
 // The same question, of lines that can't all be read as entries.
-fn may_be_size(first: Line, rest: [Line], layout: Layout) -> Bool {
+fn may_be_size(first: Line, rest: [Line], layout: Layout, first_index: Size = 1) -> Bool {
   size = read_size(first) else return false
   size.entry_count == rest.size and rest.all(line => {
     words = words_of(line)
-    is_outside = exceeds(words.get(layout.row_at), size.row_count)
-      or exceeds(words.get(layout.column_at), size.column_count)
+    is_outside = exceeds(words.get(layout.row_at), size.row_count, first_index)
+      or exceeds(words.get(layout.column_at), size.column_count, first_index)
     has_empty_field(line) or not is_outside
   })
 }
 
-fn exceeds(word: Str?, count: Int) -> Bool {
-  word is some(text) and text.to_float() is some(index) and index > F64(count)
+fn exceeds(word: Str?, count: Int, first_index: Size) -> Bool {
+  word is some(text)
+    and text.to_float() is some(index)
+    and index + F64(1 - first_index) > F64(count)
 }
 
 // It would be the size of the rest, but for its count or the way that it's written.
@@ -341,6 +379,8 @@ fn words_of(line: Line) -> List<Str> {
 
   words
 }
+
+fn has_digit(line: Line) -> Bool { line.text.bytes.any(byte => byte.is_digit()) }
 
 fn refuse_empty_field(line: Line) {
   if has_empty_field(line) {
