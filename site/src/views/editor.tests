@@ -1,4 +1,4 @@
-import test_tabs { css, role, wait }
+import test_tabs { BrowserTab, css, role, wait }
 
 import ../pages { drop, open_with, singular }
 
@@ -86,6 +86,56 @@ test "trying a symmetry doesn't lose the draft, and applies to it" {
   tab.click("Analyze")
   wait(100ms)
   expect tab.value("Read as") == "symmetric" and tab.texts(css(".figures dd"))[0] == "2 of 2"
+}
+
+fn analyze_text(tab: BrowserTab, text: Str) {
+  tab.click("Edit or paste")
+  tab.type("Entries", text)
+  tab.click("Analyze")
+  wait(100ms)
+}
+
+fn clear_and_close(tab: BrowserTab) {
+  for button in ["Edit or paste", "Clear", "Close"] { tab.click(button) }
+}
+
+fn read_as(tab: BrowserTab, symmetry: Str) {
+  tab.type("Read as", symmetry)
+  wait(100ms)
+}
+
+test "a pasted matrix keeps its symmetry through an edit, but the next one doesn't get it" {
+  set_time_limit(120s)
+  tab = open_with(singular)
+  clear_and_close(tab)
+  analyze_text(tab, "1 1 4\n2 1 1")
+  read_as(tab, "symmetric")
+  tab.click("Edit or paste")
+  tab.click("Close")
+  analyze_text(tab, "1 1 5\n2 1 1")
+  expect tab.value("Read as") == "symmetric"
+
+  clear_and_close(tab)
+  expect tab.value("Read as") == "symmetric"
+  analyze_text(tab, "1 1 9\n3 1 2\n2 2 1")
+  expect tab.value("Read as") == "general" and tab.texts(css(".figures dd"))[..2] == ["2 of 3", "3"]
+}
+
+test "a choice that a new claim has ended doesn't come back with the old claim" {
+  set_time_limit(120s)
+  tab = open_with(claiming("general", 5))
+  read_as(tab, "symmetric")
+  analyze_text(tab, claiming("skew-symmetric", 5) + each("", " and a slip"))
+  analyze_text(tab, claiming("general", 5))
+  expect tab.value("Read as") == "general" and tab.is_visible("Structurally singular")
+}
+
+test "a choice shows while it's being analyzed, so that it can be taken back" {
+  tab = open_with(claiming("symmetric", 5))
+  tab.type("Read as", "hermitian")
+  expect tab.is_visible("Analyzing…") and tab.value("Read as") == "hermitian"
+  read_as(tab, "symmetric")
+  expect tab.value("Read as") == "symmetric" and tab.count(css(".notice.warning")) == 0
 }
 
 type Deed = close | analyze | analyze_and_reread
