@@ -1,6 +1,7 @@
 import test_tabs { BrowserTab, css, role, wait }
 
 import ../pages { drop, open_with, singular }
+import ../rules/symmetry { Symmetry }
 
 with test_tabs
 
@@ -136,6 +137,64 @@ test "a choice shows while it's being analyzed, so that it can be taken back" {
   expect tab.is_visible("Analyzing…") and tab.value("Read as") == "hermitian"
   read_as(tab, "symmetric")
   expect tab.value("Read as") == "symmetric" and tab.count(css(".notice.warning")) == 0
+}
+
+type Move = choose | keep_claim | change_claim | change_claim_and_slip | clear | open_file
+
+// After a choice, this makes every pair of moves, and then an edit that brings back the first text.
+test "a matrix is read with its own symmetry, unless another was chosen for it and hasn't ended" {
+  set_time_limit(120s)
+  (first, second, is_hurried) = (each(Move.all), each(Move.all), each(false, true))
+  tab = open_with(claiming("general", 5))
+  read_as(tab, "skew")
+  var own = Symmetry.general, chosen: Symmetry? = Symmetry.skew
+  var is_cleared = false, is_refused = false
+  for step, move in [first, second, Move.keep_claim] {
+    match move {
+      :choose => {
+        // Until an edit has been analyzed, the choice would be for the text before it.
+        if first != :choose { wait(100ms) }
+        if is_refused { continue }
+        symmetry = [Symmetry.hermitian, :skew][step]
+        tab.type("Read as", symmetry.name)
+        chosen = symmetry
+      }
+      :clear => {
+        clear_and_close(tab)
+        is_cleared = true
+      }
+      :open_file => {
+        drop(tab, "bug.mtx", claiming("general", 5))
+        (own, chosen, is_cleared, is_refused) = (:general, none, false, false)
+      }
+      :keep_claim | :change_claim | :change_claim_and_slip => {
+        other: Symmetry = if own == :general { :symmetric } else { :general }
+        claimed = if step == 2 {
+          Symmetry.general
+        } else if move == :keep_claim {
+          own
+        } else {
+          other
+        }
+
+        is_refused = move == :change_claim_and_slip
+        tab.click("Edit or paste")
+        tab.type("Entries", claiming(claimed.word, 5) + if is_refused { " and a slip" } else { "" })
+        tab.click("Analyze")
+        if is_cleared or claimed != own { chosen = none }
+        (own, is_cleared) = (claimed, false)
+      }
+    }
+
+    if is_hurried and step < 2 { continue }
+    wait(100ms)
+    if is_refused { continue }
+
+    // The matrix has one entry, below the diagonal, which any symmetry mirrors.
+    expected = chosen else own
+    expect tab.value("Read as") == expected.name
+    expect tab.texts(css(".figures dd"))[1] == if expected == :general { "1" } else { "2" }
+  }
 }
 
 type Deed = close | analyze | analyze_and_reread
