@@ -173,6 +173,10 @@ size nor an entry is refused with no line.
 **No verdict is about entries from two Octave variables.** This is only tested. A variable is known
 by its `# type:` comment, so one that has lost that line isn't noticed.
 
+**A matrix is read with its file's own symmetry, unless you chose another for that matrix. A choice
+that has ended stays ended.** It's proved that an analysis uses the choice that it's given, or else
+the symmetry that was read. When a choice ends is only tested.
+
 ### The tests
 
 - Generated files of every field and symmetry are compared with a dense model, for their values,
@@ -246,6 +250,9 @@ by its `# type:` comment, so one that has lost that line isn't noticed.
   half a gigabyte and 5 to 30 seconds, or a minute if they're symmetric and hard to match. The tables
   list up to 5,000 blocks and 2,000 findings of each kind. Archives and the dense `array` format are
   refused.
+- A choice of **Read as** ends when another file or a sample is opened, when a matrix that was begun
+  with **Clear** or in a blank editor is analyzed, or when an edit with another claim is, even if
+  it's refused. Typing over the whole text is an edit, and a header that can't be read changes nothing.
 - The editor opens files of up to 300 KB, and starts blank for a larger one. What's been entered
   there is kept, whatever its size, until another file or a sample is opened.
 

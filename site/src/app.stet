@@ -50,7 +50,7 @@ view Samples() {
     for sample in Sample.all {
       <button
         class="small"
-        aria-pressed={session.source == session.source_of(sample)}
+        aria-pressed={session.is_showing(sample)}
         on.click={session.open(:sample(sample))}
       >
         {sample.title}
@@ -60,14 +60,11 @@ view Samples() {
 }
 
 view ReadAs(declared: Symmetry, claimed: Symmetry) {
-  fn choose(read_as: Symmetry) {
-    choice = session.Choice { declared, read_as }
-    session.open(:revision(session.Source { ..session.source, choice }))
-  }
+  fn choose(read_as: Symmetry) { session.open(:reading(session.Choice { declared, read_as })) }
 
   <label class="read-as">
     "Read as"
-    <select value={claimed} on.change={choose(value)}>
+    <select value={session.choice?.read_as else claimed} on.change={choose(value)}>
       for symmetry in Symmetry.all { <option value={symmetry.name}>{symmetry.word}</option> }
     </select>
   </label>

@@ -2,7 +2,7 @@
 import worker
 
 import ./rules/analysis { Analysis, analyze }
-import ./rules/header { ReadError }
+import ./rules/header { ReadError, declared_symmetry }
 import ./rules/symmetry { Symmetry }
 import ./samples { Sample }
 
@@ -11,14 +11,19 @@ const max_megabytes = 64
 // A symmetry that someone has chosen in place of the one that the file declared at the time.
 pub data Choice { declared: Symmetry, read_as: Symmetry }
 
-pub data Source { name: Text, text: Text, choice: Choice? = none }
+// Each file, sample and blank in the editor is a new matrix, with a `number` that its edits keep.
+pub data Source { name: Text, text: Text, number: Int }
 pub type Outcome = analyzed(Analysis) | refused(ReadError)
 
-// A revision is the open file after an edit, or with another symmetry.
-pub type Request = file(File) | sample(Sample) | revision(Source)
+// A revision is what's in the editor, and a reading is the open matrix with another symmetry.
+pub type Request = file(File) | sample(Sample) | revision(Source) | reading(Choice)
 
-pub var source = source_of(:circuit)
-pub var outcome = examine(source_of(:circuit))
+pub var source = source_of(:circuit, 0)
+pub var outcome = examine(source_of(:circuit, 0), none)
+
+// The choice for `source`. It's made and ended when that's asked for, and not when an analysis is
+// over, since an analysis may be cut short. Nothing keeps a copy that could bring it back.
+pub var choice: Choice? = none
 
 // Counts the analyses, so that views can start over for each.
 pub var version = 0
@@ -26,45 +31,67 @@ pub var version = 0
 // Counts the files and samples that have been opened, and not their revisions.
 pub var file_count = 0
 
-pub fn source_of(sample: Sample) -> Source {
-  Source { name: sample.file_name, text: sample.source() }
+var last_number = 0
+
+pub fn new_number() -> Int {
+  @last_number += 1
+  @last_number
+}
+
+fn source_of(sample: Sample, number: Int) -> Source {
+  Source { name: sample.file_name, text: sample.source(), number }
+}
+
+pub fn is_showing(sample: Sample) -> Bool {
+  @choice is none and @source == source_of(sample, @source.number)
 }
 
 // The latest request wins, however long an earlier one takes.
 pub action open(request: Request) {
   restart if running
 
+  @choice = choice_after(request)
+  read_as = @choice?.read_as
   next = match request {
+    :reading(_) => @source
     :revision(given) => given
-    :sample(sample) => source_of(sample)
-    :file(file) => Source {
-      name: Files.name(file),
-      text: await read_file(file) catch ReadError(error) {
-        return show(request, Source { name: Files.name(file), text: "" }, :refused(error))
-      },
+    :sample(sample) => source_of(sample, new_number())
+    :file(file) => {
+      unread = Source { name: Files.name(file), text: "", number: new_number() }
+      text = await read_file(file) catch ReadError(error) {
+        return show(request, unread, :refused(error))
+      }
+
+      Source { ..unread, text }
     }
   }
 
   // If the worker's script can't be loaded, it's better to be slow than to give no answer.
-  show(request, next, await worker.run(() => examine(next)) else examine(next))
+  show(request, next, await worker.run(() => examine(next, read_as)) else examine(next, read_as))
+}
+
+// A choice lasts through an edit of its own matrix, unless the text now declares something else.
+fn choice_after(request: Request) -> Choice? {
+  match request {
+    :reading(chosen) => chosen
+    :revision(given) if given.number == @source.number => {
+      standing = try @choice
+      is_at_odds = declared_symmetry(given.text) is some(now) and now != standing.declared
+      if is_at_odds { none } else { standing }
+    }
+    else => none
+  }
 }
 
 fn show(request: Request, next: Source, take result: Outcome) {
   @source = next
   @outcome = result
   @version += 1
-  if request is not :revision(_) { @file_count += 1 }
+  if request is :file(_) | :sample(_) { @file_count += 1 }
 }
 
-fn examine(given: Source) -> Outcome {
-  :analyzed(analyze_as_chosen(given) catch error { return :refused(error) })
-}
-
-// A choice lapses if the text is edited to declare something else.
-fn analyze_as_chosen(given: Source) -> Analysis {
-  choice = given.choice else return analyze(given.text)
-  found = analyze(given.text, choice.read_as)
-  if found.declared == choice.declared { found } else { analyze(given.text) }
+fn examine(given: Source, read_as: Symmetry?) -> Outcome {
+  :analyzed(analyze(given.text, read_as) catch error { return :refused(error) })
 }
 
 fn read_file(file: File) -> Text {

@@ -57,6 +57,14 @@ pub fn read_header(text: Str, line: Size) -> Header fails ReadError {
   Header { field, symmetry }
 }
 
+// What a file claims, even if its entries can't be read. It's none if its header can't be.
+pub fn declared_symmetry(text: Str) -> Symmetry? {
+  lines = text.lines()
+  index = lines.find_where(line => is_header(line)) else return :general
+  header = read_header(lines[index], index + 1) catch _ { return none }
+  header.symmetry
+}
+
 // A word from the file, cut to fit in a message.
 pub fn quoted(word: Str) -> Text {
   if word.size > 30 { "“{word.first_bytes(30)}…”" } else { "“{word}”" }

@@ -1,4 +1,5 @@
 import random
+import ./header { declared_symmetry }
 
 const general = "%%MatrixMarket matrix coordinate real general\n"
 
@@ -210,12 +211,20 @@ test "a file whose header has a symmetry is read with it, or else refused" (
   header = "{start}MatrixMarket matrix coordinate {field.name} {symmetry.word}"
   body = "2 2 1\n2 1{" 5".repeat(field.value_count)}"
   above = if follows_general { general } else { clutter_text(before) }
-  listing = read_listing("{above}{header}{clutter_text(after)}\n{body}") catch _ {
+  text = "{above}{header}{clutter_text(after)}\n{body}"
+  listing = read_listing(text) catch _ {
     expect not (has_percents and above.is_empty() and after.is_empty())
     return
   }
 
-  expect listing.symmetry == symmetry
+  expect listing.symmetry == symmetry and declared_symmetry(text) == symmetry
+}
+
+test declared_symmetry {
+  "% Expanded from coordinate real symmetric\n{general}2 2 0" => :general
+  "%%MatrixMarket matrix coordinate real hermitian\nno size" => :hermitian
+  "%%MatrixMarket matrix coordinate real symetric\n2 2 0" => none
+  "2 1 5" => :general
 }
 
 test "a comment may still speak of a header or a symmetry" {

@@ -6,20 +6,21 @@ import ../session { Source }
 
 // A text field that holds more than this is too slow to type in.
 const max_bytes = 300_000
-const blank = Source { name: "Pasted matrix", text: "" }
+
+fn blank() -> Source {
+  Source { name: "Pasted matrix", text: "", number: session.new_number() }
+}
 
 pub view EditButton() {
   var is_open = false
-  var draft = blank
+  var draft = Source { name: "", text: "", number: 0 }
   var drafted_file: Int? = none
 
   // The draft is kept until another file is opened, so a stray click outside doesn't lose it.
   fn open() {
     if @drafted_file != session.file_count {
-      @draft = if 0 < session.source.text.size <= max_bytes { session.source } else { blank }
+      @draft = if 0 < session.source.text.size <= max_bytes { session.source } else { blank() }
       @drafted_file = session.file_count
-    } else if @draft.name == session.source.name {
-      @draft.choice = session.source.choice
     }
 
     @is_open = true
@@ -38,7 +39,7 @@ view Editor(edit draft: Source, on.close) {
   }
 
   fn clear() {
-    @draft = blank
+    @draft = blank()
     Window.focus("entries")
   }
 
