@@ -26,9 +26,14 @@ pub const singular = """
   3 5 0.5
   """
 
-pub fn drop(tab: BrowserTab, name: Str, contents: [u8]) {
+// The page says "Analyzing…" until the test waits.
+pub fn start_drop(tab: BrowserTab, name: Str, contents: [u8]) {
   tab.add_file(name, "text/plain", contents)
   tab.drop_files(css(".page"), [name])
+}
+
+pub fn drop(tab: BrowserTab, name: Str, contents: [u8]) {
+  start_drop(tab, name, contents)
   wait(100ms)
 }
 

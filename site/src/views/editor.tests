@@ -1,6 +1,6 @@
 import test_tabs { BrowserTab, css, role, wait }
 
-import ../pages { drop, open_with, singular }
+import ../pages { drop, open_with, singular, start_drop }
 import ../rules/symmetry { Symmetry }
 
 with test_tabs
@@ -215,6 +215,32 @@ test "what's been entered is there to edit until another file is opened, whateve
   wait(100ms)
   tab.click("Edit or paste")
   expect tab.value("Entries") == text
+  tab.click("Close")
+  tab.click("Least squares")
+  wait(100ms)
+  tab.click("Edit or paste")
+  expect tab.value("Entries").starts_with("20 12 39\n")
+}
+
+fn too_large_to_edit() -> Text { "1 1 5\n%{"x".repeat(max_bytes)}" }
+
+type Typing = early | late | not_at_all
+
+test "what's typed is kept, if the editor was opened while a file was being analyzed" {
+  set_time_limit(120s)
+  typing = each(Typing.all)
+  tab = open_with("1 1 7")
+  start_drop(tab, "large.txt", too_large_to_edit())
+  tab.click("Edit or paste")
+  if typing == :early { tab.type("Entries", "1 1 1\n2 2 99") }
+  expect tab.is_visible("Analyzing…")
+  wait(100ms)
+  expect not tab.is_visible("Analyzing…")
+  if typing == :late { tab.type("Entries", "1 1 1\n2 2 99") }
+  tab.click("Close")
+  tab.click("Edit or paste")
+  expect tab.value("Entries") == if typing == :not_at_all { "" } else { "1 1 1\n2 2 99" }
+
   tab.click("Close")
   tab.click("Least squares")
   wait(100ms)
