@@ -247,3 +247,56 @@ test "what's typed is kept, if the editor was opened while a file was being anal
   tab.click("Edit or paste")
   expect tab.value("Entries").starts_with("20 12 39\n")
 }
+
+type Event = dropped | analysis_ended | editor_opened | entered
+type Input = typed | indented | cleared | analyzed | nothing
+
+// A drop comes before its analysis ends, and the editor is opened before anything is entered.
+const orders: List<List<Event>> = [
+  [:dropped, :analysis_ended, :editor_opened, :entered],
+  [:dropped, :editor_opened, :analysis_ended, :entered],
+  [:dropped, :editor_opened, :entered, :analysis_ended],
+  [:editor_opened, :dropped, :analysis_ended, :entered],
+  [:editor_opened, :dropped, :entered, :analysis_ended],
+  [:editor_opened, :entered, :dropped, :analysis_ended],
+]
+
+test "the editor has what was entered after the last drop, or else that file, in any order" {
+  set_time_limit(120s)
+  (order, input) = (each(orders), each(Input.all))
+  tab = open_with("2 1 7")
+  read_as(tab, "symmetric")
+  var expected = ""
+  for event in order {
+    match event {
+      :dropped => {
+        start_drop(tab, "bug.mtx", "3 3 8")
+        expected = "3 3 8"
+      }
+      :analysis_ended => wait(100ms)
+      :editor_opened => tab.click("Edit or paste")
+      :entered => {
+        match input {
+          :typed => tab.type("Entries", "2 1 9")
+          :indented => tab.press_in("Entries", "tab")
+          :cleared => tab.click("Clear")
+          :analyzed | :nothing => {}
+        }
+
+        if input != :nothing { expected = tab.value("Entries") }
+        if input == :analyzed { tab.click("Analyze") }
+      }
+    }
+  }
+
+  wait(100ms)
+  if input != :analyzed { tab.click("Close") }
+  tab.click("Edit or paste")
+  expect tab.value("Entries") == expected
+
+  // The drop ended the choice, even if the text that's kept began as the matrix that it was for.
+  tab.type("Entries", "2 1 6")
+  tab.click("Analyze")
+  wait(100ms)
+  expect tab.value("Read as") == "general"
+}
