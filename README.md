@@ -177,6 +177,10 @@ by its `# type:` comment, so one that has lost that line isn't noticed.
 that has ended stays ended.** It's proved that an analysis uses the choice that it's given, or else
 the symmetry that was read. When a choice ends is only tested.
 
+**What you enter in the editor is kept until you clear it, or go on to open another file or a
+sample.** That holds whatever its size, and whenever an earlier file's analysis ends. It's only
+tested.
+
 ### The tests
 
 - Generated files of every field and symmetry are compared with a dense model, for their values,
@@ -253,8 +257,9 @@ the symmetry that was read. When a choice ends is only tested.
 - A choice of **Read as** ends when another file or a sample is opened, when a matrix that was begun
   with **Clear** or in a blank editor is analyzed, or when an edit with another claim is, even if
   it's refused. Typing over the whole text is an edit, and a header that can't be read changes nothing.
-- The editor opens files of up to 300 KB, and starts blank for a larger one. What's been entered
-  there is kept, whatever its size, until another file or a sample is opened.
+- The editor opens files of up to 300 KB, and starts blank for a larger one. If it's opened while a
+  file is being analyzed, it has what it had before, and gets that file the next time, unless
+  something has been entered since the drop.
 
 ## The code
 

@@ -26,10 +26,10 @@ pub const singular = """
   3 5 0.5
   """
 
-// The page says "Analyzing…" until the test waits.
+// The page says "Analyzing…" until the test waits. An open dialog covers the rest of it.
 pub fn start_drop(tab: BrowserTab, name: Str, contents: [u8]) {
   tab.add_file(name, "text/plain", contents)
-  tab.drop_files(css(".page"), [name])
+  tab.drop_files(css(if tab.count(css("dialog[open]")) > 0 { "dialog" } else { ".page" }), [name])
 }
 
 pub fn drop(tab: BrowserTab, name: Str, contents: [u8]) {

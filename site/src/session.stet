@@ -28,10 +28,8 @@ pub var choice: Choice? = none
 // Counts the analyses, so that views can start over for each.
 pub var version = 0
 
-// Counts the files and samples that have been opened, and not their revisions.
-pub var file_count = 0
-
-var last_number = 0
+// A file gets its number when it's asked for, so numbers are in the order that things were done.
+pub var last_number = 0
 
 pub fn new_number() -> Int {
   @last_number += 1
@@ -59,7 +57,7 @@ pub action open(request: Request) {
     :file(file) => {
       unread = Source { name: Files.name(file), text: "", number: new_number() }
       text = await read_file(file) catch ReadError(error) {
-        return show(request, unread, :refused(error))
+        return show(unread, :refused(error))
       }
 
       Source { ..unread, text }
@@ -67,7 +65,7 @@ pub action open(request: Request) {
   }
 
   // If the worker's script can't be loaded, it's better to be slow than to give no answer.
-  show(request, next, await worker.run(() => examine(next, read_as)) else examine(next, read_as))
+  show(next, await worker.run(() => examine(next, read_as)) else examine(next, read_as))
 }
 
 // A choice lasts through an edit of its own matrix, unless the text now declares something else.
@@ -83,11 +81,10 @@ fn choice_after(request: Request) -> Choice? {
   }
 }
 
-fn show(request: Request, next: Source, take result: Outcome) {
+fn show(next: Source, take result: Outcome) {
   @source = next
   @outcome = result
   @version += 1
-  if request is :file(_) | :sample(_) { @file_count += 1 }
 }
 
 fn examine(given: Source, read_as: Symmetry?) -> Outcome {

@@ -14,13 +14,15 @@ fn blank() -> Source {
 pub view EditButton() {
   var is_open = false
   var draft = Source { name: "", text: "", number: 0 }
-  var drafted_file: Int? = none
+
+  // The number of the latest matrix that came before the draft. Only a later one replaces it.
+  var drafted_after = -1
 
   // The draft is kept until another file is opened, so a stray click outside doesn't lose it.
   fn open() {
-    if @drafted_file != session.file_count {
+    if @drafted_after < session.source.number {
       @draft = if 0 < session.source.text.size <= max_bytes { session.source } else { blank() }
-      @drafted_file = session.file_count
+      @drafted_after = session.source.number
     }
 
     @is_open = true
@@ -28,23 +30,30 @@ pub view EditButton() {
 
   <button on.click={open()}><Icon name={icons.pencil}/>"Edit or paste"</button>
   if @is_open {
-    <Editor draft={edit @draft} on.close={@is_open = false}/>
+    <Editor
+      draft={edit @draft}
+      on.enter={@drafted_after = session.last_number}
+      on.close={@is_open = false}
+    />
   }
 }
 
-view Editor(edit draft: Source, on.close) {
+// `on.enter` hears of each change to the draft, and of its being analyzed.
+view Editor(edit draft: Source, on.enter, on.close) {
   fn submit() {
+    on.enter()
     session.open(:revision(@draft))
     on.close()
   }
 
   fn clear() {
     @draft = blank()
+    on.enter()
     Window.focus("entries")
   }
 
   <Dialog class="editor" aria-label="Edit or paste a matrix" on.close={on.close()}>
-    <form on.submit={submit()}>
+    <form on.input={on.enter()} on.submit={submit()}>
       <h2>{@draft.name}</h2>
       <p class="muted">"Give each entry a line, with its row, its column and its value."</p>
       <CodeField id="entries" aria-label="Entries" autofocus value={edit @draft.text}/>
