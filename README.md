@@ -25,16 +25,6 @@ It's written in Stet, whose pages are experimental, and has been tried only in C
     stet test --thorough --scripts    # needs Chromium
     stet release                      # writes the site to site/dist
 
-## An open question
-
-Should a symmetric matrix give up block order to keep its short form? Block order moves rows and
-columns separately, to put nonzeros on the diagonal. So where the diagonal has a gap, as in a saddle
-point, a singular matrix or a skew-symmetric one, the reordered matrix usually has no symmetry, and
-one triangle of it would be another matrix. Reordering must never add or lose an entry, and the
-button promises block order, so such a download is still general, at its full size, which may be too
-large for the page to open. Giving the rows and the columns one order would keep it short, but it
-wouldn't have the blocks that the plot shows.
-
 ## The download
 
 It's a Matrix Market file in block order, with duplicates added up and stored zeros listed. Its
@@ -45,6 +35,10 @@ comments give the original rows and columns, and its size line counts the entrie
 - The exception is where that would add, lose or change an entry: the matrix isn't square, a stored
   pair contradicts the symmetry, or block order doesn't keep it. Then the download is general, with
   every entry, and a comment says so. Block order keeps it if the diagonal is all nonzeros.
+- A symmetric matrix doesn't give up block order to stay short. Block order moves rows and columns
+  separately, so where the diagonal has a gap, as in a saddle point, a singular matrix or a
+  skew-symmetric one, it usually takes the symmetry away. That download stays general, at its full
+  size, and may be too large for the page to open.
 - If the file's own diagonal contradicts the symmetry, it's listed as it is, in the short form, since
   nothing is lost. If block order would move such a value onto the diagonal, the download is general.
   A pair of 0 and -0, or of two NaNs, counts as agreeing.
@@ -185,13 +179,15 @@ tested.
 
 - Generated files of every field and symmetry are compared with a dense model, for their values,
   their findings and their download. Bare lists are generated in every punctuation, and with
-  miscounted sizes, Octave's comments, titles in any order and damaged fields. Headers are generated
-  with clutter around them.
+  sizes that are miscounted or too small, Octave's comments and variables, titles in any order,
+  damaged fields and mixed entries. Headers are generated with clutter around them.
 - The rank and the blocks are compared with brute force up to 7 × 7, and with planted answers on
   shuffled matrices of up to 500 blocks.
 - The causes are compared with deleting each row and column in turn, up to 7 × 7, and their zeros
   and the second rank with a dense model. Generated causes are checked to be wholly in view.
 - Page tests read back the figures, the tables and the canvas, and use the wheel, a pinch and keys.
+- After a choice of **Read as**, every pair of choices, edits, clears and drops is tried, with and
+  without waiting. So is every order of a drop, the end of its analysis and using the editor.
 - test/largest.mjs drops a million entries on the built site, a third of a million causes, and files
   on both sides of 64 MB. It downloads a symmetric 500 × 500 grid, and opens that again.
 

@@ -1,5 +1,8 @@
 # Reviews
 
+The six bugs in these two reviews have since been fixed. The owner answered the first review's
+questions 1 and 4, as README.md now says, and wants no change for the others.
+
 ## 2027-01-08, at 36640b7
 
 A slash separates a file's lines. Everything below was seen on the built site, in Chromium.
