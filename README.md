@@ -231,14 +231,14 @@ tested.
   counted, and nor is a line with an empty field or no digit. Titles that give the order decide the
   number of items instead, as a header does.
 - A file counts from 0 if it has an index of 0, and otherwise from 1.
+- A bare list is refused at its second `# type:` comment, whatever the types are. A lone variable of
+  any type is read, so a dense matrix of three columns is a list of entries. In a file with a header,
+  these are only comments.
 - If the comments above a bare list's first entry have a `# type:` that begins with `sparse`, and
   both `# rows:` and `# columns:`, those give its size, and no line of numbers does. A notice says
   so, and a wrong `# nnz:` has a warning. Such a file may have no entries. It's refused at an entry
   outside, and at a size or a count that isn't a whole number or contradicts an earlier one.
   Octave's complex entries are refused, like any four items with no header.
-- A bare list is refused at its second `# type:` comment, whatever the types are. A lone variable of
-  any type is read, so a dense matrix of three columns is a list of entries. In a file with a header,
-  these are only comments.
 - Any other bare list's first line is its size if it has the right count of entries and they all
   fit. Otherwise the matrix is the smallest square that fits. The page says which it chose, and
   warns of a first entry that looks like a size with the wrong count.

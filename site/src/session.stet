@@ -56,9 +56,7 @@ pub action open(request: Request) {
     :sample(sample) => source_of(sample, new_number())
     :file(file) => {
       unread = Source { name: Files.name(file), text: "", number: new_number() }
-      text = await read_file(file) catch ReadError(error) {
-        return show(unread, :refused(error))
-      }
+      text = await read_file(file) catch ReadError(error) { return show(unread, :refused(error)) }
 
       Source { ..unread, text }
     }
