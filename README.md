@@ -77,8 +77,23 @@ nonzeros, mirrored ones included.
 - **The line that's blamed in a mixed list is a guess.** If most entries have lost their values, as
   in `1 1 4`, `2 2`, `3 3`, it's the one that kept its own. A size line with the wrong count, or with
   an entry outside it, counts as an entry of three items. The file is refused either way.
+- **Some files are misread with no warning,** so the verdict is about another matrix.
+  - Titles that have digits become an entry. pandas calls unnamed columns `0,1,2`, and that line
+    makes the singular `0,0,4`, `1,0,1` nonsingular.
+  - Titles in a comment are skipped, so a list under `# col,row,value` is read transposed. So is one
+    under titles that the page doesn't know, such as `cols,rows,values`.
+  - Octave's `# type: global sparse matrix` gives no size, so empty last rows and columns are lost.
+  - An empty field between tabs isn't noticed. If every entry has one, the list is read as a pattern.
+- **A verdict can mislead.** A tall matrix can spare a row, but if it has both an empty row and an
+  empty column, the verdict names the row, though the column is what makes it singular. The second
+  rank fills a zero that's stored on a skew-symmetric diagonal, so the verdict may say that another
+  value could mend the matrix, though any other would break the symmetry.
 - **A pasted or edited matrix is dropped without asking.** A click on a sample, another file or a
-  reload ends it, and nothing is saved.
+  reload ends it, and nothing is saved. **Clear** can't be undone.
+- **Choosing Read as abandons a file that's being analyzed.** The page reads the matrix that it was
+  showing with that symmetry instead.
+- **What you take away can be large.** A report gives its whole set of rows, however long that is. A
+  download can be over 64 MB, and the page then refuses to open it.
 
 ## The rules that it keeps
 
@@ -161,7 +176,7 @@ with a line.** This is only tested, apart from one step: once a size has been fo
 comments, it's proved that the entries are read at that size. The page knows only the ways of
 stating a size or an order that are listed under "What it decides where the spec is silent". Any
 other, such as titles in a comment, is skipped with no warning, and the verdict may then be about
-another matrix (see REVIEWS.md). A file that can't be opened, has too many entries, or has neither a
+another matrix (see "Limits"). A file that can't be opened, has too many entries, or has neither a
 size nor an entry is refused with no line.
 
 **No verdict is about entries from two Octave variables.** This is only tested. A variable is known
@@ -246,8 +261,8 @@ tested.
   entries below it and no more than the product of the other two. The warning gives the first entry
   that's outside that size. A line with nothing below it, such as `3 3 0`, has none to give, and gets
   no warning.
-- The limits are 64 MB, a million rows or columns, and about a million entries, which take about
-  half a gigabyte and 5 to 30 seconds, or a minute if they're symmetric and hard to match. The tables
+- The limits are 64 MB, a million rows or columns, and about a million entries, which take 5 to
+  30 seconds, or a minute if they're symmetric and hard to match. Memory can reach 1.2 GB. The tables
   list up to 5,000 blocks and 2,000 findings of each kind. Archives and the dense `array` format are
   refused.
 - A choice of **Read as** ends when another file or a sample is opened, when a matrix that was begun

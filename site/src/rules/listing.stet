@@ -9,7 +9,7 @@ import ./value { Value, read_number }
 // Every row and column takes memory even if it's empty, so one line mustn't ask for billions.
 pub const max_side = 1_000_000
 
-// A million entries take about half a gigabyte, and a tab that runs out of memory just crashes.
+// A million entries can take 1.2 GB, and a tab that runs out of memory just crashes.
 const max_entries = 1_000_000
 
 // What the reader had to assume, or noticed about the file as a whole.
