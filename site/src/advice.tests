@@ -1,51 +1,47 @@
 import random
 import ./rules/analysis { analyze }
 import ./rules/drafts { Draft }
+import ./rules/helpers { market, slashed }
 import ./rules/listing { read_listing }
 import ./rules/symmetry { Symmetry }
 
-// `lines` are separated by slashes.
-fn analyzed(claims: Str, lines: Str) -> Analysis {
-  analyze("%%MatrixMarket matrix coordinate {claims}\n{lines.replace("/", "\n")}")
-}
-
-fn first_advice(claims: Str, lines: Str) -> Text {
-  found = analyzed(claims, lines)
+fn first_advice(lines: Str) -> Text {
+  found = analyze(market(lines))
   describe(found, found.findings[0])
 }
 
-fn notice_texts(claims: Str, lines: Str) -> List<Text> {
-  notices(analyzed(claims, lines)).map(notice => notice.text)
+fn notice_texts(lines: Str) -> List<Text> {
+  notices(analyze(market(lines))).map(notice => notice.text)
 }
 
 test "a duplicate names its lines, up to a point" {
-  expect first_advice("pattern general", "1 1 2/1 1/1 1") == "It's listed on line 3 and on line 4."
-  expect first_advice("real general", "1 1 6{"/1 1 2".repeat(6)}")
+  expect first_advice("pattern general/1 1 2/1 1/1 1") == "It's listed on line 3 and on line 4."
+  expect first_advice("real general/1 1 6{"/1 1 2".repeat(6)}")
     == "2 on line 3, 2 on line 4, 2 on line 5, 2 on line 6 and 2 more are added up to 12."
 }
 
 test "a sum that isn't finite, a zero among duplicates and a stray half are explained" {
-  expect first_advice("real general", "1 1 2/1 1 inf/1 1 2")
+  expect first_advice("real general/1 1 2/1 1 inf/1 1 2")
     == "Infinity on line 3 and 2 on line 4 add up to Infinity, which counts as a nonzero here."
-  mixed = analyzed("real general", "1 1 2/1 1 0/1 1 7")
+  mixed = analyze(market("real general/1 1 2/1 1 0/1 1 7"))
   expect describe(mixed, mixed.findings[1]) == "There's a zero among 0 on line 3 and 7 on line 4."
-  expect first_advice("real symmetric", "2 2 1/1 2 5").starts_with("Only the lower triangle")
+  expect first_advice("real symmetric/2 2 1/1 2 5").starts_with("Only the lower triangle")
 }
 
 test "each way of contradicting a symmetry is explained" {
-  expect first_advice("real symmetric", "2 2 2/2 1 5/1 2 6") == "It's 5, but (1, 2) is 6 on line 4."
-  expect first_advice("complex hermitian", "1 1 1/1 1 2 3")
+  expect first_advice("real symmetric/2 2 2/2 1 5/1 2 6") == "It's 5, but (1, 2) is 6 on line 4."
+  expect first_advice("complex hermitian/1 1 1/1 1 2 3")
     == "It's 2+3i, but a hermitian matrix's diagonal is real."
-  expect first_advice("real skew-symmetric", "1 1 1/1 1 2").ends_with("diagonal is zero.")
-  expect notice_texts("real symmetric", "3 3 3/2 1 5/1 2 5/3 1 1")
+  expect first_advice("real skew-symmetric/1 1 1/1 1 2").ends_with("diagonal is zero.")
+  expect notice_texts("real symmetric/3 3 3/2 1 5/1 2 5/3 1 1")
     == ["The claim that it's symmetric is false in 1 place. The verdict includes 1 mirrored entry."]
-  expect notice_texts("real symmetric", "2 1 1/2 1 5")
+  expect notice_texts("real symmetric/2 1 1/2 1 5")
     == ["The claim that it's symmetric is false, since it isn't square. Nothing was mirrored."]
 }
 
 test "a file that was cut short says so" {
-  expect notice_texts("real general", "2 2 1/1 1 1").is_empty()
-  expect notice_texts("real general", "2 2 4/1 1 1")
+  expect notice_texts("real general/2 2 1/1 1 1").is_empty()
+  expect notice_texts("real general/2 2 4/1 1 1")
     == ["The size line promises 4 entries, but the file has 1. Those are what was analyzed."]
 }
 
@@ -69,7 +65,7 @@ test "a size line isn't quietly made an entry by an index that's off by one" {
     ("2 1 2/1 1 1/1 2 1", "(1, 2), on line 3"),
   )
 
-  expect warnings(lines.replace("/", "\n")) == [
+  expect warnings(slashed(lines)) == [
     "Line 1 is read as an entry, but may be meant as the size. If so, {outside}, is outside it.",
   ]
 }
@@ -84,7 +80,7 @@ test "a first line that fits as the size, or couldn't be one, has no warning" {
     "3 3 0",
   )
 
-  expect warnings(lines.replace("/", "\n")).is_empty()
+  expect warnings(slashed(lines)).is_empty()
 }
 
 test "a first value may be as large as a whole number can be, and still pass for a count of rows" {
@@ -159,7 +155,7 @@ test "there's a warning just when a file isn't read with its own symmetry" (
 }
 
 test "a verdict that rests on mirroring both triangles has a warning, unless it's read as general" {
-  text = "%%MatrixMarket matrix coordinate real symmetric\n3 3 3\n2 1 5\n1 3 7\n3 3 1"
+  text = market("real symmetric/3 3 3/2 1 5/1 3 7/3 3 1")
   expect warnings(text) == [
     "The claim that it's symmetric may be false, since nonzeros are stored on both sides of the "
       + "diagonal. The verdict includes 2 mirrored entries. Read it as general to see it as written.",
@@ -177,7 +173,7 @@ test "one triangle has no warning, even with zeros in the other, and nor do mirr
     "3 3 3/2 1 5/1 2 5/3 1 0",
   )
 
-  expect notice_texts("real symmetric", lines).is_empty()
+  expect notice_texts("real symmetric/{lines}").is_empty()
 }
 
 test "a size from Octave's comments has a notice, and a wrong count has a warning" {

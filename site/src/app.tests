@@ -39,11 +39,11 @@ test "the verdict and the report name an empty column, and still display a set o
 }
 
 test "the verdict gives the second rank, and names the cause of a wide matrix" {
-  tab = open_with(market("general", "2 3 4/1 1 1/2 2 1/2 3 1/1 2 0"))
+  tab = open_with(market("real general/2 3 4/1 1 1/2 2 1/2 3 1/1 2 0"))
   expect tab.texts(css(".verdict h2")) == ["More unknowns than equations"]
   expect tab.has_text(css(".verdict .causes"), "columns 2, 3 touch row 2")
   expect tab.has_text(css(".verdict .blame"), "the rank would be 2. That's no higher")
-  drop(tab, "tall.mtx", market("general", "2 1 2/1 1 1/2 1 0"))
+  drop(tab, "tall.mtx", market("real general/2 1 2/1 1 1/2 1 0"))
   expect tab.count(css(".verdict .causes, .verdict .blame")) == 0
 }
 
@@ -169,7 +169,7 @@ test "a claim of symmetry can be tried on a file that makes none, and ends with 
 }
 
 test "a file's own claim can be set aside" {
-  tab = open_with("%%MatrixMarket matrix coordinate real symmetric\n2 2 1\n2 1 5")
+  tab = open_with(market("real symmetric/2 2 1/2 1 5"))
   expect tab.value("Read as") == "symmetric" and tab.is_visible("Structurally nonsingular")
   tab.type("Read as", "general")
   wait(100ms)
@@ -177,7 +177,7 @@ test "a file's own claim can be set aside" {
 }
 
 test "the page and the report warn of a verdict that rests on mirroring both triangles" {
-  tab = open_with("%%MatrixMarket matrix coordinate real symmetric\n3 3 3\n2 1 5\n1 3 7\n3 3 1")
+  tab = open_with(market("real symmetric/3 3 3/2 1 5/1 3 7/3 3 1"))
   expect tab.is_visible("Structurally nonsingular") and tab.texts(css(".figures dd"))[1] == "5"
   expect tab.is_visible("Findings 1") and tab.has_text(css(".details"), "Above the diagonal")
   expect tab.has_text(css(".verdict"), "The verdict includes 2 mirrored entries.")

@@ -8,7 +8,7 @@ import ./samples { Sample }
 
 test "a reordered file has the same entries, at the places that the ordering gives" {
   var texts = Sample.all.map(sample => sample.source())
-  texts.push("%%MatrixMarket matrix coordinate complex hermitian\n2 2 2\n1 1 3 0\n2 1 4 5")
+  texts.push(market("complex hermitian/2 2 2/1 1 3 0/2 1 4 5"))
   texts.push("1 2\n2 1")
   for text in texts {
     found = analyze(text)
@@ -89,7 +89,7 @@ test "a report has the first ten causes, and counts the rest" {
 }
 
 test "a report counts a cause's zeros, and gives the first five by row and then column" {
-  text = report(analyze(market("symmetric", "3 3 5/3 3 0/3 1 0/2 1 0/1 1 4/3 2 0")))
+  text = report(analyze(market("real symmetric/3 3 5/3 3 0/3 1 0/2 1 0/1 1 4/3 2 0")))
   expect after("- Cause ", text) == [
     "1 is short by 2: rows 2, 3 touch no columns (2 rows, 0 columns). It has 5 stored zeros: "
       + "(2, 1) on line 5, (2, 3) mirrored from line 7, (3, 1) on line 4, (3, 2) on line 7, "
@@ -105,7 +105,7 @@ test "a report counts a cause's zeros, and gives the first five by row and then 
 }
 
 test "the report of a matrix with no causes says nothing of them, even if it stores a zero" {
-  expect report(analyze(market("general", "3 2 4/1 1 1/2 1 1/3 2 1/3 1 0"))).lines()[1..] == [
+  expect report(analyze(market("real general/3 2 4/1 1 1/2 1 1/3 2 1/3 1 0"))).lines()[1..] == [
     "",
     "- 3 × 2 · real · 4 entries listed, read as general, counting from 1",
     "- Structural rank 2, with 2 blocks in 2 independent groups",
@@ -241,29 +241,27 @@ fn check_download(draft: Draft) {
   }
 }
 
-// A slash separates lines, and the header is cut to its last two words.
-fn download_of(file: Str, read_as: Symmetry? = none) -> Text {
-  reordered_file(analyze("%%MatrixMarket matrix coordinate {file.replace(" / ", "\n")}", read_as))
-}
+fn comments_of(file: Str) -> List<Text> { after("% ", reordered_file(analyze(market(file)))) }
 
-// The download in that notation, without its comments, and with its entries in order.
+// The download without its comments, and with its entries in order. Both are in `market`'s
+// notation.
 fn brief(file: Str, read_as: Symmetry? = none) -> Text {
-  download = download_of(file, read_as)
+  download = reordered_file(analyze(market(file), read_as))
   lines = download.lines().filter(line => not line.starts_with("%"))
   header = after("%%MatrixMarket matrix coordinate ", download)[0]
-  "{header} / {lines[0]} / {lines[1..].sorted().join(" / ")}"
+  "{header}/{lines[0]}/{lines[1..].sorted().join("/")}"
 }
 
-const chain = "real symmetric / 3 3 5 / 1 1 4 / 2 1 -1 / 2 2 4 / 3 2 -1 / 3 3 4"
+const chain = "real symmetric/3 3 5/1 1 4/2 1 -1/2 2 4/3 2 -1/3 3 4"
 
 test "a symmetric matrix downloads in its short form, in block order" {
   expect brief(chain) == chain
-  pattern = "pattern symmetric / 2 2 3 / 1 1 / 2 1 / 2 2"
+  pattern = "pattern symmetric/2 2 3/1 1/2 1/2 2"
   expect brief(pattern) == pattern
 
-  woven = "real symmetric / 4 4 6 / 1 1 4 / 2 2 5 / 3 1 1 / 3 3 6 / 4 2 2 / 4 4 7"
-  expect brief(woven) == "real symmetric / 4 4 6 / 1 1 4 / 2 1 1 / 2 2 6 / 3 3 5 / 4 3 2 / 4 4 7"
-  expect after("% ", download_of(woven)) == [
+  woven = "real symmetric/4 4 6/1 1 4/2 2 5/3 1 1/3 3 6/4 2 2/4 4 7"
+  expect brief(woven) == "real symmetric/4 4 6/1 1 4/2 1 1/2 2 6/3 3 5/4 3 2/4 4 7"
+  expect comments_of(woven) == [
     "In block order, with duplicates added up.",
     "Original rows: 1 3 2 4",
     "Original columns: 1 3 2 4",
@@ -271,46 +269,45 @@ test "a symmetric matrix downloads in its short form, in block order" {
 }
 
 test "the short form is the lower triangle, with its zeros, and with duplicates added up" {
-  expect brief("complex hermitian / 2 2 3 / 1 1 2 0 / 1 2 1 3 / 2 2 5 0")
-    == "complex hermitian / 2 2 3 / 1 1 2 0 / 2 1 1 -3 / 2 2 5 0"
-  expect brief("integer symmetric / 3 3 6 / 1 1 4 / 2 1 1 / 2 1 2 / 2 2 5 / 3 2 0 / 3 3 6")
-    == "real symmetric / 3 3 5 / 1 1 4 / 2 1 3 / 2 2 5 / 3 2 0 / 3 3 6"
+  expect brief("complex hermitian/2 2 3/1 1 2 0/1 2 1 3/2 2 5 0")
+    == "complex hermitian/2 2 3/1 1 2 0/2 1 1 -3/2 2 5 0"
+  expect brief("integer symmetric/3 3 6/1 1 4/2 1 1/2 1 2/2 2 5/3 2 0/3 3 6")
+    == "real symmetric/3 3 5/1 1 4/2 1 3/2 2 5/3 2 0/3 3 6"
 }
 
 test "a download's symmetry is the one that the matrix is read with" {
-  whole = "real general / 2 2 4 / 1 1 4 / 1 2 1 / 2 1 1 / 2 2 5"
+  whole = "real general/2 2 4/1 1 4/1 2 1/2 1 1/2 2 5"
   expect brief(whole) == whole
-  expect after("% ", download_of(whole))[0]
+  expect comments_of(whole)[0]
     == "In block order, with duplicates added up and any symmetry expanded."
-  expect brief(whole, :symmetric) == "real symmetric / 2 2 3 / 1 1 4 / 2 1 1 / 2 2 5"
+  expect brief(whole, :symmetric) == "real symmetric/2 2 3/1 1 4/2 1 1/2 2 5"
   expect brief(chain, :general) == chain.replace("symmetric", "general")
   expect brief(chain, :skew) == chain.replace("symmetric", "skew-symmetric")
 }
 
 test "a download is general if a stored pair is false, or the matrix isn't square" {
   entries = each(
-    "2 2 4 / 1 1 4 / 1 2 7 / 2 1 1 / 2 2 5",
-    "2 2 4 / 1 1 4 / 1 2 0 / 2 1 1 / 2 2 5",
-    "3 2 3 / 1 1 4 / 2 1 1 / 2 2 5",
+    "2 2 4/1 1 4/1 2 7/2 1 1/2 2 5",
+    "2 2 4/1 1 4/1 2 0/2 1 1/2 2 5",
+    "3 2 3/1 1 4/2 1 1/2 2 5",
   )
 
-  expect brief("real symmetric / {entries}") == "real general / {entries}"
+  expect brief("real symmetric/{entries}") == "real general/{entries}"
 }
 
 test "a download is general if block order takes the symmetry away, and says so" {
-  saddle = "real symmetric / 2 2 2 / 1 1 4 / 2 1 1"
-  expect brief(saddle) == "real general / 2 2 3 / 1 1 1 / 2 1 4 / 2 2 1"
-  expect after("% ", download_of(saddle))[1]
+  saddle = "real symmetric/2 2 2/1 1 4/2 1 1"
+  expect brief(saddle) == "real general/2 2 3/1 1 1/2 1 4/2 2 1"
+  expect comments_of(saddle)[1]
     == "It's written as general, since it isn't symmetric in this order."
 
   // Nothing is above the diagonal in these, but what's been moved onto it would belie the header.
-  expect brief("real skew-symmetric / 2 2 1 / 2 1 5") == "real general / 2 2 2 / 1 1 -5 / 2 2 5"
-  expect brief("pattern skew-symmetric / 2 2 1 / 2 1") == "pattern general / 2 2 2 / 1 1 / 2 2"
-  expect brief("complex hermitian / 2 2 1 / 2 1 1 3")
-    == "complex general / 2 2 2 / 1 1 1 -3 / 2 2 1 3"
+  expect brief("real skew-symmetric/2 2 1/2 1 5") == "real general/2 2 2/1 1 -5/2 2 5"
+  expect brief("pattern skew-symmetric/2 2 1/2 1") == "pattern general/2 2 2/1 1/2 2"
+  expect brief("complex hermitian/2 2 1/2 1 1 3") == "complex general/2 2 2/1 1 1 -3/2 2 1 3"
 
   // Its rows and columns are in different orders too, but it's still symmetric.
-  expect brief("real symmetric / 2 2 1 / 2 1 5") == "real symmetric / 2 2 2 / 1 1 5 / 2 2 5"
+  expect brief("real symmetric/2 2 1/2 1 5") == "real symmetric/2 2 2/1 1 5/2 2 5"
 }
 
 test "a download's comments undo its order where they take several lines, and from 0" {

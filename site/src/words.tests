@@ -20,7 +20,7 @@ test "a shortage is counted out" {
     .starts_with("3 rows touch only 1 column, and the matrix has just 1 row to spare. ")
 }
 
-fn causes_in(lines: Str) -> Text? { causes(analyze(market("general", lines))) }
+fn causes_in(lines: Str) -> Text? { causes(analyze(market("real general/{lines}"))) }
 
 test "the first cause is named if it touches fewer than the displayed rows, or there are none" {
   expect causes_in("3 2 3/1 1 1/2 1 1/3 1 1")
@@ -34,7 +34,7 @@ test "the first cause is named if it touches fewer than the displayed rows, or t
   expect causes_in("3 2 3/1 1 1/2 1 1/3 2 1") is none and causes_in("1 1 1/1 1 1") is none
 }
 
-fn blame_in(lines: Str) -> Text? { blame(analyze(market("general", lines))) }
+fn blame_in(lines: Str) -> Text? { blame(analyze(market("real general/{lines}"))) }
 
 test "the second rank says whether the stored zeros are to blame" {
   start = "If every stored zero were a nonzero, the rank would be"

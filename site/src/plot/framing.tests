@@ -21,7 +21,7 @@ fn scattered(shape: Shape, seed: u32) -> Analysis {
     "{row + 1 + dice.below(3)} {column + 1 + dice.below(3)} {dice.below(5)}"
   })
 
-  analyze(market("general", "{height} {width} {lines.size}/{lines.join("/")}"))
+  analyze(market("real general/{height} {width} {lines.size}/{lines.join("/")}"))
 }
 
 test "a cause's members and all of their dots are in view" (
@@ -54,7 +54,7 @@ test "a cause's members and all of their dots are in view" (
 
 test "a small cause is seen up close, unless one of its zeros is far away" {
   lines = "400 400 3/200 7 1/201 7 1/201 {each(8, 390)} 0"
-  found = analyze(market("general", lines))
+  found = analyze(market("real general/{lines}"))
   expect found.causes[2].members == [199, 200]
   expect frame(found, :cause(2), false).scale == if lines.ends_with("390 0") { 1.0 } else { 10.0 }
 }

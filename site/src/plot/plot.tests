@@ -88,7 +88,7 @@ test "a dot gives its original coordinates in either order" {
 }
 
 test "a symmetric file's diagonal keeps its value, and its triangle is mirrored" {
-  tab = open_with("%%MatrixMarket matrix coordinate real symmetric\n2 2 2\n1 1 4\n2 1 -3")
+  tab = open_with(market("real symmetric/2 2 2/1 1 4/2 1 -3"))
   point(tab, 2, 1, 1)
   expect tab.texts(card)[..3] == ["Row 1, column 1", "4", "Line 3"]
   point(tab, 2, 1, 2)
@@ -109,7 +109,7 @@ test "a click holds a dot through the toggle, until a blank cell is clicked or t
     tab.pointer_down()
     tab.pointer_up()
   } else {
-    drop(tab, "empty.mtx", "%%MatrixMarket matrix coordinate real general\n2 2 0")
+    drop(tab, "empty.mtx", market("real general/2 2 0"))
   }
 
   expect tab.texts(card).is_empty()
@@ -147,7 +147,7 @@ test "the first cause is marked in place of a set of rows that touches more" {
 }
 
 test "the first cause is marked where no set of rows is displayed" {
-  tab = open_with(market("general", "2 4 4/1 1 1/1 2 1/2 3 1/2 4 1"))
+  tab = open_with(market("real general/2 4 4/1 1 1/1 2 1/2 3 1/2 4 1"))
   y = middle(tab, 4, 2)
   dots = [1, 2].map(column => tab.color_at(canvas, middle(tab, 4, column), y))
   expect dots.all(color => color.r > 150 and color.b < 100)

@@ -1,11 +1,10 @@
 import ./drafts { Draft, are_alike }
 import ./evidence { Witness }
+import ./helpers { market }
 import ./value { Value }
 
-const symmetric = "%%MatrixMarket matrix coordinate real symmetric\n"
-
 test "the verdict is about the matrix after its symmetry is expanded" {
-  text = "{symmetric}2 2 1\n2 1 5"
+  text = market("real symmetric/2 2 1/2 1 5")
   expect analyze(text).verdict is :full_rank(_)
   expect analyze(text, read_as: :general).verdict is :singular(_)
 }
@@ -17,11 +16,11 @@ test "duplicates that cancel can make a matrix singular" {
 }
 
 test "a matrix that isn't square is never mirrored" {
-  expect analyze("{symmetric}3 1 1\n3 1 5").dots.size == 1
+  expect analyze(market("real symmetric/3 1 1/3 1 5")).dots.size == 1
 }
 
 test "both halves of a false pair are flagged, by the most serious finding" {
-  found = analyze("{symmetric}2 2 4\n1 1 1\n1 2 3\n2 1 3\n2 1 1")
+  found = analyze(market("real symmetric/2 2 4/1 1 1/1 2 3/2 1 3/2 1 1"))
   expect found.findings.map(finding => finding.kind) == [:false_symmetry, :duplicate]
   expect found.flags == [none, some(:false_symmetry), some(:false_symmetry)]
 }
@@ -33,7 +32,7 @@ test "a file gives the matrix that a dense reader would" (
   lines: List<(Index, Index, i8)>,
 ) {
   body = lines.map(((row, column, number)) => "{row} {column} {number}\n").join("")
-  found = analyze("{symmetric}4 4 {lines.size}\n{body}", read_as: symmetry)
+  found = analyze(market("real symmetric/4 4 {lines.size}/{body}"), read_as: symmetry)
   for row in 1..=4 {
     for column in 1..=4 {
       var numbers = numbers_at(lines, row, column)

@@ -24,7 +24,7 @@ test "an empty column comes before the rows that it leaves short" {
 }
 
 test "each doubled constraint is a cause, and mirrored nonzeros count" {
-  text = market("symmetric", "6 6 7/1 1 4/2 1 1/2 2 4/3 1 1/4 1 1/5 2 1/6 2 1")
+  text = market("real symmetric/6 6 7/1 1 4/2 1 1/2 2 4/3 1 1/4 1 1/5 2 1/6 2 1")
   expect analyze(text).rank == 4
     and named(analyze(text)) == [
       (:rows, [3, 4], [1]),
@@ -44,7 +44,7 @@ test "the empty rows are one cause, though each is a block" {
   expect found.ordering.blocks.size == 7
 }
 
-fn named_in(lines: Str) -> List<Named> { named(analyze(market("general", lines))) }
+fn named_in(lines: Str) -> List<Named> { named(analyze(market("real general/{lines}"))) }
 
 test "there are causes just when the rank is less than the number of columns" {
   expect named_in("2 3 3/1 1 1/2 2 1/2 3 1") == [(:columns, [2, 3], [2])]

@@ -1,5 +1,6 @@
 // Small Matrix Market files of every kind, and a dense reader's idea of what's in them.
 import ./header { Field }
+import ./helpers { market }
 import ./symmetry { Symmetry }
 
 // Between them, these cancel, round, overflow and underflow.
@@ -48,8 +49,8 @@ pub fn Draft.first_index(self) -> Int {
 }
 
 pub fn Draft.text(self) -> Text {
-  var text = "%%MatrixMarket matrix coordinate {@field.name} {@symmetry.word}\n"
-  text.add("{@row_count()} {@column_count()} {@lines.size}\n")
+  var text =
+    market("{@field.name} {@symmetry.word}/{@row_count()} {@column_count()} {@lines.size}/")
   for line in @lines {
     text.add("{line.row + @first_index()} {line.column + @first_index()}")
     if @field != :pattern { text.add(" {line.real.word}") }

@@ -1,12 +1,12 @@
 import ./analysis { analyze }
 import ./cells { merge }
 import ./drafts { Draft, are_alike }
+import ./helpers { market }
 import ./listing { read_listing }
 
-// `lines` are separated by slashes. Each finding is given as its kind, its row and its column.
-fn found(claims: Str, lines: Str) -> List<Text> {
-  text = "%%MatrixMarket matrix coordinate {claims}\n9 9 0\n{lines.replace("/", "\n")}"
-  listing = read_listing(text) catch e { panic("{e.message}") }
+// The findings about some entries of a 9 × 9 matrix, each as its kind, its row and its column.
+fn found(header: Str, entries: Str) -> List<Text> {
+  listing = read_listing(market("{header}/9 9 0/{entries}")) catch e { panic("{e.message}") }
   stored = merge(listing.entries)
   findings = check_entries(listing.entries, stored) + check_symmetry(stored, listing.symmetry)
   findings.map(it => "{it.kind.name} {stored[it.cell].row + 1} {stored[it.cell].column + 1}")

@@ -1,6 +1,6 @@
 import random
 import ./cells { Cell }
-import ./helpers { Sketch, has_nonzero, slow_rank }
+import ./helpers { Sketch, has_nonzero, pair_count, slow_rank }
 import ./matrix { Matrix }
 
 // Starts from a matching of every other cell.
@@ -9,13 +9,11 @@ fn grown(matrix: Matrix) -> Matching {
   grow(Matching(Matrix { ..matrix, cells: half }.pattern()), matrix.pattern())
 }
 
-fn size_of(matching: Matching) -> Int { matching.column_of.count(column => column is not none) }
-
 test "a grown matching is as large as any" (sketch: Sketch) {
   matrix = sketch.matrix()
   matching = grown(matrix)
-  expect size_of(matching) == slow_rank(matrix)
-  expect matching.row_of.count(row => row is not none) == size_of(matching)
+  expect pair_count(matching) == slow_rank(matrix)
+  expect matching.row_of.count(row => row is not none) == pair_count(matching)
   for row, partner in matching.column_of {
     column = partner else continue
     expect has_nonzero(matrix, row, column) and matching.row_of[column] == row
@@ -32,7 +30,7 @@ test "it's as large as Hopcroft and Karp's, where many rows have to move" (seed:
   })
 
   matrix = Matrix { row_count, column_count, cells }
-  expect size_of(grown(matrix)) == size_of(Matching(matrix.pattern()))
+  expect pair_count(grown(matrix)) == pair_count(Matching(matrix.pattern()))
 }
 
 test "a chain that passes through every column is followed to its end" {
@@ -45,5 +43,5 @@ test "a chain that passes through every column is followed to its end" {
   matrix = Matrix { row_count: size, column_count: size, cells }
   start =
     Matching(Matrix { ..matrix, cells: cells.filter(cell => not cell.is_diagonal()) }.pattern())
-  expect size_of(start) == size - 1 and size_of(grow(start, matrix.pattern())) == size
+  expect pair_count(start) == size - 1 and pair_count(grow(start, matrix.pattern())) == size
 }

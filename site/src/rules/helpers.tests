@@ -1,5 +1,6 @@
 import random
 import ./cells { Cell }
+import ./matching { Matching }
 import ./matrix { Matrix }
 import ./value { Value }
 
@@ -52,6 +53,10 @@ pub fn slow_rank(matrix: Matrix, row: Int = 0, taken: [Int] = []) -> Int {
   best
 }
 
+pub fn pair_count(matching: Matching) -> Int {
+  matching.column_of.count(column => column is not none)
+}
+
 // Reads a list such as "1–4, 7, 8", and panics at anything else.
 pub fn read_ranges(text: Str) -> List<Int> {
   if text == "none" { return [] }
@@ -61,6 +66,12 @@ pub fn read_ranges(text: Str) -> List<Int> {
   })
 }
 
+// A file whose `lines` are separated by slashes.
+pub fn slashed(lines: Str) -> Text { lines.replace("/", "\n") }
+
+// The same, but the first line is the end of a Matrix Market header: "real general/2 2 1/1 1 4".
+pub fn market(lines: Str) -> Text { "%%MatrixMarket matrix coordinate {slashed(lines)}" }
+
 // The matrix as a Matrix Market file. One that counts from 0 shows that by a zero in its corner.
 pub fn file_of(matrix: Matrix, first_index: Int) -> Text {
   var lines = matrix.cells.map(cell => {
@@ -68,13 +79,7 @@ pub fn file_of(matrix: Matrix, first_index: Int) -> Text {
   })
 
   if first_index == 0 { lines.push("0 0 0") }
-  "%%MatrixMarket matrix coordinate real general\n"
-    + "{matrix.row_count} {matrix.column_count} {lines.size}\n{lines.join("\n")}"
-}
-
-// A Matrix Market file, whose `lines` are separated by slashes.
-pub fn market(symmetry: Str, lines: Str) -> Text {
-  "%%MatrixMarket matrix coordinate real {symmetry}\n{lines.replace("/", "\n")}"
+  market("real general/{matrix.row_count} {matrix.column_count} {lines.size}/{lines.join("/")}")
 }
 
 // The 900 × 900 tridiagonal matrix, less the three entries of one column.
@@ -86,11 +91,11 @@ pub fn without_column_418() -> Text {
     }
   }
 
-  market("general", "900 900 {lines.size}/{lines.join("/")}")
+  market("real general/900 900 {lines.size}/{lines.join("/")}")
 }
 
 // Each odd column has a 1 on the diagonal and another below it, and the even ones are empty.
 pub fn paired(size: Size) -> Text {
   lines = List.filled_by(size, i => "{i + 1} {i - i % 2 + 1} 1")
-  market("general", "{size} {size} {size}/{lines.join("/")}")
+  market("real general/{size} {size} {size}/{lines.join("/")}")
 }

@@ -1,7 +1,9 @@
 import random
 import ./header { declared_symmetry }
+import ./helpers { market, slashed }
 
-const general = "%%MatrixMarket matrix coordinate real general\n"
+const general = market("real general/")
+const sparse = "# type: sparse matrix"
 
 fn summary(text: Str) -> Text {
   listing = read_listing(text) catch e { return "{e.line else 0}: {e.message}" }
@@ -61,13 +63,13 @@ test "a mistake is reported with its line" {
 
 test "a header that can't be used is refused" {
   expect summary("%%MatrixMarket matrix array real general").contains("this is “array”")
-  expect summary("%%MatrixMarket matrix coordinate bool general").contains("“bool” should be")
-  expect summary("%%MatrixMarket matrix coordinate real upper").contains("“upper” should be")
+  expect summary(market("bool general")).contains("“bool” should be")
+  expect summary(market("real upper")).contains("“upper” should be")
   expect summary("%%MatrixMarket matrix").starts_with("1: A header should look like")
 }
 
 test "a header that comes late isn't skipped as a comment" {
-  symmetric = "%%MatrixMarket matrix coordinate real symmetric\n2 2 1\n2 1 5\n"
+  symmetric = market("real symmetric/2 2 1/2 1 5/")
   expect summary("Here it is:\n{symmetric}")
     == "2: Only comments can come before a header, and line 1 isn't one."
   expect summary(symmetric + symmetric)
@@ -82,7 +84,7 @@ test "a header with something in front of it isn't skipped, as a comment or as t
 }
 
 test "a second header that contradicts the first isn't skipped" {
-  expect summary("{general}%%MatrixMarket matrix coordinate real symmetric\n2 2 1\n2 1 5")
+  expect summary(general + market("real symmetric/2 2 1/2 1 5"))
     == "2: This header contradicts the one above it."
 }
 
@@ -222,9 +224,9 @@ test "a file whose header has a symmetry is read with it, or else refused" (
 
 test declared_symmetry {
   "% Expanded from coordinate real symmetric\n{general}2 2 0" => :general
-  "%%MatrixMarket matrix coordinate real hermitian\nno size" => :hermitian
-  "%%MatrixMarket matrix coordinate real symetric\n2 2 0" => none
-  "2 1 5" => :general
+  market("real hermitian/no size") => :hermitian
+  market("real symetric/2 2 0")    => none
+  "2 1 5"                          => :general
 }
 
 test "a comment may still speak of a header or a symmetry" {
@@ -239,33 +241,32 @@ test "a comment may still speak of a header or a symmetry" {
   expect summary("# {general}2 2 1\n2 1 5") == "2x2 from 1: 1,0=5"
 }
 
-// `lines` are separated by slashes, and O stands for the type of Octave's sparse matrices.
-fn slashed(lines: Str) -> Text {
-  lines.replace("/", "\n").replace("O", "# type: sparse matrix")
-}
-
 test "Octave's comments give the size, and no line of numbers does" {
-  expect summary(slashed("O/# nnz: 2/# rows: 3/# columns: 3/1 1 4/2 2 5"))
+  expect summary(slashed("{sparse}/# nnz: 2/# rows: 3/# columns: 3/1 1 4/2 2 5"))
     == "3x3 from 1: 0,0=4 1,1=5"
-  expect summary(slashed("O/# rows: 3/# columns: 2/1 1 4/3 1 1/2 2 5"))
+  expect summary(slashed("{sparse}/# rows: 3/# columns: 2/1 1 4/3 1 1/2 2 5"))
     == "3x2 from 1: 0,0=4 2,0=1 1,1=5"
-  expect summary(slashed("O/# rows: 2/# columns: 2/2 2 1/1 1 4")) == "2x2 from 1: 1,1=1 0,0=4"
-  expect summary(slashed("O/# nnz: 0/# rows: 2/# columns: 3")) == "2x3 from 1: "
+  expect summary(slashed("{sparse}/# rows: 2/# columns: 2/2 2 1/1 1 4"))
+    == "2x2 from 1: 1,1=1 0,0=4"
+  expect summary(slashed("{sparse}/# nnz: 0/# rows: 2/# columns: 3")) == "2x3 from 1: "
 }
 
 test "an Octave file is refused at an entry outside its size, or at a second variable" {
-  expect summary(slashed("O/# rows: 2/# columns: 2/3 1 4"))
+  expect summary(slashed("{sparse}/# rows: 2/# columns: 2/3 1 4"))
     == "4: (3, 1) is outside the 2 × 2 matrix."
   several = "This is a second variable, and the page takes one matrix at a time."
-  expect summary(slashed("O/# rows: 2/# columns: 2/1 1 4/O/# rows: 2/# columns: 2/2 2 4"))
+  expect summary(
+    slashed("{sparse}/# rows: 2/# columns: 2/1 1 4/{sparse}/# rows: 2/# columns: 2/2 2 4")
+  ) == "5: {several}"
+  expect summary(slashed("{sparse}/# rows: 2/# columns: 2/1 1 4/# type: scalar/7"))
     == "5: {several}"
-  expect summary(slashed("O/# rows: 2/# columns: 2/1 1 4/# type: scalar/7")) == "5: {several}"
-  expect summary(slashed("# type: matrix/# rows: 0/# columns: 0/O/# rows: 1/# columns: 1/1 1 4"))
-    == "4: {several}"
+  expect summary(
+    slashed("# type: matrix/# rows: 0/# columns: 0/{sparse}/# rows: 1/# columns: 1/1 1 4")
+  ) == "4: {several}"
 }
 
 const triangles = "# name: T/# type: matrix/# rows: 2/# columns: 3/1 2 3/2 4 3"
-const stiffness = "# name: A/O/# nnz: 4/# rows: 4/# columns: 4/2 1 5/2 2 5/3 3 5/4 4 5"
+const stiffness = "# name: A/{sparse}/# nnz: 4/# rows: 4/# columns: 4/2 1 5/2 2 5/3 3 5/4 4 5"
 
 test "a second variable is refused, whatever the first one's type" {
   (text, line) = each(
@@ -273,8 +274,8 @@ test "a second variable is refused, whatever the first one's type" {
     ("{triangles}/{triangles}", 8),
     ("# type: range/# base, limit, increment/1 4 1/{stiffness}", 5),
     ("{stiffness}/{triangles}", 11),
-    ("O/# rows: three/1 1 4/O/2 2 5", 4),
-    ("# type: matrix/# rows: 3/# columns: 3/1 1 4/O/# rows: 3/# columns: 3/2 2 5", 5),
+    ("{sparse}/# rows: three/1 1 4/{sparse}/2 2 5", 4),
+    ("# type: matrix/# rows: 3/# columns: 3/1 1 4/{sparse}/# rows: 3/# columns: 3/2 2 5", 5),
   )
 
   expect summary(slashed(text))
@@ -289,11 +290,13 @@ test "two variables are refused as such, even if together they have too many ent
 test "an Octave file whose size can't be used is refused at that comment" {
   limit = "A matrix here can have from 1 to 1,000,000 rows and columns."
   side = each("0", "-1", "1000001")
-  expect summary(slashed("O/# rows: {side}/# columns: 2/1 1 4")) == "2: {limit}"
-  expect summary(slashed("O/# rows: 2/# columns: {side}/1 1 4")) == "3: {limit}"
-  expect summary(slashed("O/# rows: two/# columns: 2/1 1 4")) == "2: “two” isn't a whole number."
-  expect summary(slashed("O/# nnz: 1.5/# rows: 2/# columns: 2")) == "2: “1.5” isn't a whole number."
-  expect summary(slashed("O/# rows: 2/# columns: 2/# rows: 3/1 1 4"))
+  expect summary(slashed("{sparse}/# rows: {side}/# columns: 2/1 1 4")) == "2: {limit}"
+  expect summary(slashed("{sparse}/# rows: 2/# columns: {side}/1 1 4")) == "3: {limit}"
+  expect summary(slashed("{sparse}/# rows: two/# columns: 2/1 1 4"))
+    == "2: “two” isn't a whole number."
+  expect summary(slashed("{sparse}/# nnz: 1.5/# rows: 2/# columns: 2"))
+    == "2: “1.5” isn't a whole number."
+  expect summary(slashed("{sparse}/# rows: 2/# columns: 2/# rows: 3/1 1 4"))
     == "4: This contradicts line 2."
 }
 
@@ -301,12 +304,12 @@ test "anywhere else, Octave's comments are only comments" {
   text = each(
     "# type: matrix/# nnz: 2/# rows: 3/# columns: 3/1 1 4/2 2 5",
     "# rows: 3/# columns: 3/1 1 4/2 2 5",
-    "O/# rows: three/1 1 4/2 2 5",
-    "O/# rows: 3/1 1 4/# columns: 3/2 2 5",
+    "{sparse}/# rows: three/1 1 4/2 2 5",
+    "{sparse}/# rows: 3/1 1 4/# columns: 3/2 2 5",
     "# type: matrix/# rows: 2/# columns: 3/1 1 4/2 2 5",
-    "1 1 4/O/# rows: 3/# columns: 3/2 2 5",
+    "1 1 4/{sparse}/# rows: 3/# columns: 3/2 2 5",
     "{general}# type: a/# type: b/2 2 2/1 1 4/2 2 5",
-    "O/# rows: 3/# columns: 3/{general}2 2 2/1 1 4/O/2 2 5",
+    "{sparse}/# rows: 3/# columns: 3/{general}2 2 2/1 1 4/{sparse}/2 2 5",
   )
 
   expect summary(slashed(text)) == "2x2 from 1: 0,0=4 1,1=5"
@@ -328,7 +331,7 @@ test "a file that states its size is read with it, or refused at the first entry
 ) {
   var lines: List<Text> = match statement {
     :under_header => [
-      "%%MatrixMarket matrix coordinate {if has_values { "real" } else { "pattern" }} general",
+      market("{if has_values { "real" } else { "pattern" }} general"),
       "{height} {width} {count else triples.size}",
     ]
     :in_comments => {
@@ -362,8 +365,8 @@ test "a file that states its size is read with it, or refused at the first entry
 }
 
 table Saved      | comments: Str {
-  sparse         | "O/# rows: 4/# columns: 4"
-  sparse_unsized | "O"
+  sparse_sized   | "{sparse}/# rows: 4/# columns: 4"
+  sparse_unsized | sparse
   global_sparse  | "# type: global sparse matrix/# rows: 4/# columns: 4"
   dense          | "# type: matrix/# rows: 2/# columns: 3"
   range          | " #type :range/# base, limit, increment"
@@ -398,7 +401,7 @@ test "titles give the order of a row, a column and a value" {
   expect summary(slashed(`"Value","Row","Col"/4,1,1/3,2,2`)) == "2x2 from 1: 0,0=4 1,1=3"
   expect summary(slashed("col,row,value/1,1,4/1,2,3")) == "2x2 from 1: 0,0=4 1,0=3"
   expect summary(slashed("j,i/1,1/1,2")) == "2x2 from 1: 0,0=nonzero 1,0=nonzero"
-  expect summary(slashed("O/# rows: 3/# columns: 2/j,i,x/1,3,4")) == "3x2 from 1: 2,0=4"
+  expect summary(slashed("{sparse}/# rows: 3/# columns: 2/j,i,x/1,3,4")) == "3x2 from 1: 2,0=4"
 }
 
 test "titles are punctuated as entries are, and the value's may have several words" {
@@ -441,7 +444,7 @@ test "an entry with an empty field is refused, at the first such line" {
   expect summary(slashed("1,1,4,,")) == "1: {empty}"
   expect summary(slashed("1,,1,1/2,,2,1")) == "1: {empty}"
   expect summary(slashed("{general}2 2 1/1,,1,4")) == "3: {empty}"
-  expect summary(slashed("O/# rows: 2/# columns: 2/1,,2")) == "4: {empty}"
+  expect summary(slashed("{sparse}/# rows: 2/# columns: 2/1,,2")) == "4: {empty}"
 }
 
 test "under titles, the first entry with a field missing or to spare is refused" {
@@ -466,7 +469,7 @@ test "where entries of two and three items are mixed, the first of the rarer sor
     ("1 1 4/2 2/3 3 1/4 4 1", 2, 2),
     ("1,1,4/2,2,", 2, 2),
     ("3 3 3/1 1/2 2 5/3 3 1", 2, 2),
-    ("O/# rows: 3/# columns: 3/1 1/2 2 4/3 3 1", 4, 2),
+    ("{sparse}/# rows: 3/# columns: 3/1 1/2 2 4/3 3 1", 4, 2),
     ("1 1 4/2 2/3 3/4 4/5 5 1", 1, 3),
     ("3 3 3/1 1/2 2/3 3 1", 4, 3),
     ("3 3 3/0 0/1 1/3 3 1", 2, 2),  // Counting from 0, (3, 3) is outside, so line 1 is an entry.
@@ -502,7 +505,7 @@ test "a list is refused at its first entry of the rarer sort, and is read if it 
     :nothing => []
     :other_titles => ["a,b,c"]
     :size => [" {has_value.size}".repeat(3)]
-    :octave => [slashed("O"), "# rows: 9", "# columns: 9"]
+    :octave => [sparse, "# rows: 9", "# columns: 9"]
   }
 
   var pairs = List<Int>(), triples = List<Int>()
@@ -540,8 +543,8 @@ test "a file is refused at its first entry with a field at fault, and is otherwi
     :other_titles => ["a,b,c"]
     :titles => [titles]
     :titles_and_size => [titles, size]
-    :octave => [slashed("O"), "# rows: 9", "# columns: 9"]
-    :header => ["%%MatrixMarket matrix coordinate {field} general", size]
+    :octave => [sparse, "# rows: 9", "# columns: 9"]
+    :header => [market("{field} general"), size]
   }
 
   // With nothing to say how many items there should be, a miscount is left to the test above.

@@ -1,8 +1,6 @@
 import ./cells { Cell }
-import ./helpers { Sketch, drawn, has_nonzero, slow_rank }
+import ./helpers { Sketch, drawn, has_nonzero, pair_count, slow_rank }
 import ./matrix { Matrix }
-
-fn pair_count(matching: Matching) -> Int { matching.column_of.count(column => column is not none) }
 
 fn rank_of(picture: Str) -> Int { pair_count(Matching(drawn(picture).pattern())) }
 

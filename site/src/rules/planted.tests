@@ -1,6 +1,7 @@
 // Matrices of hundreds or thousands of rows, built from known blocks and then shuffled.
 import random
 import ./analysis { Analysis, analyze }
+import ./helpers { market }
 
 type Plant { rows: List<Size>, columns: List<Size>, needs: Set<Size> = Set(), group: Int }
 
@@ -82,10 +83,8 @@ fn Garden.text(edit self) -> Text {
   }
 
   @dice.shuffle(edit lines)
-  "{header}\n{@row_count} {@column_count} {lines.size}\n{lines.join("\n")}"
+  market("real general/{@row_count} {@column_count} {lines.size}/{lines.join("/")}")
 }
-
-const header = "%%MatrixMarket matrix coordinate real general"
 
 fn expect_found(take garden: Garden) {
   found = analyze(garden.text())
@@ -141,5 +140,6 @@ test "the search finds evidence that passes, wherever the entries fall" (
     "{dice.below(height) + 1} {dice.below(columns) + 1} {dice.below(9)}"
   })
 
-  expect analyze("{header}\n{height} {columns} {lines.size}\n{lines.join("\n")}") succeeds
+  text = market("real general/{height} {columns} {lines.size}/{lines.join("/")}")
+  expect analyze(text) succeeds
 }

@@ -13,34 +13,34 @@ fn zeros_in(found: Analysis) -> List<List<(Int, Int, Int)>> {
 }
 
 test "a mirrored zero counts, and has the line of the one that's stored" {
-  found = analyze(market("symmetric", "2 2 2/1 1 4/2 1 0"))
+  found = analyze(market("real symmetric/2 2 2/1 1 4/2 1 0"))
   expect found.causes.map(cause => (cause.side, cause.members)) == [(:rows, [1]), (:columns, [1])]
   expect zeros_in(found) == [[(2, 1, 4)], [(1, 2, 4)]]
   expect found.rank == 1 and found.second_rank == 2
 }
 
 test "canceled duplicates count, and a zero outside the members doesn't" {
-  found = analyze(market("general", "3 3 5/1 1 4/1 2 0/2 2 5/3 3 2/3 3 -2"))
+  found = analyze(market("real general/3 3 5/1 1 4/1 2 0/2 2 5/3 3 2/3 3 -2"))
   expect found.causes.map(cause => (cause.side, cause.members)) == [(:rows, [2]), (:columns, [2])]
   expect zeros_in(found) == [[(3, 3, 6)], [(3, 3, 6)]] and found.second_rank == 3
 }
 
 test "a cause's zero may not help, or not help enough" {
-  found = analyze(market("general", "4 4 6/1 1 1/2 1 1/2 2 0/3 2 1/4 3 1/4 4 1"))
+  found = analyze(market("real general/4 4 6/1 1 1/2 1 1/2 2 0/3 2 1/4 3 1/4 4 1"))
   expect found.causes.map(cause => (cause.members, cause.touched)) == [([0, 1], [0]), ([2, 3], [3])]
   expect zeros_in(found) == [[(2, 2, 5)], []] and found.rank == 3 and found.second_rank == 3
 
-  partly = analyze(market("general", "3 3 2/1 1 4/2 2 0"))
+  partly = analyze(market("real general/3 3 2/1 1 4/2 2 0"))
   expect partly.rank == 1 and partly.second_rank == 2
 }
 
 test "there's a second rank only with both a cause and a stored zero" {
   expect analyze(without_column_418()).second_rank is none
-  expect analyze(market("general", "2 2 3/1 1 4/1 2 0/2 2 1")).second_rank is none
-  expect analyze(market("general", "2 1 2/1 1 4/2 1 0")).second_rank is none
+  expect analyze(market("real general/2 2 3/1 1 4/1 2 0/2 2 1")).second_rank is none
+  expect analyze(market("real general/2 1 2/1 1 4/2 1 0")).second_rank is none
 
   // A zero among duplicates that add up to something else leaves no zero in the matrix.
-  expect analyze(market("general", "2 2 2/1 1 4/1 1 0")).second_rank is none
+  expect analyze(market("real general/2 2 2/1 1 4/1 1 0")).second_rank is none
 }
 
 test "a cause's zeros are those that a dense reader finds, row by row" (

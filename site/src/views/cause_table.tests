@@ -39,14 +39,14 @@ test "the causes open first, each with its members, what it touches and how shor
 test "with no causes, the findings or the blocks open first, and a sentence replaces the table" {
   tab = open_with("1 1 5\n1 1 5")
   expect tab.texts(open_panel) == ["Findings 1"]
-  drop(tab, "tall.mtx", market("general", "3 2 3/1 1 1/2 1 1/3 2 1"))
+  drop(tab, "tall.mtx", market("real general/3 2 3/1 1 1/2 1 1/3 2 1"))
   expect tab.texts(open_panel) == ["Blocks 2"]
   tab.click("Causes 0")
   expect tab.has_text(css(".details"), "there are no causes") and tab.count(css("table")) == 0
 }
 
 test "picking a cause's zero shows its dot and its line, even if it's mirrored" {
-  tab = open_with(market("symmetric", "2 2 2/1 1 4/2 1 0"))
+  tab = open_with(market("real symmetric/2 2 2/1 1 4/2 1 0"))
   expect listed(tab) == [
     "1 | Short by 1. 1 row: 2 | Touches 0 columns | 1 stored zero: (2, 1) on line 4",
     "2 | Short by 1. 1 column: 2 | Touches 0 rows | 1 stored zero: (1, 2) mirrored from line 4",
@@ -60,14 +60,14 @@ test "picking a cause's zero shows its dot and its line, even if it's mirrored" 
 }
 
 test "a cause's zeros are all counted, and the first five are listed" {
-  tab = open_with(market("general", "1 7 7/1 7 0/1 6 0/1 5 0/1 4 0/1 3 0/1 2 0/1 1 0"))
+  tab = open_with(market("real general/1 7 7/1 7 0/1 6 0/1 5 0/1 4 0/1 3 0/1 2 0/1 1 0"))
   expect listed(tab)[0]
     == "1 | Short by 1. 1 row: 1 | Touches 0 columns | 7 stored zeros: (1, 1) on line 9, (1, 2) on line 8, "
       + "(1, 3) on line 7, (1, 4) on line 6, (1, 5) on line 5, and 2 more"
 }
 
 test "only a cause that stores a zero has a line about zeros" {
-  tab = open_with(market("general", "4 4 6/1 1 1/2 1 1/2 2 0/3 2 1/4 3 1/4 4 1"))
+  tab = open_with(market("real general/4 4 6/1 1 1/2 1 1/2 2 0/3 2 1/4 3 1/4 4 1"))
   expect listed(tab) == [
     "1 | Short by 1. 2 rows: 1, 2 | Touches 1 column: 1 | 1 stored zero: (2, 2) on line 5",
     "2 | Short by 1. 2 columns: 3, 4 | Touches 1 row: 4",

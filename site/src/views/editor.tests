@@ -1,6 +1,7 @@
 import test_tabs { BrowserTab, css, role, wait }
 
 import ../pages { drop, open_with, singular, start_drop }
+import ../rules/helpers { market }
 import ../rules/symmetry { Symmetry }
 
 with test_tabs
@@ -50,15 +51,13 @@ test "a symmetry that was tried on one file doesn't overrule the header of a pas
   }
 
   tab.click("Edit or paste")
-  tab.type("Entries", "%%MatrixMarket matrix coordinate real symmetric\n2 2 1\n2 1 5")
+  tab.type("Entries", market("real symmetric/2 2 1/2 1 5"))
   tab.click("Analyze")
   wait(100ms)
   expect tab.value("Read as") == "symmetric" and tab.is_visible("Structurally nonsingular")
 }
 
-fn claiming(symmetry: Str, value: Int) -> Text {
-  "%%MatrixMarket matrix coordinate real {symmetry}\n2 2 1\n2 1 {value}"
-}
+fn claiming(symmetry: Str, value: Int) -> Text { market("real {symmetry}/2 2 1/2 1 {value}") }
 
 test "a choice of symmetry lasts through an edit only if the file's own claim does" {
   set_time_limit(120s)

@@ -22,7 +22,7 @@ test "a stored zero that would have given the rows another column has no line in
 }
 
 test "of the zeros that the rows store, the verdict and the report say only if they're to blame" {
-  tab = open_with(market("general", "4 4 6/1 1 1/2 1 1/2 2 0/3 2 1/4 3 1/4 4 1"))
+  tab = open_with(market("real general/4 4 6/1 1 1/2 1 1/2 2 0/3 2 1/4 3 1/4 4 1"))
   tab.click("Copy a report")
   for text in [tab.texts(css(".verdict"))[0], tab.copied() else ""] {
     expect text.contains("the stored zeros aren't to blame")

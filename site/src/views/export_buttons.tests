@@ -39,11 +39,11 @@ test "the download is the matrix in block order, with its original numbering" {
 }
 
 test "the download has the symmetry that's chosen under Read as" {
-  tab = open_with(market("general", "2 2 4/1 1 4/1 2 1/2 1 1/2 2 5"))
+  tab = open_with(market("real general/2 2 4/1 1 4/1 2 1/2 1 1/2 2 5"))
   tab.type("Read as", "symmetric")
   wait(100ms)
   tab.click("Download in block order")
   expect tab.downloads().map(file => file.name) == ["bug-blocks.mtx"]
   expect tab.downloads()[0].text().lines().filter(line => not line.starts_with("% ")).join("\n")
-    == market("symmetric", "2 2 3/1 1 4/2 1 1/2 2 5")
+    == market("real symmetric/2 2 3/1 1 4/2 1 1/2 2 5")
 }
