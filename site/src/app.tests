@@ -1,6 +1,6 @@
 import test_tabs { css, open_tab, role, wait }
 
-import ./pages { drop, open_with, singular }
+import ./pages { drop, open_with, read_as, singular }
 import ./rules/helpers { market, without_column_418 }
 
 with test_tabs
@@ -158,8 +158,7 @@ test "a choice that's made during an analysis replaces it" {
 test "a claim of symmetry can be tried on a file that makes none, and ends with that file" {
   tab = open_with("1 2 5\n2 1 6")
   expect tab.value("Read as") == "general" and tab.count(css(".notice.warning")) == 0
-  tab.type("Read as", "symmetric")
-  wait(100ms)
+  read_as(tab, "symmetric")
   expect tab.texts(css(".notice.warning")) == [
     "It's read as symmetric, though the file claims no symmetry.",
     "The claim that it's symmetric is false in 1 place.",
@@ -171,8 +170,7 @@ test "a claim of symmetry can be tried on a file that makes none, and ends with 
 test "a file's own claim can be set aside" {
   tab = open_with(market("real symmetric/2 2 1/2 1 5"))
   expect tab.value("Read as") == "symmetric" and tab.is_visible("Structurally nonsingular")
-  tab.type("Read as", "general")
-  wait(100ms)
+  read_as(tab, "general")
   expect tab.is_visible("Structurally singular")
 }
 
@@ -185,8 +183,7 @@ test "the page and the report warn of a verdict that rests on mirroring both tri
   tab.click("Copy a report")
   expect tab.copied() is some(report) and report.contains("includes 2 mirrored entries.")
 
-  tab.type("Read as", "general")
-  wait(100ms)
+  read_as(tab, "general")
   expect tab.is_visible("Structurally singular") and tab.texts(css(".evidence dd")) == ["1, 3", "3"]
   expect tab.texts(css(".notice")) == ["It's read as general, though the file says symmetric."]
 }

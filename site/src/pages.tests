@@ -44,6 +44,11 @@ pub fn open_with(text: Str) -> BrowserTab {
   tab
 }
 
+pub fn read_as(tab: BrowserTab, symmetry: Str) {
+  tab.type("Read as", symmetry)
+  wait(100ms)
+}
+
 // The middle of a cell of a square plot, in pixels from its corner. Places count from 1 here.
 pub fn middle(tab: BrowserTab, size: Int, place: Int) -> F64 {
   (F64(place) - 0.5) * tab.bounding_box(css("canvas")).width / F64(size)

@@ -1,10 +1,44 @@
 import test_tabs { BrowserTab, css, role, wait }
 
-import ../pages { drop, open_with, singular, start_drop }
+import ../pages { drop, open_with, read_as, singular, start_drop }
 import ../rules/helpers { market }
 import ../rules/symmetry { Symmetry }
 
 with test_tabs
+
+// Its one entry is below the diagonal, so any symmetry mirrors it.
+fn claiming(symmetry: Str, value: Int) -> Text { market("real {symmetry}/2 2 1/2 1 {value}") }
+
+// A matrix with a comment of this many bytes.
+fn padded(bytes: Size) -> Text { "1 1 5\n%{"x".repeat(bytes)}" }
+
+fn submit(tab: BrowserTab) {
+  tab.click("Analyze")
+  wait(100ms)
+}
+
+// The page says "Analyzing…" until the test waits.
+fn start_analyzing(tab: BrowserTab, text: Str) {
+  tab.click("Edit or paste")
+  tab.type("Entries", text)
+  tab.click("Analyze")
+}
+
+fn analyze_text(tab: BrowserTab, text: Str) {
+  start_analyzing(tab, text)
+  wait(100ms)
+}
+
+fn clear_and_close(tab: BrowserTab) {
+  for button in ["Edit or paste", "Clear", "Close"] { tab.click(button) }
+}
+
+fn expect_sample_replaces_draft(tab: BrowserTab) {
+  tab.click("Least squares")
+  wait(100ms)
+  tab.click("Edit or paste")
+  expect tab.value("Entries").starts_with("20 12 39\n")
+}
 
 test "giving the zero a value mends the matrix" {
   set_time_limit(120s)
@@ -12,8 +46,7 @@ test "giving the zero a value mends the matrix" {
   tab.click("Edit or paste")
   expect tab.value("Entries") == singular
   tab.type("Entries", singular.replace("4 1 0", "4 1 1"))
-  tab.click("Analyze")
-  wait(100ms)
+  submit(tab)
   expect tab.texts(css("h2")) == ["bug.mtx", "Structurally nonsingular"]
 }
 
@@ -23,8 +56,7 @@ test "a matrix can be pasted in place of a file that was refused" {
   tab.click("Clear")
   expect tab.is_disabled("Analyze")
   tab.paste("Entries", "(1,1) 2\n(2,1) 3")
-  tab.click("Analyze")
-  wait(100ms)
+  submit(tab)
   expect tab.texts(css("h2")) == ["Pasted matrix", "Structurally singular"]
 }
 
@@ -45,30 +77,17 @@ test "a draft outlasts its dialog, but not its file" {
 test "a symmetry that was tried on one file doesn't overrule the header of a pasted one" {
   set_time_limit(120s)
   tab = open_with("1 2 5\n2 1 6")
-  for choice in ["symmetric", "general"] {
-    tab.type("Read as", choice)
-    wait(100ms)
-  }
-
-  tab.click("Edit or paste")
-  tab.type("Entries", market("real symmetric/2 2 1/2 1 5"))
-  tab.click("Analyze")
-  wait(100ms)
+  for choice in ["symmetric", "general"] { read_as(tab, choice) }
+  analyze_text(tab, market("real symmetric/2 2 1/2 1 5"))
   expect tab.value("Read as") == "symmetric" and tab.is_visible("Structurally nonsingular")
 }
-
-fn claiming(symmetry: Str, value: Int) -> Text { market("real {symmetry}/2 2 1/2 1 {value}") }
 
 test "a choice of symmetry lasts through an edit only if the file's own claim does" {
   set_time_limit(120s)
   (edited, expected) = each(("symmetric", "general"), ("hermitian", "hermitian"))
   tab = open_with(claiming("symmetric", 5))
-  tab.type("Read as", "general")
-  wait(100ms)
-  tab.click("Edit or paste")
-  tab.type("Entries", claiming(edited, 6))
-  tab.click("Analyze")
-  wait(100ms)
+  read_as(tab, "general")
+  analyze_text(tab, claiming(edited, 6))
   expect tab.value("Read as") == expected
   expect tab.count(css(".notice.warning")) == Int(expected != edited)
 }
@@ -79,29 +98,11 @@ test "trying a symmetry doesn't lose the draft, and applies to it" {
   tab.click("Edit or paste")
   tab.type("Entries", "2 1 7")
   tab.click("Close")
-  tab.type("Read as", "symmetric")
-  wait(100ms)
+  read_as(tab, "symmetric")
   tab.click("Edit or paste")
   expect tab.value("Entries") == "2 1 7"
-  tab.click("Analyze")
-  wait(100ms)
+  submit(tab)
   expect tab.value("Read as") == "symmetric" and tab.texts(css(".figures dd"))[0] == "2 of 2"
-}
-
-fn analyze_text(tab: BrowserTab, text: Str) {
-  tab.click("Edit or paste")
-  tab.type("Entries", text)
-  tab.click("Analyze")
-  wait(100ms)
-}
-
-fn clear_and_close(tab: BrowserTab) {
-  for button in ["Edit or paste", "Clear", "Close"] { tab.click(button) }
-}
-
-fn read_as(tab: BrowserTab, symmetry: Str) {
-  tab.type("Read as", symmetry)
-  wait(100ms)
 }
 
 test "a pasted matrix keeps its symmetry through an edit, but the next one doesn't get it" {
@@ -138,62 +139,87 @@ test "a choice shows while it's being analyzed, so that it can be taken back" {
   expect tab.value("Read as") == "symmetric" and tab.count(css(".notice.warning")) == 0
 }
 
-type Move = choose | keep_claim | change_claim | change_claim_and_slip | clear | open_file
+type Move =
+  | choose(Symmetry)
+  | keep_claim
+  | change_claim
+  | change_claim_and_slip
+  | restore_first_text
+  | clear
+  | open_file
+
+fn moves_choosing(symmetry: Symmetry) -> List<Move> {
+  [:choose(symmetry), :keep_claim, :change_claim, :change_claim_and_slip, :clear, :open_file]
+}
+
+// README.md's rule of Read as, for a matrix that begins as general.
+type Model {
+  own: Symmetry = :general,
+  chosen: Symmetry? = none,
+  is_cleared: Bool = false,
+  is_edited: Bool = false,
+  is_refused: Bool = false,
+}
+
+fn Model.after(self, move: Move) -> Model {
+  other: Symmetry = if @own == :general { :symmetric } else { :general }
+  match move {
+    :choose(symmetry) => if @is_refused { self } else { Model { ..self, chosen: symmetry } }
+    :keep_claim => @after_edit(@own)
+    :change_claim => @after_edit(other)
+    :change_claim_and_slip => Model { ..@after_edit(other), is_refused: true }
+    :restore_first_text => @after_edit(:general)
+    :clear => Model { ..self, is_cleared: true }
+    :open_file => Model {}
+  }
+}
+
+fn Model.after_edit(self, own: Symmetry) -> Model {
+  is_ended = @is_cleared or own != @own
+  Model { own, chosen: if is_ended { none } else { @chosen }, is_edited: true }
+}
+
+fn Model.text(self) -> Text {
+  claiming(@own.word, 5) + if @is_refused { " and a slip" } else { "" }
+}
+
+// `model` is as the move leaves it.
+fn make(tab: BrowserTab, move: Move, model: Model) {
+  match move {
+    :choose(symmetry) => {
+      // Until an edit has been analyzed, the choice would be for the text before it.
+      if model.is_edited { wait(100ms) }
+      if not model.is_refused { tab.type("Read as", symmetry.name) }
+    }
+    :clear => clear_and_close(tab)
+    :open_file => drop(tab, "bug.mtx", model.text())
+    else => start_analyzing(tab, model.text())
+  }
+}
+
+fn expect_shown(tab: BrowserTab, model: Model) {
+  wait(100ms)
+  if model.is_refused { return }
+  expected = model.chosen else model.own
+  expect tab.value("Read as") == expected.name
+  expect tab.texts(css(".figures dd"))[1] == if expected == :general { "1" } else { "2" }
+}
 
 // After a choice, this makes every pair of moves, and then an edit that brings back the first text.
 test "a matrix is read with its own symmetry, unless another was chosen for it and hasn't ended" {
   set_time_limit(120s)
-  (first, second, is_hurried) = (each(Move.all), each(Move.all), each(false, true))
-  tab = open_with(claiming("general", 5))
+  (first, second) = (each(moves_choosing(:hermitian)), each(moves_choosing(:skew)))
+  is_hurried = each(false, true)
+  var model = Model { chosen: :skew }
+  tab = open_with(model.text())
   read_as(tab, "skew")
-  var own = Symmetry.general, chosen: Symmetry? = Symmetry.skew
-  var is_cleared = false, is_refused = false
-  for step, move in [first, second, Move.keep_claim] {
-    match move {
-      :choose => {
-        // Until an edit has been analyzed, the choice would be for the text before it.
-        if first != :choose { wait(100ms) }
-        if is_refused { continue }
-        symmetry = [Symmetry.hermitian, :skew][step]
-        tab.type("Read as", symmetry.name)
-        chosen = symmetry
-      }
-      :clear => {
-        clear_and_close(tab)
-        is_cleared = true
-      }
-      :open_file => {
-        drop(tab, "bug.mtx", claiming("general", 5))
-        (own, chosen, is_cleared, is_refused) = (:general, none, false, false)
-      }
-      :keep_claim | :change_claim | :change_claim_and_slip => {
-        other: Symmetry = if own == :general { :symmetric } else { :general }
-        claimed = if step == 2 {
-          Symmetry.general
-        } else if move == :keep_claim {
-          own
-        } else {
-          other
-        }
-
-        is_refused = move == :change_claim_and_slip
-        tab.click("Edit or paste")
-        tab.type("Entries", claiming(claimed.word, 5) + if is_refused { " and a slip" } else { "" })
-        tab.click("Analyze")
-        if is_cleared or claimed != own { chosen = none }
-        (own, is_cleared) = (claimed, false)
-      }
-    }
-
-    if is_hurried and step < 2 { continue }
-    wait(100ms)
-    if is_refused { continue }
-
-    // The matrix has one entry, below the diagonal, which any symmetry mirrors.
-    expected = chosen else own
-    expect tab.value("Read as") == expected.name
-    expect tab.texts(css(".figures dd"))[1] == if expected == :general { "1" } else { "2" }
+  for move in [first, second, :restore_first_text] {
+    model = model.after(move)
+    make(tab, move, model)
+    if not is_hurried { expect_shown(tab, model) }
   }
+
+  if is_hurried { expect_shown(tab, model) }
 }
 
 type Deed = close | analyze | analyze_and_reread
@@ -202,7 +228,7 @@ test "what's been entered is there to edit until another file is opened, whateve
   set_time_limit(120s)
   (deed, bytes) =
     each((Deed.close, max_bytes), (Deed.analyze, max_bytes), (Deed.analyze_and_reread, 0))
-  text = "1 1 5\n%{"x".repeat(bytes)}"
+  text = padded(bytes)
   tab = open_with(singular)
   tab.click("Edit or paste")
   tab.click("Clear")
@@ -215,13 +241,8 @@ test "what's been entered is there to edit until another file is opened, whateve
   tab.click("Edit or paste")
   expect tab.value("Entries") == text
   tab.click("Close")
-  tab.click("Least squares")
-  wait(100ms)
-  tab.click("Edit or paste")
-  expect tab.value("Entries").starts_with("20 12 39\n")
+  expect_sample_replaces_draft(tab)
 }
-
-fn too_large_to_edit() -> Text { "1 1 5\n%{"x".repeat(max_bytes)}" }
 
 type Typing = early | late | not_at_all
 
@@ -229,7 +250,7 @@ test "what's typed is kept, if the editor was opened while a file was being anal
   set_time_limit(120s)
   typing = each(Typing.all)
   tab = open_with("1 1 7")
-  start_drop(tab, "large.txt", too_large_to_edit())
+  start_drop(tab, "large.txt", padded(max_bytes))
   tab.click("Edit or paste")
   if typing == :early { tab.type("Entries", "1 1 1\n2 2 99") }
   expect tab.is_visible("Analyzing…")
@@ -241,10 +262,7 @@ test "what's typed is kept, if the editor was opened while a file was being anal
   expect tab.value("Entries") == if typing == :not_at_all { "" } else { "1 1 1\n2 2 99" }
 
   tab.click("Close")
-  tab.click("Least squares")
-  wait(100ms)
-  tab.click("Edit or paste")
-  expect tab.value("Entries").starts_with("20 12 39\n")
+  expect_sample_replaces_draft(tab)
 }
 
 type Event = dropped | analysis_ended | editor_opened | entered
@@ -295,7 +313,6 @@ test "the editor has what was entered after the last drop, or else that file, in
 
   // The drop ended the choice, even if the text that's kept began as the matrix that it was for.
   tab.type("Entries", "2 1 6")
-  tab.click("Analyze")
-  wait(100ms)
+  submit(tab)
   expect tab.value("Read as") == "general"
 }

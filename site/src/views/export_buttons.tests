@@ -1,6 +1,6 @@
 import test_tabs { wait }
 
-import ../pages { open_with, singular }
+import ../pages { open_with, read_as, singular }
 import ../rules/helpers { market }
 
 with test_tabs
@@ -40,8 +40,7 @@ test "the download is the matrix in block order, with its original numbering" {
 
 test "the download has the symmetry that's chosen under Read as" {
   tab = open_with(market("real general/2 2 4/1 1 4/1 2 1/2 1 1/2 2 5"))
-  tab.type("Read as", "symmetric")
-  wait(100ms)
+  read_as(tab, "symmetric")
   tab.click("Download in block order")
   expect tab.downloads().map(file => file.name) == ["bug-blocks.mtx"]
   expect tab.downloads()[0].text().lines().filter(line => not line.starts_with("% ")).join("\n")
