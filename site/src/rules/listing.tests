@@ -458,6 +458,12 @@ test "under titles, the first entry with a field missing or to spare is refused"
   expect summary(slashed("row,col/2,3,2/1,1/,3")).starts_with("4: A field is empty")
 }
 
+test "under titles, a first line is spared as the size only if the rest fit it, counting from 1" {
+  extra = "Expected a row and a column, but found 3 items."
+  expect summary(slashed("row,col/2,2,2/0,0,1/2,2")) == "3: {extra}"
+  expect summary(slashed("row,col/2,2,2/0,0,1/3,3")) == "2: {extra}"
+}
+
 test "a comma after a complete entry isn't an empty field, and only entries are checked for one" {
   text =
     each("(1, 1, 4),/(2, 2, 5),", "row,col,value/1,1,4,/2;2;5; ", "a,,b/2,,2,2/1,1,4/#,,/2,2,5")

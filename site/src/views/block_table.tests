@@ -30,3 +30,20 @@ test "when there are too many blocks to list, the small square ones are left out
   expect rows_of(blocks, 3).map(row => row.index) == [1, 2, 3]
   expect rows_of(blocks, 2).map(row => row.index) == [2, 3]
 }
+
+fn diagonal(size: Size) -> Text { List.filled_by(size, i => "{i + 1} {i + 1} 0.5\n").join("") }
+
+test "ten blocks have no footer, and eleven do" with test_tabs {
+  size = each(10, 11)
+  tab = open_with(diagonal(size))
+  expect tab.count(css("tbody tr")) == 10
+  expect tab.has_text(css(".details"), "1–10 of {size}") == (size == 11)
+}
+
+test "the list says when it leaves blocks out" with test_tabs {
+  set_time_limit(120s)
+  size = each(5_000, 5_001)
+  tab = open_with(diagonal(size))
+  note = "This lists 5,000 blocks, choosing those that aren't square and then the largest."
+  expect tab.has_text(css(".details"), "1–10 of 5,000") and tab.is_visible(note) == (size == 5_001)
+}

@@ -1,4 +1,4 @@
-import test_tabs { BrowserTab, css, role, wait }
+import test_tabs { BrowserTab, css, open_tab, role, wait }
 
 import ../pages { drop, open_with, read_as, singular, start_drop }
 import ../rules/helpers { market }
@@ -48,6 +48,24 @@ test "giving the zero a value mends the matrix" {
   tab.type("Entries", singular.replace("4 1 0", "4 1 1"))
   submit(tab)
   expect tab.texts(css("h2")) == ["bug.mtx", "Structurally nonsingular"]
+}
+
+test "README.md's example is singular, until its zero is given a value" {
+  set_time_limit(120s)
+  example = market("real general/3 3 5/1 1 4/2 1 1/2 2 0/3 2 2/3 3 5")
+  tab = open_tab("/")
+  clear_and_close(tab)
+  analyze_text(tab, example)
+  expect tab.is_visible("Structurally singular") and tab.texts(css(".figures dd"))[0] == "2 of 3"
+  expect tab.has_text(css(".verdict"), "2 rows touch only 1 column.")
+  expect tab.texts(css(".evidence dd")) == ["1, 2", "1"]
+  expect tab.texts(css(".verdict .causes")) == ["There are 2 causes."]
+  expect tab.has_text(css(".verdict .blame"), "the rank would be 3. ")
+  expect tab.texts(css(".zeros"))[0] == "1 stored zero: (2, 2) on line 5"
+
+  analyze_text(tab, example.replace("2 2 0", "2 2 3"))
+  expect tab.is_visible("Structurally nonsingular")
+  expect tab.texts(css(".figures dd")) == ["3 of 3", "5", "3", "1"]
 }
 
 test "a matrix can be pasted in place of a file that was refused" {
@@ -129,6 +147,16 @@ test "a choice that a new claim has ended doesn't come back with the old claim" 
   analyze_text(tab, claiming("skew-symmetric", 5) + each("", " and a slip"))
   analyze_text(tab, claiming("general", 5))
   expect tab.value("Read as") == "general" and tab.is_visible("Structurally singular")
+}
+
+test "a choice lasts through a header that can't be read" {
+  set_time_limit(120s)
+  tab = open_with(claiming("general", 5))
+  read_as(tab, "symmetric")
+  analyze_text(tab, claiming("genral", 5))
+  expect tab.has_text(role(:alert), "Line 1: “genral” should be")
+  analyze_text(tab, claiming("general", 5))
+  expect tab.value("Read as") == "symmetric" and tab.texts(css(".figures dd"))[0] == "2 of 2"
 }
 
 test "a choice shows while it's being analyzed, so that it can be taken back" {
