@@ -2,7 +2,7 @@
 import ./rules/analysis { Analysis }
 import ./rules/cells { Cell, Entry }
 import ./rules/findings { Finding }
-import ./rules/listing { Note }
+import ./rules/reader/listing { Note }
 
 const max_named = 4
 

@@ -3,7 +3,7 @@ import ./advice
 import ./rules/analysis { Analysis }
 import ./rules/causes { Cause }
 import ./rules/dots { Dot }
-import ./rules/header { Field }
+import ./rules/reader/header { Field }
 import ./rules/matrix { Matrix }
 import ./rules/storage { storage_of }
 import ./rules/symmetry { Symmetry }

@@ -1,5 +1,5 @@
 // Small Matrix Market files of every kind, and a dense reader's idea of what's in them.
-import ./header { Field }
+import ./reader/header { Field }
 import ./helpers { market }
 import ./symmetry { Symmetry }
 

@@ -3,7 +3,7 @@ import extra/data_table
 
 import ../rules/analysis { Analysis }
 import ../rules/blocks { Block }
-import ../rules/listing { max_side }
+import ../rules/reader/sizes { max_side }
 import ../selection { Selection }
 import ../words
 import ./members { Members }

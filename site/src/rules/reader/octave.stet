@@ -1,5 +1,6 @@
 // The comments that Octave writes above a variable, such as "# rows: 3".
-import ./header { ReadError, is_header, quoted }
+import ./header { is_header }
+import ./errors { ReadError, quoted }
 
 pub data Stated { number: Int, line: Size }
 pub data OctaveSize { rows: Stated, columns: Stated, entry_count: Int? }

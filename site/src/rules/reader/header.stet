@@ -1,8 +1,6 @@
 // The first line of a Matrix Market file, such as "%%MatrixMarket matrix coordinate real general".
-import ./symmetry { Symmetry }
-
-// `line` is none if the problem is with the file as a whole.
-pub data ReadError { line: Size?, message: Text }
+import ../symmetry { Symmetry }
+import ./errors { ReadError, quoted }
 
 pub table Field | value_count: Int | shape: Str {
   real          | 1                | "a row, a column and a value"
@@ -63,9 +61,4 @@ pub fn declared_symmetry(text: Str) -> Symmetry? {
   index = lines.find_where(line => is_header(line)) else return :general
   header = read_header(lines[index], index + 1) catch _ { return none }
   header.symmetry
-}
-
-// A word from the file, cut to fit in a message.
-pub fn quoted(word: Str) -> Text {
-  if word.size > 30 { "“{word.first_bytes(30)}…”" } else { "“{word}”" }
 }

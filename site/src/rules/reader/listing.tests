@@ -1,6 +1,8 @@
 import random
 import ./header { declared_symmetry }
-import ./helpers { market, slashed }
+import ../helpers { market, slashed }
+import ./errors
+import ../value { Value }
 
 const general = market("real general/")
 const sparse = "# type: sparse matrix"
@@ -97,7 +99,7 @@ test "a size is limited before anything is made that large" {
 test "the number of entries is limited" {
   text = "{general}2 2 2\n1 1 1\n2 2 1\n"
   expect read_listing(text, entry_limit: 2).entries.size == 2
-  expect read_listing(text, entry_limit: 1) fails ReadError { line: none, .. }
+  expect read_listing(text, entry_limit: 1) fails errors.ReadError { line: none, .. }
 }
 
 type Word = Int where -1 <= it <= 4
@@ -284,7 +286,7 @@ test "a second variable is refused, whatever the first one's type" {
 
 test "two variables are refused as such, even if together they have too many entries" {
   text = slashed("{triangles}/{stiffness}")
-  expect read_listing(text, entry_limit: 4) fails ReadError { line: some(8), .. }
+  expect read_listing(text, entry_limit: 4) fails errors.ReadError { line: some(8), .. }
 }
 
 test "an Octave file whose size can't be used is refused at that comment" {

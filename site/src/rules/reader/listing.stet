@@ -1,13 +1,13 @@
 // Reads a Matrix Market file, or a bare list with a row, a column and a value on each line.
-import ./cells { Entry, is_in_file_order }
-import ./header { Field, Header, ReadError, is_header, quoted, read_header, symmetry_named_in }
+import ../cells { Entry, is_in_file_order }
+import ../symmetry { Symmetry }
+import ./entries { layout_like, read_entry, refuse_empty_field }
+import ./errors { ReadError, error_at }
+import ./header { Field, Header, is_header, read_header, symmetry_named_in }
 import ./layout { Layout, read_titles }
+import ./lines { Line, are_in_order, has_digit, has_empty_field, words_of }
 import ./octave { OctaveSize, read_octave_size, refuse_second_variable }
-import ./symmetry { Symmetry }
-import ./value { Value, read_number }
-
-// Every row and column takes memory even if it's empty, so one line mustn't ask for billions.
-pub const max_side = 1_000_000
+import ./sizes { SizeLine, first_index_of, is_side, read_size, with_size }
 
 // A million entries can take 1.2 GB, and a tab that runs out of memory just crashes.
 const max_entries = 1_000_000
@@ -37,15 +37,6 @@ pub data Listing {
 pub spec fn is_sound(listing: Listing) -> Bool {
   is_in_file_order(listing.entries) and every entry in listing.entries {
     entry.row < listing.row_count and entry.column < listing.column_count
-  }
-}
-
-type Line { number: Size, text: Str }
-type SizeLine { row_count: Int, column_count: Int, entry_count: Int }
-
-spec fn are_in_order(lines: [Line]) -> Bool {
-  every later in 0..lines.size {
-    every earlier in 0..later { lines[earlier].number < lines[later].number }
   }
 }
 
@@ -194,10 +185,6 @@ fn read_bare(lines: [Line], titled: Layout?) -> Listing {
   Listing { ..with_size(entries, square, none), field, notes }
 }
 
-fn layout_like(entry: Line) -> Layout {
-  Layout { field: if words_of(entry).size == 2 { :pattern } else { :real } }
-}
-
 // If there are entries of both two and three items, the commoner sort is taken to be right. Prose
 // has no say in that, and nor does an entry whose empty field hides an item.
 fn refuse_mixture(entries: [Line]) {
@@ -270,134 +257,3 @@ fn first_outside(line: Line, rest: [Entry]) -> Entry? {
   first_index = first_index_of(rest)
   rest.first_where(entry => not size.holds(entry, first_index))
 }
-
-fn SizeLine.holds(self, entry: Entry, first_index: Size) -> Bool {
-  entry.row - first_index < @row_count and entry.column - first_index < @column_count
-}
-
-fn first_index_of(entries: [Entry]) -> Size {
-  if entries.any(entry => entry.row == 0 or entry.column == 0) { 0 } else { 1 }
-}
-
-fn is_side(count: Int) -> Bool { 1 <= count <= max_side }
-
-// Checks that the entries fit, and renumbers them from 0.
-fn with_size(take entries: List<Entry>, size: SizeLine, size_line: Size?) -> Listing {
-  proved require is_in_file_order(entries)
-  claim if succeeds { is_sound(result) and result.entries.size == old entries.size }
-  claim if succeeds {
-    result.row_count == size.row_count and result.column_count == size.column_count
-  }
-
-  SizeLine { row_count, column_count, .. } = size
-  if not (is_side(row_count) and is_side(column_count)) {
-    message = "A matrix here can have from 1 to {max_side.with_commas()} rows and columns."
-    fail ReadError { line: size_line, message }
-  }
-
-  first_index = first_index_of(entries)
-  if entries.first_where(entry => not size.holds(entry, first_index)) is some(outside) {
-    fail outside_error(outside, size, entries)
-  }
-
-  for edit entry in entries {
-    entry.row -= first_index
-    entry.column -= first_index
-  }
-
-  Listing { row_count, column_count, entries, first_index }
-}
-
-fn outside_error(entry: Entry, size: SizeLine, entries: [Entry]) -> ReadError {
-  matrix = "the {size.row_count} × {size.column_count} matrix"
-  counting = match entries.first_where(other => other.row == 0 or other.column == 0) {
-    some(zero) => ", which counts from 0 since line {zero.line} has an index of 0"
-    none => ""
-  }
-
-  error_at(entry.line, "({entry.row}, {entry.column}) is outside {matrix}{counting}.")
-}
-
-fn read_size(line: Line) -> SizeLine? {
-  [rows, columns, count] = words_of(line) else return none
-  SizeLine {
-    row_count: try rows.to_int(),
-    column_count: try columns.to_int(),
-    entry_count: try count.to_int(),
-  }
-}
-
-fn read_entry(line: Line, layout: Layout) -> Entry {
-  claim if succeeds { result.line == line.number }
-
-  refuse_empty_field(line)
-  words = words_of(line)
-  if words.size != layout.item_count() {
-    fail error_at(
-      line.number,
-      "Expected {layout.shape()}, but found {words.size.with_noun("item", "items")}.",
-    )
-  }
-
-  row = read_index(words[layout.row_at], line.number)
-  column = read_index(words[layout.column_at], line.number)
-  value: Value = match layout.field {
-    :pattern => :present
-    :real | :integer => Value.of(read_part(words[layout.value_at()], line.number))
-    :complex => :number(read_part(words[2], line.number), read_part(words[3], line.number))
-  }
-
-  Entry { row, column, value, line: line.number }
-}
-
-// MATLAB and NumPy write whole numbers as "3.0000e+00" unless they're told otherwise.
-fn read_index(word: Str, line: Size) -> Size {
-  if word.to_float() is some(number) and number == number.floor() {
-    if number.to_int(0, max_side) is some(index) { return index }
-  }
-
-  fail error_at(
-    line,
-    "{quoted(word)} isn't a row or column number from 0 to {max_side.with_commas()}.",
-  )
-}
-
-fn read_part(word: Str, line: Size) -> F64 {
-  read_number(word) else fail error_at(line, "{quoted(word)} isn't a number that fits in a double.")
-}
-
-// With the brackets, this reads what MATLAB and SciPy print: "(2, 3)  0.5".
-const separators = ascii_set(" \t,;()")
-
-fn words_of(line: Line) -> List<Str> {
-  var words = List<Str>(), start = line.text.bytes.skip(0, separators)
-  while start < line.text.size {
-    end = start + line.text.bytes[start..].find_in_or_end(separators)
-    words.push(line.text[start..end])
-    start = line.text.bytes.skip(end, separators)
-  }
-
-  words
-}
-
-fn has_digit(line: Line) -> Bool { line.text.bytes.any(byte => byte.is_digit()) }
-
-fn refuse_empty_field(line: Line) {
-  if has_empty_field(line) {
-    fail error_at(line.number, "A field is empty. Each needs a number, even if it's 0.")
-  }
-}
-
-// Whether there are only blanks before the first comma or semicolon, or between two.
-fn has_empty_field(line: Line) -> Bool {
-  var is_empty = true
-  for byte in line.text.bytes {
-    is_mark = byte is ',' | ';'
-    if is_mark and is_empty { return true }
-    if not byte.is_space() { is_empty = is_mark }
-  }
-
-  false
-}
-
-fn error_at(line: Size, message: Str) -> ReadError { ReadError { line, message } }
