@@ -2,7 +2,7 @@ import random
 import ./rules/analysis { analyze }
 import ./rules/drafts { Draft }
 import ./rules/helpers { market, slashed }
-import ./rules/reader/listing { read_listing }
+import ./rules/reader/read { read_listing }
 import ./rules/symmetry { Symmetry }
 
 fn first_advice(lines: Str) -> Text {

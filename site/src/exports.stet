@@ -3,8 +3,8 @@ import ./advice
 import ./rules/analysis { Analysis }
 import ./rules/causes { Cause }
 import ./rules/dots { Dot }
-import ./rules/reader/header { Field }
 import ./rules/matrix { Matrix }
+import ./rules/reader/header { Field }
 import ./rules/storage { storage_of }
 import ./rules/symmetry { Symmetry }
 import ./rules/value { Value, write_number }

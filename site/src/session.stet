@@ -2,10 +2,10 @@
 import worker
 
 import ./rules/analysis { Analysis, analyze }
+import ./rules/reader/errors { ReadError }
 import ./rules/reader/header { declared_symmetry }
 import ./rules/symmetry { Symmetry }
 import ./samples { Sample }
-import ./rules/reader/errors { ReadError }
 
 const max_megabytes = 64
 

@@ -6,16 +6,17 @@ import ./contents { are_cells_of }
 import ./dots { Dot, reorder }
 import ./evidence { Verdict, is_justified, is_rank, verdict_agrees_with_rank }
 import ./findings { Finding, Kind, check_file, flag_entries, flag_symmetry }
-import ./reader/header { Field }
-import ./reader/listing { Note, read_listing }
 import ./matching { Matching }
 import ./matrix { Matrix }
+import ./reader/errors { ReadError }
+import ./reader/header { Field }
+import ./reader/listing { Note }
+import ./reader/read { read_listing }
 import ./shortages { are_causes, check_causes }
 import ./symmetry { Symmetry, expand }
 import ./turns { check_turns, is_solved_in_turn }
 import ./verdict { decide, structural_rank }
 import ./zeros { filled_rank, is_filled_rank }
-import ./reader/errors { ReadError }
 
 pub type Analysis {
   pub readonly field: Field,

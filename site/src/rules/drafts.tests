@@ -1,6 +1,6 @@
 // Small Matrix Market files of every kind, and a dense reader's idea of what's in them.
-import ./reader/header { Field }
 import ./helpers { market }
+import ./reader/header { Field }
 import ./symmetry { Symmetry }
 
 // Between them, these cancel, round, overflow and underflow.

@@ -2,7 +2,7 @@ import ./analysis { analyze }
 import ./cells { merge }
 import ./drafts { Draft, are_alike }
 import ./helpers { market }
-import ./reader/listing { read_listing }
+import ./reader/read { read_listing }
 
 // The findings about some entries of a 9 × 9 matrix, each as its kind, its row and its column.
 fn found(header: Str, entries: Str) -> List<Text> {

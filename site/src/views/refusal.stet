@@ -1,6 +1,6 @@
+import ../rules/reader/errors { ReadError }
 import ../session { Source }
 import ./excerpt { Excerpt }
-import ../rules/reader/errors { ReadError }
 
 pub view Refusal(source: Source, error: ReadError) {
   <section class="refusal panel stack">

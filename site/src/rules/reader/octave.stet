@@ -1,6 +1,11 @@
-// The comments that Octave writes above a variable, such as "# rows: 3".
-import ./header { is_header }
+// Octave's text format: a list of entries below comments such as "# rows: 3".
+import ./entries { layout_like, read_entry }
 import ./errors { ReadError, quoted }
+import ./header { is_header }
+import ./layout { Layout }
+import ./lines { Line, are_in_order }
+import ./listing { Listing, Note, is_sound }
+import ./sizes { SizeLine, is_side, with_size }
 
 pub data Stated { number: Int, line: Size }
 pub data OctaveSize { rows: Stated, columns: Stated, entry_count: Int? }
@@ -29,6 +34,27 @@ pub fn read_octave_size(lines: [Str], first_entry: Size?) -> OctaveSize? fails R
     columns: read_stated(columns),
     entry_count: if counts.is_empty() { none } else { read_stated(counts).number },
   }
+}
+
+pub fn read_octave(stated: OctaveSize, lines: [Line], titled: Layout?) -> Listing {
+  proved require are_in_order(lines)
+  claim if succeeds { is_sound(result) }
+  claim if succeeds {
+    result.row_count == stated.rows.number
+      and result.column_count == stated.columns.number
+      and result.entries.size == lines.size
+  }
+
+  OctaveSize { rows, columns, .. } = stated
+  entry_count = stated.entry_count else lines.size
+  size = SizeLine { row_count: rows.number, column_count: columns.number, entry_count }
+  layout = titled else lines.first().map(first => layout_like(first)) else Layout { field: :real }
+  entries = lines.map(line => read_entry(line, layout))
+
+  var notes: List<Note> = [:size_from_comments]
+  if entries.size != entry_count { notes.push(:wrong_count(entry_count)) }
+  line_to_blame = if is_side(rows.number) { columns.line } else { rows.line }
+  Listing { ..with_size(entries, size, line_to_blame), field: layout.field, notes }
 }
 
 // Each "# name: value" that has this name.

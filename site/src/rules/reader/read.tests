@@ -1,8 +1,10 @@
 import random
-import ./header { declared_symmetry }
+import ../cells { Entry }
 import ../helpers { market, slashed }
-import ./errors
+import ../symmetry { Symmetry }
 import ../value { Value }
+import ./errors
+import ./header { Field, declared_symmetry }
 
 const general = market("real general/")
 const sparse = "# type: sparse matrix"
