@@ -18,12 +18,19 @@ pub fn read_size(line: Line) -> SizeLine? {
   }
 }
 
-pub fn SizeLine.holds(self, entry: Entry, first_index: Size) -> Bool {
-  entry.row - first_index < @row_count and entry.column - first_index < @column_count
+// A file counts from 0 if it has an entry to show that, and otherwise from 1.
+pub fn first_index_of(entries: [Entry]) -> Size {
+  if first_with_zero(entries) is none { 1 } else { 0 }
 }
 
-pub fn first_index_of(entries: [Entry]) -> Size {
-  if entries.any(entry => entry.row == 0 or entry.column == 0) { 0 } else { 1 }
+fn first_with_zero(entries: [Entry]) -> Entry? {
+  entries.first_where(entry => entry.row == 0 or entry.column == 0)
+}
+
+pub fn SizeLine.first_outside(self, entries: [Entry], first_index: Size) -> Entry? {
+  entries.first_where(entry => {
+    entry.row - first_index >= @row_count or entry.column - first_index >= @column_count
+  })
 }
 
 pub fn is_side(count: Int) -> Bool { 1 <= count <= max_side }
@@ -43,7 +50,7 @@ pub fn with_size(take entries: List<Entry>, size: SizeLine, size_line: Size?) ->
   }
 
   first_index = first_index_of(entries)
-  if entries.first_where(entry => not size.holds(entry, first_index)) is some(outside) {
+  if size.first_outside(entries, first_index) is some(outside) {
     fail outside_error(outside, size, entries)
   }
 
@@ -57,7 +64,7 @@ pub fn with_size(take entries: List<Entry>, size: SizeLine, size_line: Size?) ->
 
 fn outside_error(entry: Entry, size: SizeLine, entries: [Entry]) -> ReadError {
   matrix = "the {size.row_count} × {size.column_count} matrix"
-  counting = match entries.first_where(other => other.row == 0 or other.column == 0) {
+  counting = match first_with_zero(entries) {
     some(zero) => ", which counts from 0 since line {zero.line} has an index of 0"
     none => ""
   }
