@@ -1,7 +1,7 @@
 // Reads one line as an entry, which keeps the file's own numbers for its row and its column.
 import ../cells { Entry }
 import ../value { Value, read_number }
-import ./errors { error_at, quoted }
+import ./errors { ReadError, error_at, quoted }
 import ./layout { Layout }
 import ./lines { Line, has_empty_field, words_of }
 import ./sizes { max_side }
@@ -14,7 +14,7 @@ pub fn layout_like(entry: Line) -> Layout {
 pub fn read_entry(line: Line, layout: Layout) -> Entry {
   claim if succeeds { result.line == line.number }
 
-  refuse_empty_field(line)
+  if empty_field_in(line) is some(fault) { fail fault }
   words = words_of(line)
   if words.size != layout.item_count() {
     fail error_at(
@@ -50,8 +50,7 @@ fn read_part(word: Str, line: Size) -> F64 {
   read_number(word) else fail error_at(line, "{quoted(word)} isn't a number that fits in a double.")
 }
 
-pub fn refuse_empty_field(line: Line) {
-  if has_empty_field(line) {
-    fail error_at(line.number, "A field is empty. Each needs a number, even if it's 0.")
-  }
+pub fn empty_field_in(line: Line) -> ReadError? {
+  if not has_empty_field(line) { return none }
+  error_at(line.number, "A field is empty. Each needs a number, even if it's 0.")
 }

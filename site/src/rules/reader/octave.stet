@@ -1,4 +1,5 @@
 // Octave's text format: a list of entries below comments such as "# rows: 3".
+import ./blame { blame_entries }
 import ./entries { layout_like, read_entry }
 import ./errors { ReadError, quoted }
 import ./header { is_header }
@@ -49,7 +50,9 @@ pub fn read_octave(stated: OctaveSize, lines: [Line], titled: Layout?) -> Listin
   entry_count = stated.entry_count else lines.size
   size = SizeLine { row_count: rows.number, column_count: columns.number, entry_count }
   layout = titled else lines.first().map(first => layout_like(first)) else Layout { field: :real }
-  entries = lines.map(line => read_entry(line, layout))
+  entries = lines.map(line => read_entry(line, layout)) catch met {
+    fail blame_entries(lines, titled, met)
+  }
 
   var notes: List<Note> = [:size_from_comments]
   if entries.size != entry_count { notes.push(:wrong_count(entry_count)) }

@@ -17,7 +17,9 @@ pub fn read_opening(first: Line, rest: [Entry]) -> Opening {
     outside = size.first_outside(rest, first_index) else return :size(size)
     if has_room(size) { return :entry(:entry_like_small_size(first.number, outside)) }
   } else if loose_size(first, rest.size) is some(size) {
-    if size.first_outside(rest, first_index) is none { return :entry(:entry_like_size(first.number)) }
+    if size.first_outside(rest, first_index) is none {
+      return :entry(:entry_like_size(first.number))
+    }
   }
 
   :entry(none)

@@ -1,5 +1,5 @@
 // Decides which of the three formats a file is in, and reads it.
-import ./bare { read_bare, refuse_mixture, without_size }
+import ./bare { read_bare }
 import ./errors { ReadError }
 import ./layout { read_titles }
 import ./lines { has_digit }
@@ -22,16 +22,9 @@ pub fn read_listing(text: Str, entry_limit: Size = max_entries) -> Listing fails
   has_titles = lines.first() is some(top) and not has_digit(top)
   body = lines[Int(has_titles)..]
   titled = if has_titles { read_titles(lines[0].text) } else { none }
-  stated = read_octave_size(all_lines, body.first()?.number)
-  var listing = {
-    if stated is some(size) { read_octave(size, body, titled) } else { read_bare(body, titled) }
-  } catch error {
-    // Without titles, one entry set the layout for all, and it may have been the odd one out.
-    if titled is none {
-      refuse_mixture(if stated is none { without_size(body) } else { body })
-    }
-
-    fail error
+  var listing = match read_octave_size(all_lines, body.first()?.number) {
+    some(stated) => read_octave(stated, body, titled)
+    none => read_bare(body, titled)
   }
 
   if titled is some(layout) and not layout.is_usual() {
