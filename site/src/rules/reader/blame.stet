@@ -17,6 +17,8 @@ pub fn blame_entries(entries: [Line], titled: Layout?, met: ReadError) -> ReadEr
 
 // For a list whose first line hasn't been read yet, and may be its size.
 pub fn blame_list(lines: [Line], titled: Layout?, met: ReadError) -> ReadError {
+  proved require not lines.is_empty()
+
   (first, rest) = (lines[0], lines[1..])
   empty_field = empty_field_in(first)
   if titled is not none and empty_field is some(fault) { return fault }

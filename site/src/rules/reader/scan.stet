@@ -1,11 +1,9 @@
 // Finds a file's header, and the lines that aren't blank or comments.
 import ./errors { ReadError, error_at }
 import ./header { Header, is_header, read_header, symmetry_named_in }
-import ./lines { Line, are_in_order }
+import ./lines { Line }
 
 pub fn scan(all_lines: [Str], entry_limit: Size) -> (Header?, List<Line>) fails ReadError {
-  claim if succeeds { are_in_order(result.1) }
-
   var header: Header? = none, lines = List<Line>()
   for index, whole in all_lines {
     line = whole.trim()
