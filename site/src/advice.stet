@@ -50,8 +50,8 @@ fn name_entry(entry: Entry) -> Text {
 fn contradiction(found: Analysis, cell: Cell, partner: Size?) -> Text {
   value = cell.value.written()
   if cell.is_diagonal() {
-    required = if found.claimed == :skew { "zero" } else { "real" }
-    return "It's {value}, but a {found.claimed.word} matrix's diagonal is {required}."
+    required = if found.read_as == :skew { "zero" } else { "real" }
+    return "It's {value}, but a {found.read_as.word} matrix's diagonal is {required}."
   }
 
   index = partner
@@ -76,18 +76,18 @@ pub fn notices(found: Analysis) -> List<Notice> {
   }
 
   var all = found.notes.map(note => explain(found, note))
-  if found.claimed != found.declared {
+  if found.read_as != found.declared {
     own = if found.declared == :general {
       "claims no symmetry"
     } else {
       "says {found.declared.word}"
     }
 
-    all.push(Notice { text: "It's read as {found.claimed.word}, though the file {own}." })
+    all.push(Notice { text: "It's read as {found.read_as.word}, though the file {own}." })
   }
 
-  claim_is_false = "The claim that it's {found.claimed.word} is false"
-  if found.claimed != :general and not found.matrix.is_square() {
+  claim_is_false = "The claim that it's {found.read_as.word} is false"
+  if found.read_as != :general and not found.matrix.is_square() {
     all.push(Notice { text: "{claim_is_false}, since it isn't square. Nothing was mirrored." })
   }
 
@@ -101,7 +101,7 @@ pub fn notices(found: Analysis) -> List<Notice> {
     prove if mirrored > 0 { all[all.size - 1].text.contains("The verdict includes") }
   } else if is_mirroring_in_doubt(found.matrix.cells) {
     all.push(Notice {
-      text: "The claim that it's {found.claimed.word} may be false, since nonzeros are stored on "
+      text: "The claim that it's {found.read_as.word} may be false, since nonzeros are stored on "
         + "both sides of the diagonal.{effect} Read it as general to see it as written.",
     })
 
@@ -121,8 +121,8 @@ fn is_mirroring_in_doubt(cells: [Cell]) -> Bool {
 fn explain(found: Analysis, note: Note) -> Notice {
   counting = "Rows and columns count from {found.first_index}."
   match note {
-    :wrong_count(declared) => Notice {
-      text: "The size line promises {declared.with_noun("entry", "entries")}, but the file has "
+    :wrong_count(promised) => Notice {
+      text: "The size line promises {promised.with_noun("entry", "entries")}, but the file has "
         + "{found.entry_count.with_commas()}. Those are what was analyzed.",
     }
     :header_counts_from_zero => Notice {

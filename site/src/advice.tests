@@ -46,12 +46,12 @@ test "a file that was cut short says so" {
 
 test "there's a warning just when a file isn't read with its own symmetry" (
   draft: Draft,
-  read_as: Symmetry?,
+  chosen: Symmetry?,
 ) {
-  chosen = read_as else draft.symmetry
-  all = notices(analyze(draft.text(), read_as))
-  expect all.count(it => it.is_warning and it.text.starts_with("It's read as {chosen.word}, "))
-    == Int(chosen != draft.symmetry)
+  read_as = chosen else draft.symmetry
+  all = notices(analyze(draft.text(), chosen))
+  expect all.count(it => it.is_warning and it.text.starts_with("It's read as {read_as.word}, "))
+    == Int(read_as != draft.symmetry)
 }
 
 test "a verdict that rests on mirroring both triangles has a warning, unless it's read as general" {

@@ -28,7 +28,7 @@ view Page() {
     <div class="choices">
       <Samples/>
       if session.outcome is :analyzed(found) {
-        <ReadAs declared={found.declared} claimed={found.claimed}/>
+        <ReadAs declared={found.declared} read_as={found.read_as}/>
       }
     </div>
     <main class.working={session.open.running}>
@@ -59,12 +59,12 @@ view Samples() {
   </nav>
 }
 
-view ReadAs(declared: Symmetry, claimed: Symmetry) {
-  fn choose(read_as: Symmetry) { session.open(:reading(session.Choice { declared, read_as })) }
+view ReadAs(declared: Symmetry, read_as: Symmetry) {
+  fn choose(chosen: Symmetry) { session.open(:reading(session.Choice { declared, chosen })) }
 
   <label class="read-as">
     "Read as"
-    <select value={session.choice?.read_as else claimed} on.change={choose(value)}>
+    <select value={session.choice?.chosen else read_as} on.change={choose(value)}>
       for symmetry in Symmetry.all { <option value={symmetry.name}>{symmetry.word}</option> }
     </select>
   </label>

@@ -25,7 +25,7 @@ pub fn report(found: Analysis) -> Text {
   blocks = found.ordering.blocks.size.with_noun("block")
   groups = found.ordering.group_count.with_noun("independent group")
   lines.push(
-    "- {words.summary(found)}, read as {found.claimed.word}, counting from {found.first_index}"
+    "- {words.summary(found)}, read as {found.read_as.word}, counting from {found.first_index}"
   )
   lines.push("- Structural rank {found.rank.with_commas()}, with {blocks} in {groups}")
   if words.blame(found) is some(blame) { lines.push("- {blame}") }
@@ -85,7 +85,7 @@ pub fn reordered_file(found: Analysis) -> Text {
   field = if found.field == :integer { Field.real } else { found.field }
   storage = storage_of(found)
   var text = "%%MatrixMarket matrix coordinate {field.name} {storage.symmetry.word}\n"
-  text.add(form_comment(storage.symmetry, found.claimed))
+  text.add(form_comment(storage.symmetry, found.read_as))
   text.add(order_comment("rows", found.ordering.rows.original_at, found.first_index))
   text.add(order_comment("columns", found.ordering.columns.original_at, found.first_index))
   text + data_lines(found.matrix, storage.listed, field)
@@ -106,11 +106,11 @@ fn data_lines(matrix: Matrix, listed: [Dot], field: Field) -> Text {
   text
 }
 
-fn form_comment(written: Symmetry, claimed: Symmetry) -> Text {
+fn form_comment(written: Symmetry, read_as: Symmetry) -> Text {
   if written != :general { return "% In block order, with duplicates added up.\n" }
   comment = "% In block order, with duplicates added up and any symmetry expanded.\n"
-  if claimed == :general { return comment }
-  "{comment}% It's written as general, since it isn't {claimed.word} in this order.\n"
+  if read_as == :general { return comment }
+  "{comment}% It's written as general, since it isn't {read_as.word} in this order.\n"
 }
 
 // The format limits the length of a line, so a long order takes several.

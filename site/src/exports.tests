@@ -38,10 +38,10 @@ type Skipped = Int where 0 <= it <= 2
 test "a report has everything that the page says about how the file was read" (
   draft: Draft,
   skipped: Skipped,
-  read_as: Symmetry?,
+  chosen: Symmetry?,
 ) {
   // Without its header and then its size, the file is a bare list.
-  found = analyze(draft.text().lines()[skipped..].join("\n"), read_as) catch _ { return }
+  found = analyze(draft.text().lines()[skipped..].join("\n"), chosen) catch _ { return }
   lines = report(found).lines().map(line => Text(line))
   for notice in advice.notices(found) { expect lines.has("- {notice.text}") }
 }
@@ -245,8 +245,8 @@ fn comments_of(file: Str) -> List<Text> { after("% ", reordered_file(analyze(mar
 
 // The download without its comments, and with its entries in order. Both are in `market`'s
 // notation.
-fn brief(file: Str, read_as: Symmetry? = none) -> Text {
-  download = reordered_file(analyze(market(file), read_as))
+fn brief(file: Str, chosen: Symmetry? = none) -> Text {
+  download = reordered_file(analyze(market(file), chosen))
   lines = download.lines().filter(line => not line.starts_with("%"))
   header = after("%%MatrixMarket matrix coordinate ", download)[0]
   "{header}/{lines[0]}/{lines[1..].sorted().join("/")}"

@@ -10,7 +10,7 @@ import ./samples { Sample }
 const max_megabytes = 64
 
 // A symmetry that someone has chosen in place of the one that the file declared at the time.
-pub data Choice { declared: Symmetry, read_as: Symmetry }
+pub data Choice { declared: Symmetry, chosen: Symmetry }
 
 // Each file, sample and blank in the editor is a new matrix, with a `number` that its edits keep.
 pub data Source { name: Text, text: Text, number: Int }
@@ -50,7 +50,7 @@ pub action open(request: Request) {
   restart if running
 
   @choice = choice_after(request)
-  read_as = @choice?.read_as
+  chosen = @choice?.chosen
   next = match request {
     :reading(_) => @source
     :revision(given) => given
@@ -64,13 +64,13 @@ pub action open(request: Request) {
   }
 
   // If the worker's script can't be loaded, it's better to be slow than to give no answer.
-  show(next, await worker.run(() => examine(next, read_as)) else examine(next, read_as))
+  show(next, await worker.run(() => examine(next, chosen)) else examine(next, chosen))
 }
 
 // A choice lasts through an edit of its own matrix, unless the text now declares something else.
 fn choice_after(request: Request) -> Choice? {
   match request {
-    :reading(chosen) => chosen
+    :reading(made) => made
     :revision(given) if given.number == @source.number => {
       standing = try @choice
       is_at_odds = declared_symmetry(given.text) is some(now) and now != standing.declared
@@ -86,8 +86,8 @@ fn show(next: Source, take result: Outcome) {
   @version += 1
 }
 
-fn examine(given: Source, read_as: Symmetry?) -> Outcome {
-  :analyzed(analyze(given.text, read_as) catch error { return :refused(error) })
+fn examine(given: Source, chosen: Symmetry?) -> Outcome {
+  :analyzed(analyze(given.text, chosen) catch error { return :refused(error) })
 }
 
 fn read_file(file: File) -> Text {

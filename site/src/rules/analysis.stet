@@ -21,7 +21,7 @@ import ./zeros { filled_rank, is_filled_rank }
 pub type Analysis {
   pub readonly field: Field,
   pub readonly declared: Symmetry,  // What the file says.
-  pub readonly claimed: Symmetry,   // What it's read as.
+  pub readonly read_as: Symmetry,   // That, or the one that was chosen in its place.
   pub readonly first_index: Size,
   pub readonly entries: ProofOnly<List<Entry>>,  // As they were read.
   pub readonly entry_count: Size,
@@ -39,7 +39,7 @@ pub type Analysis {
   pub readonly second_rank: Size?,  // As if every stored zero were a nonzero.
 }
   // The matrix is the one that the entries describe.
-  claim are_cells_of(@matrix.cells, @entries, if @matrix.is_square() { @claimed } else { :general })
+  claim are_cells_of(@matrix.cells, @entries, if @matrix.is_square() { @read_as } else { :general })
   claim every cell in @matrix.cells {
     cell.row < @matrix.row_count and cell.column < @matrix.column_count
   }
@@ -63,7 +63,7 @@ pub type Analysis {
     }
   }
   claim flag_entries(@findings, @entries, @stored)
-  claim flag_symmetry(@findings, @stored, if @matrix.is_square() { @claimed } else { :general })
+  claim flag_symmetry(@findings, @stored, if @matrix.is_square() { @read_as } else { :general })
   claim every finding in @findings {
     finding.cell < @stored.size and @flags.get(finding.cell) is some(some(_))
   }
@@ -99,8 +99,8 @@ pub type Analysis {
     == (@rank < @matrix.column_count and any cell in @matrix.cells { not cell.is_nonzero() })
   claim if @second_rank is some(second) { is_filled_rank(@matrix, second) }
 
-// `read_as` takes the place of the symmetry that the file claims.
-pub fn analyze(text: Str, read_as: Symmetry? = none) -> Analysis fails ReadError {
+// `chosen` takes the place of the symmetry that the file declares.
+pub fn analyze(text: Str, chosen: Symmetry? = none) -> Analysis fails ReadError {
   claim succeeds == (read_listing(text) succeeds)
   claim if succeeds and read_listing(text) returns listing {
     identical(result.entries, listing.entries)
@@ -108,15 +108,15 @@ pub fn analyze(text: Str, read_as: Symmetry? = none) -> Analysis fails ReadError
       and result.matrix.column_count == listing.column_count
       and result.first_index == listing.first_index
       and result.declared == listing.symmetry
-      and result.claimed == (read_as else listing.symmetry)
+      and result.read_as == (chosen else listing.symmetry)
   }
 
   listing = read_listing(text)
   (row_count, column_count) = (listing.row_count, listing.column_count)
-  claimed = read_as else listing.symmetry
+  read_as = chosen else listing.symmetry
 
   // Only a square can be symmetric. Mirroring any other shape would put cells outside it.
-  symmetry = if row_count == column_count { claimed } else { :general }
+  symmetry = if row_count == column_count { read_as } else { :general }
   stored = merge(listing.entries)
   findings = check_file(listing.entries, stored, symmetry)
 
@@ -137,7 +137,7 @@ pub fn analyze(text: Str, read_as: Symmetry? = none) -> Analysis fails ReadError
   Analysis {
     field: listing.field,
     declared: listing.symmetry,
-    claimed,
+    read_as,
     first_index: listing.first_index,
     entries: proof_only(listing.entries),
     stored: proof_only(stored),

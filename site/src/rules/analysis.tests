@@ -6,7 +6,7 @@ import ./value { Value }
 test "the verdict is about the matrix after its symmetry is expanded" {
   text = market("real symmetric/2 2 1/2 1 5")
   expect analyze(text).verdict is :full_rank(_)
-  expect analyze(text, read_as: :general).verdict is :singular(_)
+  expect analyze(text, chosen: :general).verdict is :singular(_)
 }
 
 test "duplicates that cancel can make a matrix singular" {
@@ -32,7 +32,7 @@ test "a file gives the matrix that a dense reader would" (
   lines: List<(Index, Index, i8)>,
 ) {
   body = lines.map(((row, column, number)) => "{row} {column} {number}\n").join("")
-  found = analyze(market("real symmetric/4 4 {lines.size}/{body}"), read_as: symmetry)
+  found = analyze(market("real symmetric/4 4 {lines.size}/{body}"), chosen: symmetry)
   for row in 1..=4 {
     for column in 1..=4 {
       var numbers = numbers_at(lines, row, column)

@@ -33,7 +33,7 @@ test "each doubled constraint is a cause, and mirrored nonzeros count" {
       (:columns, [5, 6], [2]),
     ]
 
-  general = analyze(text, read_as: :general)
+  general = analyze(text, chosen: :general)
   expect named(general) == [(:columns, [3, 4, 5, 6], []), (:rows, numbers(1, 6), [1, 2])]
   expect general.rank == 2 and general.causes.map(cause => cause.shortage()) == [4, 4]
 }

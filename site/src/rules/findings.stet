@@ -74,7 +74,7 @@ pub spec fn flag_entries(findings: [Finding], entries: [Entry], stored: [Cell]) 
   }
 }
 
-// Each contradiction is flagged, and a file is never accused of one without cause.
+// Each contradiction is flagged, and a file is never accused of one without grounds.
 pub spec fn flag_symmetry(findings: [Finding], stored: [Cell], symmetry: Symmetry) -> Bool {
   (every index, lower in stored {
     every upper in stored {
@@ -82,11 +82,11 @@ pub spec fn flag_symmetry(findings: [Finding], stored: [Cell], symmetry: Symmetr
     }
   })
     and every finding in findings {
-      if finding.kind == :false_symmetry { has_cause(finding, stored, symmetry) }
+      if finding.kind == :false_symmetry { has_grounds(finding, stored, symmetry) }
     }
 }
 
-pub spec fn has_cause(finding: Finding, stored: [Cell], symmetry: Symmetry) -> Bool {
+pub spec fn has_grounds(finding: Finding, stored: [Cell], symmetry: Symmetry) -> Bool {
   cell = stored.get(finding.cell) else return false
   match finding.partner {
     some(other) => other < stored.size and contradict(cell, stored[other], symmetry)
@@ -221,7 +221,7 @@ fn check_symmetry(stored: [Cell], symmetry: Symmetry) -> List<Finding> {
   var findings = List<Finding>()
   for index, cell in stored {
     invariant every finding in findings {
-      if finding.kind == :false_symmetry { has_cause(finding, stored, symmetry) }
+      if finding.kind == :false_symmetry { has_grounds(finding, stored, symmetry) }
     }
 
     invariant every done in 0..index {

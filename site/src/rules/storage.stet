@@ -28,8 +28,8 @@ pub spec fn keep(dots: [Dot], symmetry: Symmetry) -> Bool {
 
 // The short form, unless that would add, lose or change an entry.
 pub fn storage_of(found: Analysis) -> Storage {
-  spec is_kept = found.matrix.is_square() and keep(found.dots, found.claimed)
-  claim result.symmetry == (if is_kept { found.claimed } else { :general })
+  spec is_kept = found.matrix.is_square() and keep(found.dots, found.read_as)
+  claim result.symmetry == (if is_kept { found.read_as } else { :general })
   claim if result.symmetry == :general {
     identical(result.listed, found.dots)
   } else {
@@ -49,7 +49,7 @@ pub fn storage_of(found: Analysis) -> Storage {
       or any dot in found.dots { is_image_of(dot, given, result.symmetry) }
   }
 
-  symmetry = found.claimed
+  symmetry = found.read_as
   if symmetry != :general and found.matrix.is_square() and has_symmetry(found.dots, symmetry) {
     Storage { symmetry, listed: found.dots.filter(dot => dot.row_place >= dot.column_place) }
   } else {

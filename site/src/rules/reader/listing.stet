@@ -6,7 +6,7 @@ import ./layout { Layout }
 
 // What the reader had to assume, or noticed about the file as a whole.
 pub type Note =
-  | wrong_count(declared: Int)
+  | wrong_count(promised: Int)
   | header_counts_from_zero
   | size_from_entries
   | size_from_line(line: Size)
