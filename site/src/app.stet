@@ -2,6 +2,7 @@ import icons { Icon }
 import uploads { DropZone, FileButton }
 import widgets/toasts
 
+import ./choice { Choice }
 import ./rules/symmetry { Symmetry }
 import ./samples { Sample }
 import ./session
@@ -60,7 +61,7 @@ view Samples() {
 }
 
 view ReadAs(declared: Symmetry, read_as: Symmetry) {
-  fn choose(chosen: Symmetry) { session.open(:reading(session.Choice { declared, chosen })) }
+  fn choose(chosen: Symmetry) { session.open(:reading(Choice { declared, chosen })) }
 
   <label class="read-as">
     "Read as"

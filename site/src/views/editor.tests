@@ -1,5 +1,6 @@
 import test_tabs { BrowserTab, css, open_tab, role, wait }
 
+import ../draft { max_bytes }
 import ../pages { drop, open_with, read_as, singular, start_drop }
 import ../rules/helpers { market }
 import ../rules/symmetry { Symmetry }
@@ -121,6 +122,18 @@ test "trying a symmetry doesn't lose the draft, and applies to it" {
   expect tab.value("Entries") == "2 1 7"
   submit(tab)
   expect tab.value("Read as") == "symmetric" and tab.texts(css(".figures dd"))[0] == "2 of 2"
+}
+
+test "a file that was asked for but never shown doesn't take the draft's place" {
+  set_time_limit(120s)
+  tab = open_with("1 1 5")
+  tab.click("Edit or paste")
+  tab.type("Entries", "2 1 7")
+  tab.click("Close")
+  start_drop(tab, "next.txt", "3 3 8")
+  read_as(tab, "symmetric")
+  tab.click("Edit or paste")
+  expect tab.value("Entries") == "2 1 7"
 }
 
 test "a pasted matrix keeps its symmetry through an edit, but the next one doesn't get it" {

@@ -1,5 +1,5 @@
 import ../rules/reader/errors { ReadError }
-import ../session { Source }
+import ../source { Source }
 import ./excerpt { Excerpt }
 
 pub view Refusal(source: Source, error: ReadError) {
