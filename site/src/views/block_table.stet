@@ -7,15 +7,18 @@ import ../rules/reader/sizes { max_side }
 import ../selection { Selection }
 import ../words
 import ./members { Members }
+import ./paged_table { PagedTable, RowButton, first_page }
 
-const page_size = 10
 const max_rows = 5_000
+
+// Rows and columns together.
+const max_block_size = 2 * max_side
 
 data BlockRow { index: Size, group: Size, size: Int }
 BlockRow is fields.Fields
 
 pub view BlockTable(found: Analysis, selection: Selection, on.pick: Selection) {
-  var query = data_table.Query { page_size }
+  var query = first_page
 
   live rows = rows_of(found.ordering.blocks, max_rows)
   live columns = [
@@ -30,23 +33,22 @@ pub view BlockTable(found: Analysis, selection: Selection, on.pick: Selection) {
     data_table.table(@rows, row => "{row.index}", @columns, @query, on.query: @query = value)
 
   <p class="muted">"Each block needs only earlier ones, and no group needs another."</p>
-  <data_table.Table table={@table} label="Blocks" cards={false}>
+  <PagedTable table={@table} label="Blocks">
     view cell(row, field) {
       if field == "index" {
-        <button
-          class="link row-link"
+        <RowButton
           aria-label="Show block {row.index + 1}"
-          aria-current={selection == :block(row.index)}
-          on.click={on.pick(:block(row.index))}
+          target={:block(row.index)}
+          selection={selection}
+          on.pick={on.pick(value)}
         >
           "{row.index + 1}"
-        </button>
+        </RowButton>
       } else {
         <BlockCell found={found} block={found.ordering.blocks[row.index]} field={field}/>
       }
     }
-  </data_table.Table>
-  if @rows.size > page_size { <data_table.Footer table={@table}/> }
+  </PagedTable>
   if @rows.size < found.ordering.blocks.size {
     <p class="muted">
       "This lists {max_rows.with_commas()} blocks, choosing those that aren't square and then the largest."
@@ -86,11 +88,14 @@ fn rows_of(blocks: [Block], limit: Size) -> List<BlockRow> {
   indexes.sort_by_int(index => -importance(blocks[index]))
   indexes.first_items(limit).sorted().map(index => {
     block = blocks[index]
-    BlockRow { index, group: block.group, size: block.rows.size + block.columns.size }
+    BlockRow { index, group: block.group, size: size_of(block) }
   })
 }
 
+// A block that isn't square gets the size of the largest possible block added to its own, which
+// puts it ahead of every square one.
 fn importance(block: Block) -> Int {
-  size = block.rows.size + block.columns.size
-  if block.shape() == :square { size } else { size + 2 * max_side }
+  if block.shape() == :square { size_of(block) } else { size_of(block) + max_block_size }
 }
+
+fn size_of(block: Block) -> Int { block.rows.size + block.columns.size }

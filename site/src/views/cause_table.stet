@@ -8,8 +8,8 @@ import ../rules/zeros { zeros_of }
 import ../selection { Selection }
 import ../words
 import ./members { Members }
+import ./paged_table { PagedTable, RowButton, first_page }
 
-const page_size = 10
 const max_rows = 5_000
 const max_runs = 6
 
@@ -17,7 +17,7 @@ data CauseRow { index: Size }
 CauseRow is fields.Fields
 
 pub view CauseTable(found: Analysis, selection: Selection, on.pick: Selection) {
-  var query = data_table.Query { page_size }
+  var query = first_page
 
   live rows = List.filled_by(min(found.causes.size, max_rows), index => CauseRow { index })
   live columns = [
@@ -35,25 +35,24 @@ pub view CauseTable(found: Analysis, selection: Selection, on.pick: Selection) {
   <p class="muted">
     "Each is some rows that touch too few columns, or columns that touch too few rows."
   </p>
-  <data_table.Table table={@table} label="Causes" cards={false}>
+  <PagedTable table={@table} label="Causes">
     view cell(row, field) {
       if field == "index" {
-        <button
-          class="link row-link"
+        <RowButton
           aria-label="Show cause {row.index + 1}"
-          aria-current={selection == :cause(row.index)}
-          on.click={on.pick(:cause(row.index))}
+          target={:cause(row.index)}
+          selection={selection}
+          on.pick={on.pick(value)}
         >
           "{row.index + 1}"
-        </button>
+        </RowButton>
       } else {
         cause = found.causes[row.index]
         <Shortage found={found} cause={cause}/>
         <Zeros found={found} cause={cause} selection={selection} on.pick={on.pick(value)}/>
       }
     }
-  </data_table.Table>
-  if @rows.size > page_size { <data_table.Footer table={@table}/> }
+  </PagedTable>
   if @rows.size < found.causes.size {
     <p class="muted">
       "This lists the first {max_rows.with_commas()} of {found.causes.size.with_commas()} causes."

@@ -7,7 +7,6 @@ import ./block_table { BlockTable }
 import ./cause_table { CauseTable }
 import ./excerpt { Excerpt }
 import ./finding_table { FindingTable }
-import ./verdict { Figures }
 
 type Tab = causes | findings | blocks
 
@@ -53,4 +52,19 @@ pub view Details(found: Analysis, selection: Selection, on.pick: Selection) {
 fn first_tab(found: Analysis) -> Tab {
   if not found.causes.is_empty() { return :causes }
   if found.findings.is_empty() { :blocks } else { :findings }
+}
+
+view Figures(found: Analysis) {
+  <dl class="figures">
+    <div>
+      <dt>"Structural rank"</dt>
+      <dd>
+        {found.rank.with_commas()}
+        <small>" of {found.matrix.full_rank().with_commas()}"</small>
+      </dd>
+    </div>
+    <div><dt>"Nonzeros"</dt><dd>{found.nonzero_count().with_commas()}</dd></div>
+    <div><dt>"Blocks"</dt><dd>{found.ordering.blocks.size.with_commas()}</dd></div>
+    <div><dt>"Independent groups"</dt><dd>{found.ordering.group_count.with_commas()}</dd></div>
+  </dl>
 }

@@ -5,8 +5,8 @@ import ../advice
 import ../rules/analysis { Analysis }
 import ../rules/findings { Kind }
 import ../selection { Selection }
+import ./paged_table { PagedTable, RowButton, first_page }
 
-const page_size = 10
 const max_rows_of_a_kind = 2_000
 
 data FindingRow { kind: Kind, cell: Size, position: Text, line: Size, detail: Text }
@@ -14,7 +14,7 @@ FindingRow is fields.Fields
 
 pub view FindingTable(found: Analysis, selection: Selection, on.pick: Selection) {
   var only: Kind? = none
-  var query = data_table.Query { page_size }
+  var query = first_page
 
   live counts = Kind.all.map(kind => (kind, found.count_of(kind))).filter(((_, count)) => count > 0)
   live rows = rows_of(found).filter(row => @only is none or @only == row.kind)
@@ -48,24 +48,23 @@ pub view FindingTable(found: Analysis, selection: Selection, on.pick: Selection)
       </button>
     }
   </div>
-  <data_table.Table table={@table} label="Findings" cards={false}>
+  <PagedTable table={@table} label="Findings">
     view cell(row, field) {
       match field {
-        "position" => <button
-          class="link row-link"
-          aria-current={selection == :dot(row.cell, row.line)}
-          on.click={on.pick(:dot(row.cell, row.line))}
+        "position" => <RowButton
+          target={:dot(row.cell, row.line)}
+          selection={selection}
+          on.pick={on.pick(value)}
         >
           {row.position}
-        </button>
+        </RowButton>
         "kind" => <p class="finding">
           <b class.error={row.kind.is_error}>"{row.kind.label}. "</b>{row.detail}
         </p>
         else => "{row.line}"
       }
     }
-  </data_table.Table>
-  if @rows.size > page_size { <data_table.Footer table={@table}/> }
+  </PagedTable>
   if @counts.any(((_, count)) => count > max_rows_of_a_kind) {
     <p class="muted">
       "The plot has them all, and this lists the first {max_rows_of_a_kind.with_commas()} of each kind."

@@ -23,15 +23,3 @@
 .notice { display: grid; grid-template-columns: auto 1fr; gap: 0.5rem; font-size: 0.875rem }
 .notice :global(svg) { margin-top: 0.15em }
 .notice:not(.warning) { color: var(--muted-foreground) }
-
-.figures {
-  display: grid;
-  grid-template-columns: repeat(4, auto);
-  gap: 0.5rem 1rem;
-
-  @media (width < 34rem) { grid-template-columns: 1fr 1fr }
-}
-
-.figures dt { color: var(--muted-foreground); font-size: 0.8rem }
-.figures dd { font-size: 1.4rem; font-weight: 600; font-variant-numeric: tabular-nums }
-.figures small { color: var(--muted-foreground); font-size: 0.85rem; font-weight: 400 }

@@ -30,18 +30,3 @@ pub view Verdict(found: Analysis) {
     <ExportButtons found={found} file_name={session.source.name}/>
   </section>
 }
-
-pub view Figures(found: Analysis) {
-  <dl class="figures">
-    <div>
-      <dt>"Structural rank"</dt>
-      <dd>
-        {found.rank.with_commas()}
-        <small>" of {found.matrix.full_rank().with_commas()}"</small>
-      </dd>
-    </div>
-    <div><dt>"Nonzeros"</dt><dd>{found.nonzero_count().with_commas()}</dd></div>
-    <div><dt>"Blocks"</dt><dd>{found.ordering.blocks.size.with_commas()}</dd></div>
-    <div><dt>"Independent groups"</dt><dd>{found.ordering.group_count.with_commas()}</dd></div>
-  </dl>
-}
