@@ -1,5 +1,4 @@
 // What can be taken away from the page: a reply to the bug report, and the reordered matrix.
-import ./advice
 import ./rules/analysis { Analysis }
 import ./rules/causes { Cause }
 import ./rules/dots { Dot }
@@ -9,27 +8,31 @@ import ./rules/storage { storage_of }
 import ./rules/symmetry { Symmetry }
 import ./rules/value { Value, write_number }
 import ./rules/zeros { zeros_of }
-import ./words
+import ./words/advice
+import ./words/conclusion
+import ./words/notices { notices }
+import ./words/numbers { ranges }
+import ./words/places
 
 const max_causes = 10
 const max_findings_of_a_kind = 5
 
 // It's Markdown, for an issue tracker.
 pub fn report(found: Analysis) -> Text {
-  var lines: List<Text> = ["**{words.headline(found)}.** {words.explanation(found)}", ""]
+  var lines: List<Text> = ["**{conclusion.headline(found)}.** {conclusion.explanation(found)}", ""]
   if found.verdict is :singular(witness) {
-    lines.push("- The rows: {words.ranges(witness.rows, found.first_index)}")
-    lines.push("- Their columns: {words.ranges(witness.columns, found.first_index)}")
+    lines.push("- The rows: {ranges(witness.rows, found.first_index)}")
+    lines.push("- Their columns: {ranges(witness.columns, found.first_index)}")
   }
 
   blocks = found.ordering.blocks.size.with_noun("block")
   groups = found.ordering.group_count.with_noun("independent group")
   lines.push(
-    "- {words.summary(found)}, read as {found.read_as.word}, counting from {found.first_index}"
+    "- {conclusion.summary(found)}, read as {found.read_as.word}, counting from {found.first_index}"
   )
   lines.push("- Structural rank {found.rank.with_commas()}, with {blocks} in {groups}")
-  if words.blame(found) is some(blame) { lines.push("- {blame}") }
-  for notice in advice.notices(found) { lines.push("- {notice.text}") }
+  if conclusion.blame(found) is some(blame) { lines.push("- {blame}") }
+  for notice in notices(found) { lines.push("- {notice.text}") }
 
   (lines + cause_lines(found) + finding_lines(found)).join("\n")
 }
@@ -39,7 +42,7 @@ fn cause_lines(found: Analysis) -> List<Text> {
 
   var lines: List<Text> = ["", "**Causes: {found.causes.size.with_commas()}**"]
   for index, cause in found.causes.first_items(max_causes) {
-    clause = words.cause_clause(cause, found.first_index)
+    clause = conclusion.cause_clause(cause, found.first_index)
     lines.push("- Cause {index + 1} is {clause}.{zeros_sentence(found, cause)}")
   }
 
@@ -55,13 +58,13 @@ fn zeros_sentence(found: Analysis, cause: Cause) -> Text {
   zeros = zeros_of(cause, found.matrix)
   if zeros.count == 0 { return "" }
 
-  places = zeros.first.map(index => {
+  listed = zeros.first.map(index => {
     cell = found.matrix.cells[index]
-    "{advice.position(found, cell)} {advice.line_of(cell)}"
+    "{places.position(found, cell)} {places.origin(cell, :after_position)}"
   })
 
-  more = if places.size < zeros.count { ", …" } else { "." }
-  " It has {zeros.count.with_noun("stored zero")}: {places.join(", ")}{more}"
+  more = if listed.size < zeros.count { ", …" } else { "." }
+  " It has {zeros.count.with_noun("stored zero")}: {listed.join(", ")}{more}"
 }
 
 fn finding_lines(found: Analysis) -> List<Text> {
@@ -69,7 +72,7 @@ fn finding_lines(found: Analysis) -> List<Text> {
   for alike in found.findings.chunks_by(finding => finding.kind) {
     lines.append(["", "**{alike[0].kind.label}: {alike.size.with_commas()}**"])
     for finding in alike.first_items(max_findings_of_a_kind) {
-      position = advice.position(found, found.matrix.cells[finding.cell])
+      position = places.position(found, found.matrix.cells[finding.cell])
       lines.push("- {position}: {advice.describe(found, finding)}")
     }
 

@@ -43,7 +43,7 @@ test "a report has everything that the page says about how the file was read" (
   // Without its header and then its size, the file is a bare list.
   found = analyze(draft.text().lines()[skipped..].join("\n"), chosen) catch _ { return }
   lines = report(found).lines().map(line => Text(line))
-  for notice in advice.notices(found) { expect lines.has("- {notice.text}") }
+  for notice in notices(found) { expect lines.has("- {notice.text}") }
 }
 
 // What follows `start`, on each line that begins with it.
@@ -359,7 +359,7 @@ test "a file with nonzeros in both triangles is never mirrored in silence" (
     analyze(draft.text())
   }
 
-  warnings = advice.notices(found).filter(it => it.is_warning).map(it => it.text)
+  warnings = notices(found).filter(it => it.is_warning).map(it => it.text)
   is_in_doubt = has_lower and has_upper and mirrored.any(image => not image.is_zero())
   is_called_false = warnings.any(text => text.contains(" is false"))
   expect warnings.count(text => text.contains(" may be false"))

@@ -1,5 +1,5 @@
 import ../rules/analysis { Analysis }
-import ../words
+import ../words/places
 import ./scene { Scene }
 
 // Crosshairs on one dot, and a card that says what it is.
@@ -20,6 +20,6 @@ pub view Readout(found: Analysis, scene: Scene, index: Size) {
   >
     <strong>"Row {found.name(dot.cell.row)}, column {found.name(dot.cell.column)}"</strong>
     <span class="value">{dot.cell.value.written()}</span>
-    for fact in words.facts(found, index) { <small>{fact}</small> }
+    for fact in places.facts(found, index) { <small>{fact}</small> }
   </div>
 }

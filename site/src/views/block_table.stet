@@ -5,7 +5,7 @@ import ../rules/analysis { Analysis }
 import ../rules/blocks { Block }
 import ../rules/reader/sizes { max_side }
 import ../selection { Selection }
-import ../words
+import ../words/numbers { ranges }
 import ./members { Members }
 import ./paged_table { PagedTable, RowButton, first_page }
 
@@ -80,7 +80,7 @@ view BlockCell(found: Analysis, block: Block, field: Str) {
 }
 
 fn first_few(indexes: [Size], first_index: Int) -> Text {
-  words.ranges(indexes, first_index, most_runs: 4)
+  ranges(indexes, first_index, most_runs: 4)
 }
 
 fn rows_of(blocks: [Block], limit: Size) -> List<BlockRow> {

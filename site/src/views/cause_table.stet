@@ -1,12 +1,12 @@
 import fields
 import extra/data_table
 
-import ../advice
 import ../rules/analysis { Analysis }
 import ../rules/causes { Cause, Side }
 import ../rules/zeros { zeros_of }
 import ../selection { Selection }
-import ../words
+import ../words/numbers { ranges }
+import ../words/places
 import ./members { Members }
 import ./paged_table { PagedTable, RowButton, first_page }
 
@@ -82,7 +82,7 @@ view Indexes(found: Analysis, side: Side, indexes: [Size]) {
   {indexes.size.with_noun(side.noun)}
   if not indexes.is_empty() {
     ": "
-    <span class="numbers">{words.ranges(indexes, found.first_index, most_runs: max_runs)}</span>
+    <span class="numbers">{ranges(indexes, found.first_index, most_runs: max_runs)}</span>
   }
 }
 
@@ -101,9 +101,9 @@ view Zeros(found: Analysis, cause: Cause, selection: Selection, on.pick: Selecti
         aria-current={selection == :dot(index, cell.line)}
         on.click={on.pick(:dot(index, cell.line))}
       >
-        {advice.position(found, cell)}
+        {places.position(found, cell)}
       </button>
-      " {advice.line_of(cell)}"
+      " {places.origin(cell, :after_position)}"
     }
     if @left_out > 0 { ", and {@left_out.with_commas()} more" }
   </p>

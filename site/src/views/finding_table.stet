@@ -1,10 +1,11 @@
 import fields
 import extra/data_table
 
-import ../advice
 import ../rules/analysis { Analysis }
 import ../rules/findings { Kind }
 import ../selection { Selection }
+import ../words/advice
+import ../words/places
 import ./paged_table { PagedTable, RowButton, first_page }
 
 const max_rows_of_a_kind = 2_000
@@ -80,7 +81,7 @@ fn rows_of(found: Analysis) -> List<FindingRow> {
       rows.push(FindingRow {
         kind: finding.kind,
         cell: finding.cell,
-        position: advice.position(found, cell),
+        position: places.position(found, cell),
         line: if finding.culprit() is some(index) {
           finding.entries[index].line
         } else {

@@ -5,7 +5,7 @@ import ../plot/plot { Plot }
 import ../rules/analysis { Analysis }
 import ../selection { Selection }
 import ../session
-import ../words
+import ../words/conclusion
 import ./details { Details }
 import ./verdict { Verdict }
 
@@ -36,7 +36,9 @@ pub view Results(found: Analysis) {
   <div class="results">
     <section id="picture" class="panel picture">
       <header>
-        <hgroup><h2>{session.source.name}</h2><p class="summary">{words.summary(found)}</p></hgroup>
+        <hgroup>
+          <h2>{session.source.name}</h2><p class="summary">{conclusion.summary(found)}</p>
+        </hgroup>
         <div class="segmented" role="group" aria-label="Order">
           <button aria-pressed={not @is_reordered} on.click={set_order(false)}>"File order"</button>
           <button aria-pressed={@is_reordered} on.click={set_order(true)}>"Block order"</button>

@@ -1,9 +1,9 @@
 import icons { Icon }
 
-import ../advice
 import ../rules/analysis { Analysis }
 import ../session
-import ../words
+import ../words/conclusion
+import ../words/notices { notices }
 import ./evidence { Evidence }
 import ./export_buttons { ExportButtons }
 
@@ -14,14 +14,14 @@ pub view Verdict(found: Analysis) {
     <div role="status">
       <h2>
         <Icon name={if @is_solvable { icons.circle_check } else { icons.octagon_alert }}/>
-        {words.headline(found)}
+        {conclusion.headline(found)}
       </h2>
-      <p>{words.explanation(found)}</p>
+      <p>{conclusion.explanation(found)}</p>
     </div>
     if found.verdict is :singular(witness) { <Evidence found={found} witness={witness}/> }
-    if words.causes(found) is some(causes) { <p class="causes">{causes}</p> }
-    if words.blame(found) is some(blame) { <p class="blame">{blame}</p> }
-    for notice in advice.notices(found) {
+    if conclusion.causes(found) is some(causes) { <p class="causes">{causes}</p> }
+    if conclusion.blame(found) is some(blame) { <p class="blame">{blame}</p> }
+    for notice in notices(found) {
       <p class="notice" class.warning={notice.is_warning}>
         <Icon name={if notice.is_warning { icons.triangle_alert } else { icons.info }}/>
         {notice.text}

@@ -1,5 +1,5 @@
 import random
-import ../../advice { notices }
+import ../../words/notices { notices }
 import ../analysis { analyze }
 import ../helpers { slashed }
 import ./read { read_listing }

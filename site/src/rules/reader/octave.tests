@@ -1,5 +1,5 @@
 import random
-import ../../advice { Notice, notices }
+import ../../words/notices { Notice, notices }
 import ../analysis { analyze }
 import ../cells { Entry }
 import ../helpers { market, slashed }

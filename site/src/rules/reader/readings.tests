@@ -1,5 +1,5 @@
 // What the reader's tests share.
-import ../../advice { notices }
+import ../../words/notices { notices }
 import ../analysis { analyze }
 import ../helpers { market }
 import ./read { read_listing }

@@ -1,5 +1,5 @@
 // Why a list of rows reads back as the rows that it was written from.
-part of words
+part of numbers
 
 proof fn reads_on(before: [u8], after: [u8]) {
   claim numbers_in(before + ", " + after) == numbers_in(before) + numbers_in(after)
