@@ -5,52 +5,71 @@ import ../rules/reader/listing { Note }
 
 pub data Notice { key text: Text, is_warning: Bool = true }
 
+// Nonzeros are stored in both triangles, and some nonzero is mirrored.
+pub spec fn mirrors_both_triangles(cells: [Cell]) -> Bool {
+  nonzeros = cells.filter(cell => cell.is_nonzero())
+  (any cell in nonzeros { not cell.is_mirrored and cell.row > cell.column })
+    and (any cell in nonzeros { not cell.is_mirrored and cell.row < cell.column })
+    and any cell in nonzeros { cell.is_mirrored }
+}
+
+pub spec fn warns_of_mirroring(notice: Notice) -> Bool {
+  notice.is_warning and notice.text.contains("The verdict includes")
+}
+
 // What someone needs to know about how the file was read, before they trust the verdict.
 pub fn notices(found: Analysis) -> List<Notice> {
   // If nonzeros are stored in both triangles, none is mirrored without a warning that says so.
-  spec nonzeros = found.matrix.cells.filter(cell => cell.is_nonzero())
-  spec has_lower = any cell in nonzeros { not cell.is_mirrored and cell.row > cell.column }
-  spec has_upper = any cell in nonzeros { not cell.is_mirrored and cell.row < cell.column }
-  claim if has_lower and has_upper and any cell in nonzeros { cell.is_mirrored } {
-    any notice in result {
-      notice.is_warning and notice.text.contains("The verdict includes")
-    }
+  claim if mirrors_both_triangles(found.matrix.cells) {
+    any notice in result { warns_of_mirroring(notice) }
   }
 
   var all = found.notes.map(note => explain(found, note))
-  if found.read_as != found.declared {
-    own = if found.declared == :general {
-      "claims no symmetry"
-    } else {
-      "says {found.declared.word}"
-    }
-
-    all.push(Notice { text: "It's read as {found.read_as.word}, though the file {own}." })
-  }
-
-  claim_is_false = "The claim that it's {found.read_as.word} is false"
-  if found.read_as != :general and not found.matrix.is_square() {
-    all.push(Notice { text: "{claim_is_false}, since it isn't square. Nothing was mirrored." })
-  }
-
-  places = found.count_of(:false_symmetry)
-  mirrored = found.matrix.cells.count(cell => cell.is_mirrored)
-  added = mirrored.with_noun("mirrored entry", "mirrored entries")
-  effect = if mirrored > 0 { " The verdict includes {added}." } else { "" }
-  prove if any cell in nonzeros { cell.is_mirrored } { mirrored > 0 }
-  if places > 0 {
-    all.push(Notice { text: "{claim_is_false} in {places.with_noun("place")}.{effect}" })
-    prove if mirrored > 0 { all[all.size - 1].text.contains("The verdict includes") }
-  } else if is_mirroring_in_doubt(found.matrix.cells) {
-    all.push(Notice {
-      text: "The claim that it's {found.read_as.word} may be false, since nonzeros are stored on "
-        + "both sides of the diagonal.{effect} Read it as general to see it as written.",
-    })
-
-    prove all[all.size - 1].text.contains("The verdict includes")
-  }
-
+  if choice_warning(found) is some(warning) { all.push(warning) }
+  if shape_warning(found) is some(warning) { all.push(warning) }
+  if mirroring_warning(found) is some(warning) { all.push(warning) }
   all
+}
+
+fn choice_warning(found: Analysis) -> Notice? {
+  if found.read_as == found.declared { return none }
+  own = if found.declared == :general { "claims no symmetry" } else { "says {found.declared.word}" }
+  Notice { text: "It's read as {found.read_as.word}, though the file {own}." }
+}
+
+fn shape_warning(found: Analysis) -> Notice? {
+  if found.read_as == :general or found.matrix.is_square() { return none }
+  Notice { text: "{the_claim(found)} is false, since it isn't square. Nothing was mirrored." }
+}
+
+fn mirroring_warning(found: Analysis) -> Notice? {
+  claim if mirrors_both_triangles(found.matrix.cells) {
+    result is some(warning) and warns_of_mirroring(warning)
+  }
+
+  cells = found.matrix.cells
+  places = found.count_of(:false_symmetry)
+  if places > 0 {
+    return Notice {
+      text: "{the_claim(found)} is false in {places.with_noun("place")}.{effect_of_mirroring(cells)}",
+    }
+  }
+
+  if not is_mirroring_in_doubt(cells) { return none }
+  Notice {
+    text: "{the_claim(found)} may be false, since nonzeros are stored on both sides of the "
+      + "diagonal.{effect_of_mirroring(cells)} Read it as general to see it as written.",
+  }
+}
+
+fn the_claim(found: Analysis) -> Text { "The claim that it's {found.read_as.word}" }
+
+fn effect_of_mirroring(cells: [Cell]) -> Text {
+  claim if any cell in cells { cell.is_mirrored } { result.contains("The verdict includes") }
+
+  mirrored = cells.count(cell => cell.is_mirrored)
+  if mirrored == 0 { return "" }
+  " The verdict includes {mirrored.with_noun("mirrored entry", "mirrored entries")}."
 }
 
 // A file that has both triangles may be a whole matrix under the wrong header.
