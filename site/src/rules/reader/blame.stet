@@ -20,6 +20,8 @@ pub fn blame_list(lines: [Line], titled: Layout?, met: ReadError) -> ReadError {
   proved require not lines.is_empty()
 
   (first, rest) = (lines[0], lines[1..])
+
+  // An empty field in the first line is blamed even if that's the size, except in a mixed list.
   empty_field = empty_field_in(first)
   if titled is not none and empty_field is some(fault) { return fault }
 
